@@ -1,0 +1,2 @@
+# reorder
+A Stet package that decides when and how much to replenish a stock. SPEC.md describes it.
