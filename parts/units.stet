@@ -1,0 +1,7 @@
+// How stock is counted.
+
+// Any few counts can be added up in an Int without overflow.
+pub const max_units = 1_000_000_000_000_000_000
+
+pub type Units = Int where 0 <= it <= max_units
+pub type PositiveUnits = Int where 1 <= it <= max_units
