@@ -1,0 +1,103 @@
+// The books of one stock: what's on hand, and what's on its way.
+import ./packs { PackSizes, Packs, cover, smallest, units_in }
+import ./units { PositiveUnits, Units, max_units }
+
+// Orders are numbered from 1 in each stock.
+pub type OrderId = distinct Int
+
+pub data Order {
+  id: OrderId,
+  packs: List<Packs>,
+  units: Int,      // What the packs hold in all.
+  remaining: Int,  // The units that haven't been delivered yet.
+  placed_at: Moment,
+} where 1 <= remaining <= units
+
+pub type Refusal = not_enough(on_hand: Units) | no_such_order(OrderId) | too_many_received
+
+pub Refusal is Shown {
+  fn text(self) -> Text {
+    match self {
+      :not_enough(on_hand) => "not enough stock, with {on_hand} on hand"
+      :no_such_order(id) => "order {Int(id)} isn't outstanding"
+      :too_many_received => "a stock can't receive more than {max_units} units in all"
+    }
+  }
+}
+
+pub type Ledger {
+  pub readonly on_hand: Units,
+  pub readonly received: Units,
+  pub readonly used: Units = 0,
+  pub readonly expired: Units = 0,
+  pub readonly orders: Map<OrderId, Order> = Map(),
+  pub readonly on_order: Int = 0,
+  last_id: Int = 0,
+}
+  claim @on_hand == @received - @used - @expired
+  claim @on_order == @orders.values().sum(order => order.remaining)
+  claim every id, order in @orders { order.id == id and Int(id) <= @last_id }
+
+pub fn Ledger.new(on_hand: Units) -> Ledger { Ledger { on_hand, received: on_hand } }
+
+// What's on hand or on its way.
+pub fn Ledger.position(self) -> Int { @on_hand + @on_order }
+
+pub fn Ledger.use_up(edit self, units: Units) {
+  if units > @on_hand { fail Refusal.not_enough(@on_hand) }
+  @on_hand -= units
+  @used += units
+}
+
+pub fn Ledger.expire(edit self, units: Units) {
+  if units > @on_hand { fail Refusal.not_enough(@on_hand) }
+  @on_hand -= units
+  @expired += units
+}
+
+pub fn Ledger.add(edit self, units: Units) {
+  if @received + units > max_units { fail Refusal.too_many_received }
+  @on_hand += units
+  @received += units
+}
+
+// Takes in a delivery, and returns its order as that was beforehand. Units beyond what the order
+// lacked are on the shelf all the same, so they're counted, but not against any other order.
+pub fn Ledger.receive(edit self, id: OrderId, units: Units) -> Order {
+  order = @orders.get(id) else fail Refusal.no_such_order(id)
+  @add(units)
+  if units < order.remaining {
+    @orders[id] = Order { ..order, remaining: order.remaining - units }
+    @on_order -= units
+  } else {
+    @cancel(id)
+  }
+
+  order
+}
+
+// Stops waiting for whatever is left of an order.
+pub fn Ledger.cancel(edit self, id: OrderId) {
+  order = @orders.swap_remove(id) else fail Refusal.no_such_order(id)
+  @on_order -= order.remaining
+}
+
+// Orders what the target lacks, counting what's already on its way.
+pub fn Ledger.order_up_to(edit self, target: Units, sizes: PackSizes, now: Moment) -> Order? {
+  claim (result is none) == ((old self).position() >= target)
+  claim if result is some(order) {
+    target <= @position() < target + smallest(sizes)
+      and @on_order == old @on_order + order.units
+      and order.units == units_in(order.packs)
+      and every packs in order.packs { sizes.has(packs.size) }
+  }
+
+  if @position() >= target { return none }
+  packs = cover(PositiveUnits(target - @position()), sizes)
+  units = packs.sum(each => each.size * each.count)
+  @last_id += 1
+  order = Order { id: OrderId(@last_id), packs, units, remaining: units, placed_at: now }
+  @orders[order.id] = order
+  @on_order += units
+  order
+}

@@ -1,0 +1,57 @@
+const now = Moment.epoch()
+
+fn Ledger.must_order(edit self, target: Units) -> Order {
+  @order_up_to(target, [10], now) else panic("the test expects an order")
+}
+
+test "more than is on hand can't be used or expire" {
+  var ledger = Ledger(10)
+  ledger.use_up(4)
+  ledger.expire(1)
+  expect ledger.use_up(6) fails :not_enough(5)
+  expect ledger.expire(6) fails :not_enough(5)
+  expect (ledger.on_hand, ledger.received, ledger.used, ledger.expired) == (5, 10, 4, 1)
+}
+
+test "what's on its way isn't ordered again" {
+  var ledger = Ledger(3)
+  expect ledger.must_order(20).units == 20
+  expect ledger.order_up_to(23, [10], now) is none
+  expect ledger.must_order(24).units == 10
+}
+
+test "an order can arrive in parts, and is closed by the last" {
+  var ledger = Ledger(0)
+  id = ledger.must_order(20).id
+  expect ledger.receive(id, 15).remaining == 20
+  expect (ledger.on_hand, ledger.on_order) == (15, 5)
+  expect ledger.receive(id, 5).remaining == 5
+  expect ledger.receive(id, 5) fails :no_such_order(_)
+  expect (ledger.on_hand, ledger.on_order) == (20, 0)
+}
+
+test "a delivery that's too large leaves other orders outstanding" {
+  var ledger = Ledger(0)
+  first = ledger.must_order(10)
+  _ = ledger.must_order(20)
+  _ = ledger.receive(first.id, 14)
+  expect (ledger.on_hand, ledger.on_order) == (14, 10)
+}
+
+test "the rest of a canceled order is ordered again, under a new id" {
+  var ledger = Ledger(0)
+  first = ledger.must_order(30)
+  _ = ledger.receive(first.id, 10)
+  ledger.cancel(first.id)
+  expect ledger.cancel(first.id) fails :no_such_order(_)
+  second = ledger.must_order(30)
+  expect second.units == 20 and second.id != first.id
+}
+
+test "a delivery that the totals can't hold changes nothing" {
+  var ledger = Ledger(max_units)
+  ledger.use_up(max_units)
+  id = ledger.must_order(10).id
+  expect ledger.receive(id, 1) fails :too_many_received
+  expect (ledger.on_hand, ledger.on_order) == (0, 10)
+}
