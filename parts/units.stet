@@ -5,3 +5,9 @@ pub const max_units = 1_000_000_000_000_000_000
 
 pub type Units = Int where 0 <= it <= max_units
 pub type PositiveUnits = Int where 1 <= it <= max_units
+
+// An estimate of a time, a rate or a number of units.
+pub type Amount = F64 where it >= 0.0
+
+// A length of time that can be divided by.
+pub type Span = F64 where it > 0.0

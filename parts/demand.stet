@@ -1,0 +1,70 @@
+// Learns how fast a stock is wanted: a moving average of the units requested per second in stock.
+import ./units { Amount, PositiveUnits, Span }
+
+// Demand fades from memory over this many horizons or this many requests, whichever takes longer.
+// The first suits a busy stock, and the second a part that's seldom needed.
+const horizons_remembered = 4.0
+const requests_remembered = 16.0
+
+pub type Demand {
+  pub readonly per_second: Amount,
+
+  // The size of the largest recent request. It fades with later requests, and not with time, so
+  // that a stock that's seldom needed stays ready for one.
+  pub readonly largest_request: Amount = 0.0,
+
+  evidence: Span,             // How many seconds `per_second` is an average of.
+  usual_gap: Amount = 0.0,    // The seconds in stock between two withdrawals, on average.
+  current_gap: Amount = 0.0,  // The seconds in stock since the last withdrawal.
+
+  // The units that would usually have been requested since stock ran out, less those reported.
+  presumed_unmet: Amount = 0.0,
+}
+
+// The guess counts for as much as one horizon of real demand. A horizon is the time, in seconds,
+// that the target has to last for.
+pub fn Demand.new(guess_per_second: Amount, horizon: Span) -> Demand {
+  Demand { per_second: guess_per_second, evidence: horizon }
+}
+
+// This is the only way for the estimate to fall.
+pub fn Demand.wait_in_stock(edit self, seconds: Span, horizon: Span) {
+  memory = max(horizons_remembered * horizon, requests_remembered * @usual_gap)
+  kept = min(@evidence, memory) * (-seconds / memory).exp()
+  gained = -memory * (-seconds / memory).expm1()
+  @evidence = kept + gained
+  @per_second *= kept / @evidence
+  @current_gap += seconds
+  @presumed_unmet = 0.0
+}
+
+// People stop asking at an empty shelf, so demand is presumed to carry on as it was.
+pub fn Demand.wait_out_of_stock(edit self, seconds: Span) {
+  claim @per_second == old @per_second
+
+  @presumed_unmet += @per_second * seconds
+}
+
+pub fn Demand.note_withdrawal(edit self, units: PositiveUnits) {
+  claim @per_second >= old @per_second
+
+  @note_size(units)
+  @per_second += F64(units) / @evidence
+  @usual_gap += (@current_gap - @usual_gap) / requests_remembered
+  @current_gap = 0.0
+}
+
+// Only what exceeds the presumed demand is news. Counting it all would inflate the estimate, since
+// the time in which it came isn't counted.
+pub fn Demand.note_unmet(edit self, units: PositiveUnits) {
+  claim @per_second >= old @per_second
+
+  @note_size(units)
+  excess = F64(units) - @presumed_unmet
+  if excess > 0.0 { @per_second += excess / @evidence }
+  @presumed_unmet = max(-excess, 0.0)
+}
+
+fn Demand.note_size(edit self, units: PositiveUnits) {
+  @largest_request = max(F64(units), @largest_request * (1.0 - 1.0 / requests_remembered))
+}

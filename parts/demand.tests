@@ -1,0 +1,75 @@
+const horizon = 10.0
+
+fn Demand.withdraw_steadily(edit self, units: PositiveUnits, gap: Span, times: Int) {
+  for _ in 0..times {
+    @wait_in_stock(gap, horizon)
+    @note_withdrawal(units)
+  }
+}
+
+fn Demand.refuse_steadily(edit self, units: PositiveUnits, gap: Span, times: Int) {
+  for _ in 0..times {
+    @wait_out_of_stock(gap)
+    @note_unmet(units)
+  }
+}
+
+fn Demand.is_about(self, per_second: F64) -> Bool {
+  (@per_second - per_second).abs() <= 0.05 * per_second
+}
+
+test "steady demand is learned, whatever the guess" {
+  var demand = Demand(each(0.0, 3.0, 300.0), horizon)
+  demand.withdraw_steadily(3, gap: 1.0, times: 400)
+  expect demand.is_about(3.0)
+}
+
+test "a rise or a fall in demand is followed" {
+  var demand = Demand(10.0, horizon)
+  demand.withdraw_steadily(10, gap: 1.0, times: 400)
+  units = each(1, 100)
+  demand.withdraw_steadily(units, gap: 1.0, times: 300)
+  expect demand.is_about(F64(units))
+}
+
+test "a part that's needed once in a hundred horizons is learned too" {
+  var demand = Demand(0.0, horizon)
+  demand.withdraw_steadily(5, gap: 1000.0, times: 80)
+  expect demand.is_about(0.005)
+  demand.wait_in_stock(1000.0, horizon)
+  expect demand.is_about(0.005) and demand.largest_request == 5.0
+}
+
+test "it doesn't matter how often the time is reported" {
+  var once = Demand(3.0, horizon), often = Demand(3.0, horizon)
+  once.wait_in_stock(100.0, horizon)
+  for _ in 0..1000 { often.wait_in_stock(0.1, horizon) }
+  expect (once.per_second - often.per_second).abs() < 1e-9
+}
+
+test "unmet requests at the usual rate or less leave the estimate alone" {
+  var demand = Demand(4.0, horizon)
+  demand.refuse_steadily(each(1, 4), gap: 1.0, times: 1000)
+  expect demand.per_second == 4.0
+}
+
+test "unmet requests above the usual rate raise the estimate to theirs" {
+  var demand = Demand(4.0, horizon)
+  demand.refuse_steadily(40, gap: 1.0, times: 100)
+  expect demand.is_about(40.0)
+}
+
+test "a quiet shortage doesn't hide the unmet requests of the next" {
+  var demand = Demand(4.0, horizon)
+  demand.wait_out_of_stock(1e6)
+  demand.withdraw_steadily(4, gap: 1.0, times: 10)
+  demand.refuse_steadily(40, gap: 1.0, times: 200)
+  expect demand.is_about(40.0)
+}
+
+test "one huge request is forgotten as others come" {
+  var demand = Demand(1.0, horizon)
+  demand.note_withdrawal(1000)
+  demand.withdraw_steadily(1, gap: 1.0, times: 120)
+  expect demand.largest_request == 1.0
+}
