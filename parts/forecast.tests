@@ -1,0 +1,26 @@
+// Demand of about 10 units a second, in requests of the given size.
+fn demand_in(size: Int) -> Demand {
+  var demand = Demand(10.0, 1e9)
+  demand.note_withdrawal(size)
+  demand
+}
+
+test "the horizon covers the wait for a review and for the delivery" {
+  expect horizon(LeadTime(7.0), 3.0) == 10.0
+  expect horizon(LeadTime(0.0), 0.0) > 0.0
+}
+
+test "larger requests call for a larger cushion" {
+  expect Forecast(demand_in(1), LeadTime(10.0), 10.0) == Forecast { expected: 100, needed: 121 }
+  expect Forecast(demand_in(25), LeadTime(10.0), 10.0) == Forecast { expected: 100, needed: 225 }
+}
+
+test "erratic deliveries call for a larger cushion" {
+  var erratic = LeadTime(5.0)
+  erratic.note_delivery(15.0, share: 1.0)
+  expect Forecast(demand_in(1), erratic, 10.0) == Forecast { expected: 100, needed: 203 }
+}
+
+test "a need that's too large to count is the largest that can be" {
+  expect Forecast(Demand(1e30, 1.0), LeadTime(1.0), 1.0).needed == max_units
+}
