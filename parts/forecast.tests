@@ -7,7 +7,7 @@ fn demand_in(size: Int) -> Demand {
 
 test "the horizon covers the wait for a review and for the delivery" {
   expect horizon(LeadTime(7.0), 3.0) == 10.0
-  expect horizon(LeadTime(0.0), 0.0) > 0.0
+  expect horizon(LeadTime(1e-300), 0.0) == 1e-6
 }
 
 test "larger requests call for a larger cushion" {
@@ -17,7 +17,7 @@ test "larger requests call for a larger cushion" {
 
 test "erratic deliveries call for a larger cushion" {
   var erratic = LeadTime(5.0)
-  erratic.note_delivery(15.0, share: 1.0)
+  erratic.note_delivery(15.0, expected: 5.0, share: 1.0)
   expect Forecast(demand_in(1), erratic, 10.0) == Forecast { expected: 100, needed: 203 }
 }
 

@@ -11,6 +11,7 @@ pub data Order {
   units: Int,      // What the packs hold in all.
   remaining: Int,  // The units that haven't been delivered yet.
   placed_at: Moment,
+  expected_at: Moment,
 } where 1 <= remaining <= units
 
 pub type Refusal = not_enough(on_hand: Units) | no_such_order(OrderId) | too_many_received
@@ -83,7 +84,13 @@ pub fn Ledger.cancel(edit self, id: OrderId) {
 }
 
 // Orders what the target lacks, counting what's already on its way.
-pub fn Ledger.order_up_to(edit self, target: Units, sizes: PackSizes, now: Moment) -> Order? {
+pub fn Ledger.order_up_to(
+  edit self,
+  target: Units,
+  sizes: PackSizes,
+  placed_at: Moment,
+  expected_at: Moment,
+) -> Order? {
   claim (result is none) == ((old self).position() >= target)
   claim if result is some(order) {
     target <= @position() < target + smallest(sizes)
@@ -96,7 +103,7 @@ pub fn Ledger.order_up_to(edit self, target: Units, sizes: PackSizes, now: Momen
   packs = cover(PositiveUnits(target - @position()), sizes)
   units = packs.sum(each => each.size * each.count)
   @last_id += 1
-  order = Order { id: OrderId(@last_id), packs, units, remaining: units, placed_at: now }
+  order = Order { id: OrderId(@last_id), packs, units, remaining: units, placed_at, expected_at }
   @orders[order.id] = order
   @on_order += units
   order

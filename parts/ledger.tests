@@ -1,7 +1,7 @@
 const now = Moment.epoch()
 
 fn Ledger.must_order(edit self, target: Units) -> Order {
-  @order_up_to(target, [10], now) else panic("the test expects an order")
+  @order_up_to(target, [10], now, now) else panic("the test expects an order")
 }
 
 test "more than is on hand can't be used or expire" {
@@ -16,7 +16,7 @@ test "more than is on hand can't be used or expire" {
 test "what's on its way isn't ordered again" {
   var ledger = Ledger(3)
   expect ledger.must_order(20).units == 20
-  expect ledger.order_up_to(23, [10], now) is none
+  expect ledger.order_up_to(23, [10], now, now) is none
   expect ledger.must_order(24).units == 10
 }
 
