@@ -1,11 +1,184 @@
-// Decides when and how much to replenish a stock.
+// Decides when and how much to replenish a stock of anything that takes time to replace.
+//
+// Report what happens to a Stock, and call `reorder` to learn what to order. Nothing here reads a
+// clock or places an order, so each call is given the time.
 
 pub module
 
+import ./parts/demand { Demand }
+import ./parts/forecast { Forecast }
+import ./parts/lead_time { LeadTime }
+import ./parts/ledger { Ledger }
 import ./parts/packs
-import ./parts/units
-
-pub type PositiveUnits = units.PositiveUnits
+import ./parts/units { Amount, Span, max_units }
 
 pub type Units = units.Units
+pub type PositiveUnits = units.PositiveUnits
+pub type PackSizes = packs.PackSizes
 pub type Packs = packs.Packs
+pub type Order = ledger.Order
+pub type OrderId = ledger.OrderId
+pub type Refusal = ledger.Refusal
+
+pub data Rate { units: Units, per: Duration } where per > 0s
+
+pub data Settings {
+  // First guesses, which give way to what's learned.
+  delivery_time: Duration,
+  demand: Rate = Rate { units: 0, per: 1s },
+
+  pack_sizes: PackSizes = [1],
+
+  // How often you call `reorder`. Leave it at zero if you call it after every report.
+  review_interval: Duration = 0s,
+
+  // The target stays within these. Whole packs can take the stock above it by less than a pack.
+  min_target: PositiveUnits = 1,
+  max_target: PositiveUnits = max_units,
+} where delivery_time > 0s and review_interval >= 0s and min_target <= max_target
+
+pub type Stock {
+  pack_sizes: PackSizes,
+  review_seconds: Amount,
+  ledger: Ledger,
+  demand: Demand,
+  lead_time: LeadTime,
+  target: Units,
+  clock: Moment,  // The time up to which the stock has been watched.
+  was_last_request_unmet: Bool = false,
+}
+
+// What's on hand at the start counts as received.
+pub fn Stock.new(settings: Settings, now: Moment, on_hand: Units = 0) -> Stock {
+  review_seconds = settings.review_interval.float_seconds()
+  lead_time = LeadTime(settings.delivery_time.float_seconds())
+  horizon = forecast.horizon(lead_time, review_seconds)
+  demand = Demand(F64(settings.demand.units) / settings.demand.per.float_seconds(), horizon)
+  needed = Forecast(demand, lead_time, horizon).needed
+  Stock {
+    pack_sizes: settings.pack_sizes,
+    review_seconds,
+    ledger: Ledger(on_hand),
+    demand,
+    lead_time,
+    target: needed.clamp(settings.min_target, settings.max_target),
+    clock: now,
+  }
+}
+
+// Takes units out of stock. If there aren't that many it takes none, and fails.
+pub fn Stock.withdraw(edit self, count: Units, now: Moment) fails Refusal {
+  if count > @on_hand() { fail Refusal.not_enough(@on_hand()) }
+  @advance(now)
+  if count == 0 { return }
+  @ledger.use_up(count)
+  @demand.note_withdrawal(count)
+  @was_last_request_unmet = false
+}
+
+// Reports units that were asked for and not supplied. Report a request once, however often it's
+// retried.
+pub fn Stock.report_unmet(edit self, count: Units, now: Moment) {
+  @advance(now)
+  if count == 0 { return }
+  @demand.note_unmet(count)
+  @was_last_request_unmet = true
+}
+
+// Writes off units that expired, or were lost or damaged. They aren't demand.
+pub fn Stock.expire(edit self, count: Units, now: Moment) fails Refusal {
+  if count > @on_hand() { fail Refusal.not_enough(@on_hand()) }
+  @advance(now)
+  @ledger.expire(count)
+}
+
+// Reports the delivery of all or part of an order. The order is outstanding until it has all come.
+pub fn Stock.receive(edit self, id: OrderId, count: Units, now: Moment) fails Refusal {
+  order = @order(id) else fail Refusal.no_such_order(id)
+  if not @ledger.has_room_for(count) { fail Refusal.too_many_received }
+  @advance(now)
+  if count == 0 { return }
+  @ledger.receive(id, count)
+  @was_last_request_unmet = false
+
+  // A delivery that seems to come before its order only shows that the clock was set back.
+  if now >= order.placed_at {
+    @lead_time.note_delivery(
+      (now - order.placed_at).float_seconds(),
+      expected: (order.expected_at - order.placed_at).float_seconds(),
+      share: F64(min(count, order.remaining)) / F64(order.units),
+    )
+  }
+}
+
+// Reports units that came without an outstanding order, such as a return or a canceled order.
+pub fn Stock.receive_unordered(edit self, count: Units, now: Moment) fails Refusal {
+  if not @ledger.has_room_for(count) { fail Refusal.too_many_received }
+  @advance(now)
+  if count == 0 { return }
+  @ledger.add(count)
+  @was_last_request_unmet = false
+}
+
+// Gives up on what's left of an order that couldn't be placed or won't come. Until then it counts
+// toward the target, however late it is.
+pub fn Stock.cancel(edit self, id: OrderId) fails Refusal { @ledger.cancel(id) }
+
+// Returns the order to place now, if one is needed. It's outstanding from this call on, so `cancel`
+// it if you can't place it.
+pub fn Stock.reorder(edit self, now: Moment) -> Order? {
+  @advance(now)
+  @ledger.order_up_to(@target, @pack_sizes, placed_at: now, expected_at: now + @delivery_time())
+}
+
+pub fn Stock.on_hand(self) -> Units { @ledger.on_hand }
+pub fn Stock.on_order(self) -> Int { @ledger.on_order }
+pub fn Stock.received(self) -> Units { @ledger.received }
+pub fn Stock.used(self) -> Units { @ledger.used }
+pub fn Stock.expired(self) -> Units { @ledger.expired }
+
+// What `reorder` tops up the units on hand and on order to.
+pub fn Stock.target(self) -> Units { @target }
+
+// Finds an order that's still outstanding.
+pub fn Stock.order(self, id: OrderId) -> Order? { try @ledger.orders.get(id) }
+
+// The outstanding orders, oldest first.
+pub fn Stock.orders(self) -> List<Order> {
+  @ledger.orders.values().sorted_by(order => Int(order.id))
+}
+
+// The learned demand, as of the last call that was given a time.
+pub fn Stock.demand_per(self, period: Duration) -> F64 {
+  @demand.per_second * period.float_seconds()
+}
+
+// The learned time from an order to its delivery.
+pub fn Stock.delivery_time(self) -> Duration {
+  Duration.from_float_seconds(@lead_time.usual) else panic("an average of Durations is a Duration")
+}
+
+// A few units that are too few for what's asked are as good as none. So an unmet request counts as
+// being out of stock, until something is withdrawn or received.
+pub fn Stock.is_out_of_stock(self) -> Bool { @on_hand() == 0 or @was_last_request_unmet }
+
+fn Stock.horizon(self) -> Span { forecast.horizon(@lead_time, @review_seconds) }
+
+// Accounts for the time since the last report. Call it before changing what's on hand.
+fn Stock.advance(edit self, now: Moment) {
+  seconds = (now - @clock).float_seconds()
+  if seconds > 0.0 {
+    if @is_out_of_stock() {
+      @demand.wait_out_of_stock(seconds)
+    } else {
+      @demand.wait_in_stock(seconds, @horizon())
+    }
+  }
+
+  // A report that's a little behind mustn't make time count twice. One that's far behind means that
+  // the clock was set back, and waiting for it to catch up would stop all learning.
+  if seconds > 0.0 or -seconds > horizons_out_of_order * @horizon() { @clock = now }
+}
+
+// How far behind the others a report can be, and still be taken as just late.
+const horizons_out_of_order = 12.0

@@ -11,7 +11,7 @@ pub type Demand {
 
   // The size of the largest recent request. It fades with later requests, and not with time, so
   // that a stock that's seldom needed stays ready for one.
-  pub readonly largest_request: Amount = 0.0,
+  pub readonly largest_request: Amount = 1.0,
 
   evidence: Span,             // How many seconds `per_second` is an average of.
   usual_gap: Amount = 0.0,    // The seconds in stock between two withdrawals, on average.

@@ -28,8 +28,11 @@ pub fn Forecast.new(demand: Demand, lead_time: LeadTime, horizon: Span) -> Forec
 
   // Nothing is ordered until stock is below the target, which may be by a whole request.
   cushion = demand.largest_request + deviations_covered * from_requests.hypot(from_delays)
-  Forecast { expected: whole_units(expected), needed: whole_units(expected + cushion) }
+  Forecast {
+    expected: whole_units(expected.round()),
+    needed: whole_units((expected + cushion).ceil()),
+  }
 }
 
 // No target can be above max_units, so a larger need calls for the same one.
-fn whole_units(amount: F64) -> Units { amount.round().to_int_clamped(0, max_units) }
+fn whole_units(amount: F64) -> Units { amount.to_int_clamped(0, max_units) }

@@ -1,4 +1,4 @@
-// Demand of about 10 units a second, in requests of the given size.
+// Demand of just over 10 units a second, in requests of the given size.
 fn demand_in(size: Int) -> Demand {
   var demand = Demand(10.0, 1e9)
   demand.note_withdrawal(size)
@@ -11,8 +11,8 @@ test "the horizon covers the wait for a review and for the delivery" {
 }
 
 test "larger requests call for a larger cushion" {
-  expect Forecast(demand_in(1), LeadTime(10.0), 10.0) == Forecast { expected: 100, needed: 121 }
-  expect Forecast(demand_in(25), LeadTime(10.0), 10.0) == Forecast { expected: 100, needed: 225 }
+  expect Forecast(demand_in(1), LeadTime(10.0), 10.0) == Forecast { expected: 100, needed: 122 }
+  expect Forecast(demand_in(25), LeadTime(10.0), 10.0) == Forecast { expected: 100, needed: 226 }
 }
 
 test "erratic deliveries call for a larger cushion" {

@@ -56,15 +56,17 @@ pub fn Ledger.expire(edit self, units: Units) {
   @expired += units
 }
 
+pub fn Ledger.has_room_for(self, units: Units) -> Bool { @received + units <= max_units }
+
 pub fn Ledger.add(edit self, units: Units) {
-  if @received + units > max_units { fail Refusal.too_many_received }
+  if not @has_room_for(units) { fail Refusal.too_many_received }
   @on_hand += units
   @received += units
 }
 
-// Takes in a delivery, and returns its order as that was beforehand. Units beyond what the order
-// lacked are on the shelf all the same, so they're counted, but not against any other order.
-pub fn Ledger.receive(edit self, id: OrderId, units: Units) -> Order {
+// Takes in a delivery. Units beyond what the order lacked are on the shelf all the same, so they're
+// counted, but not against any other order.
+pub fn Ledger.receive(edit self, id: OrderId, units: Units) {
   order = @orders.get(id) else fail Refusal.no_such_order(id)
   @add(units)
   if units < order.remaining {
@@ -73,8 +75,6 @@ pub fn Ledger.receive(edit self, id: OrderId, units: Units) -> Order {
   } else {
     @cancel(id)
   }
-
-  order
 }
 
 // Stops waiting for whatever is left of an order.

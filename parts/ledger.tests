@@ -23,9 +23,10 @@ test "what's on its way isn't ordered again" {
 test "an order can arrive in parts, and is closed by the last" {
   var ledger = Ledger(0)
   id = ledger.must_order(20).id
-  expect ledger.receive(id, 15).remaining == 20
+  ledger.receive(id, 15)
+  expect ledger.orders[id].remaining == 5
   expect (ledger.on_hand, ledger.on_order) == (15, 5)
-  expect ledger.receive(id, 5).remaining == 5
+  ledger.receive(id, 5)
   expect ledger.receive(id, 5) fails :no_such_order(_)
   expect (ledger.on_hand, ledger.on_order) == (20, 0)
 }
@@ -34,14 +35,14 @@ test "a delivery that's too large leaves other orders outstanding" {
   var ledger = Ledger(0)
   first = ledger.must_order(10)
   _ = ledger.must_order(20)
-  _ = ledger.receive(first.id, 14)
+  ledger.receive(first.id, 14)
   expect (ledger.on_hand, ledger.on_order) == (14, 10)
 }
 
 test "the rest of a canceled order is ordered again, under a new id" {
   var ledger = Ledger(0)
   first = ledger.must_order(30)
-  _ = ledger.receive(first.id, 10)
+  ledger.receive(first.id, 10)
   ledger.cancel(first.id)
   expect ledger.cancel(first.id) fails :no_such_order(_)
   second = ledger.must_order(30)

@@ -1,0 +1,12 @@
+import reorder { Order, Rate, Settings, Stock }
+
+pub const day = 24h
+
+pub fn on_day(n: Int) -> Moment { Moment.epoch() + day * n }
+
+// 100 units are expected in a delivery time. The first target is 121, with a cushion of 21.
+pub const usual = Settings { delivery_time: day * 10, demand: Rate { units: 10, per: day } }
+
+pub fn must_order(edit stock: Stock, now: Moment) -> Order {
+  stock.reorder(now) else panic("the test expects an order")
+}

@@ -1,0 +1,99 @@
+import reorder { OrderId, Packs, Settings, Stock }
+import ./helpers { day, must_order, on_day, usual }
+
+test "the first order fills the first target, in whole packs" {
+  var stock = Stock(Settings { ..usual, pack_sizes: [10, 50] }, on_day(0), on_hand: 5)
+  expect stock.target() == 121
+  order = must_order(edit stock, on_day(0))
+  expect order.packs == [Packs { size: 50, count: 2 }, Packs { size: 10, count: 2 }]
+  expect order.units == 120 and order.expected_at == on_day(10)
+  expect stock.orders() == [order]
+}
+
+test "the first target covers the review interval, and keeps within its limits" {
+  expect Stock(Settings { ..usual, review_interval: day * 30 }, on_day(0)).target() == 441
+  expect Stock(Settings { ..usual, min_target: 500 }, on_day(0)).target() == 500
+  expect Stock(Settings { ..usual, max_target: 50 }, on_day(0)).target() == 50
+  expect Stock(Settings { delivery_time: day }, on_day(0)).target() == 1
+}
+
+test "an order counts however late it is, until it's canceled" {
+  var stock = Stock(usual, on_day(0))
+  order = must_order(edit stock, on_day(0))
+  expect stock.reorder(on_day(1000)) is none
+  stock.cancel(order.id)
+  expect must_order(edit stock, on_day(1000)).units == 121
+}
+
+test "outstanding orders are listed oldest first" {
+  var stock = Stock(usual, on_day(0), on_hand: 121)
+  for n in 1..=3 {
+    stock.withdraw(n, on_day(n))
+    _ = must_order(edit stock, on_day(n))
+  }
+
+  stock.receive(OrderId(1), 1, on_day(4))
+  expect stock.orders().map(order => order.units) == [2, 3]
+}
+
+test "delivery time is learned from each order's own age" {
+  var stock = Stock(usual, on_day(0))
+  order = must_order(edit stock, on_day(5))
+  stock.receive(order.id, order.units, on_day(25))
+  expect stock.delivery_time() == day * 15
+}
+
+test "a delivery from before its order is counted, and teaches nothing" {
+  var stock = Stock(usual, on_day(0))
+  order = must_order(edit stock, on_day(5))
+  stock.receive(order.id, order.units, on_day(4))
+  expect stock.on_hand() == 121 and stock.delivery_time() == day * 10
+}
+
+test "quiet time lowers demand in stock, and not out of stock" {
+  var full = Stock(usual, on_day(0), on_hand: 200), empty = Stock(usual, on_day(0))
+  full.receive_unordered(1, on_day(365))
+  empty.receive_unordered(1, on_day(365))
+  expect full.demand_per(day) < 0.01
+  expect empty.demand_per(day) == 10.0
+}
+
+test "too few units for a request are as good as none" {
+  var stock = Stock(usual, on_day(0), on_hand: 3)
+  stock.report_unmet(5, on_day(0))
+  before = stock.demand_per(day)
+  stock.withdraw(0, on_day(365))
+  expect stock.is_out_of_stock() and stock.demand_per(day) == before
+  stock.withdraw(1, on_day(365))
+  expect not stock.is_out_of_stock()
+}
+
+test "expired units aren't demand" {
+  var stock = Stock(usual, on_day(0), on_hand: 200)
+  stock.expire(150, on_day(0))
+  expect stock.demand_per(day) == 10.0
+  expect (stock.on_hand(), stock.expired(), stock.used()) == (50, 150, 0)
+}
+
+test "a refused report changes nothing, and no time passes" {
+  var stock = Stock(usual, on_day(0), on_hand: 5)
+  expect stock.withdraw(6, on_day(99)) fails :not_enough(5)
+  expect stock.expire(6, on_day(99)) fails :not_enough(5)
+  expect stock.receive(OrderId(7), 1, on_day(99)) fails :no_such_order(_)
+  expect stock.on_hand() == 5 and stock.demand_per(day) == 10.0
+}
+
+test "a late report doesn't make time count twice" {
+  var in_order = Stock(usual, on_day(0), on_hand: 200)
+  var mixed = Stock(usual, on_day(0), on_hand: 200)
+  for n in [5, 5, 6] { in_order.withdraw(10, on_day(n)) }
+  for n in [5, 2, 6] { mixed.withdraw(10, on_day(n)) }
+  expect mixed.demand_per(day) == in_order.demand_per(day)
+}
+
+test "learning goes on after one date far in the future" {
+  var stock = Stock(usual, on_day(0), on_hand: 10_000)
+  stock.withdraw(10, on_day(100_000))
+  for n in 1..=500 { stock.withdraw(10, on_day(n)) }
+  expect (stock.demand_per(day) - 10.0).abs() < 0.5
+}
