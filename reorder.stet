@@ -6,10 +6,11 @@
 pub module
 
 import ./parts/demand { Demand }
-import ./parts/forecast { Forecast }
+import ./parts/forecast { Forecast, horizon_for }
 import ./parts/lead_time { LeadTime }
 import ./parts/ledger { Ledger }
 import ./parts/packs
+import ./parts/target { Target }
 import ./parts/units { Amount, Span, max_units }
 
 pub type Units = units.Units
@@ -19,6 +20,8 @@ pub type Packs = packs.Packs
 pub type Order = ledger.Order
 pub type OrderId = ledger.OrderId
 pub type Refusal = ledger.Refusal
+
+pub type Adjustment = | raise
 
 pub data Rate { units: Units, per: Duration } where per > 0s
 
@@ -43,7 +46,7 @@ pub type Stock {
   ledger: Ledger,
   demand: Demand,
   lead_time: LeadTime,
-  target: Units,
+  target: Target,
   clock: Moment,  // The time up to which the stock has been watched.
   was_last_request_unmet: Bool = false,
 }
@@ -52,16 +55,16 @@ pub type Stock {
 pub fn Stock.new(settings: Settings, now: Moment, on_hand: Units = 0) -> Stock {
   review_seconds = settings.review_interval.float_seconds()
   lead_time = LeadTime(settings.delivery_time.float_seconds())
-  horizon = forecast.horizon(lead_time, review_seconds)
+  horizon = horizon_for(lead_time, review_seconds)
   demand = Demand(F64(settings.demand.units) / settings.demand.per.float_seconds(), horizon)
-  needed = Forecast(demand, lead_time, horizon).needed
+  first_forecast = Forecast(demand, lead_time, horizon)
   Stock {
     pack_sizes: settings.pack_sizes,
     review_seconds,
     ledger: Ledger(on_hand),
     demand,
     lead_time,
-    target: needed.clamp(settings.min_target, settings.max_target),
+    target: Target(settings.min_target, settings.max_target, first_forecast, on_hand),
     clock: now,
   }
 }
@@ -73,6 +76,7 @@ pub fn Stock.withdraw(edit self, count: Units, now: Moment) fails Refusal {
   if count == 0 { return }
   @ledger.use_up(count)
   @demand.note_withdrawal(count)
+  @target.note_withdrawal(@on_hand())
   @was_last_request_unmet = false
 }
 
@@ -82,6 +86,7 @@ pub fn Stock.report_unmet(edit self, count: Units, now: Moment) {
   @advance(now)
   if count == 0 { return }
   @demand.note_unmet(count)
+  @target.note_unmet(count)
   @was_last_request_unmet = true
 }
 
@@ -99,7 +104,7 @@ pub fn Stock.receive(edit self, id: OrderId, count: Units, now: Moment) fails Re
   @advance(now)
   if count == 0 { return }
   @ledger.receive(id, count)
-  @was_last_request_unmet = false
+  @note_delivery(count)
 
   // A delivery that seems to come before its order only shows that the clock was set back.
   if now >= order.placed_at {
@@ -117,18 +122,19 @@ pub fn Stock.receive_unordered(edit self, count: Units, now: Moment) fails Refus
   @advance(now)
   if count == 0 { return }
   @ledger.add(count)
-  @was_last_request_unmet = false
+  @note_delivery(count)
 }
 
 // Gives up on what's left of an order that couldn't be placed or won't come. Until then it counts
 // toward the target, however late it is.
 pub fn Stock.cancel(edit self, id: OrderId) fails Refusal { @ledger.cancel(id) }
 
-// Returns the order to place now, if one is needed. It's outstanding from this call on, so `cancel`
-// it if you can't place it.
+// Adjusts the target if that's due, and returns the order to place now, if one is needed. The order
+// is outstanding from this call on, so `cancel` it if you can't place it.
 pub fn Stock.reorder(edit self, now: Moment) -> Order? {
   @advance(now)
-  @ledger.order_up_to(@target, @pack_sizes, placed_at: now, expected_at: now + @delivery_time())
+  @target.adjust(@forecast(), @on_hand(), @ledger.position())
+  @ledger.order_up_to(@target(), @pack_sizes, placed_at: now, expected_at: now + @delivery_time())
 }
 
 pub fn Stock.on_hand(self) -> Units { @ledger.on_hand }
@@ -138,7 +144,18 @@ pub fn Stock.used(self) -> Units { @ledger.used }
 pub fn Stock.expired(self) -> Units { @ledger.expired }
 
 // What `reorder` tops up the units on hand and on order to.
-pub fn Stock.target(self) -> Units { @target }
+pub fn Stock.target(self) -> Units { @target.units }
+
+// The part of the target that was beyond expected demand when the target was last set.
+pub fn Stock.cushion(self) -> Units { @target.cushion }
+
+// The adjustment that has yet to take effect, if any. No other is made until it has.
+pub fn Stock.pending_adjustment(self) -> Adjustment? {
+  match @target.phase {
+    :settled => none
+    :raised(_) => :raise
+  }
+}
 
 // Finds an order that's still outstanding.
 pub fn Stock.order(self, id: OrderId) -> Order? { try @ledger.orders.get(id) }
@@ -162,12 +179,20 @@ pub fn Stock.delivery_time(self) -> Duration {
 // being out of stock, until something is withdrawn or received.
 pub fn Stock.is_out_of_stock(self) -> Bool { @on_hand() == 0 or @was_last_request_unmet }
 
-fn Stock.horizon(self) -> Span { forecast.horizon(@lead_time, @review_seconds) }
+fn Stock.horizon(self) -> Span { horizon_for(@lead_time, @review_seconds) }
+
+fn Stock.forecast(self) -> Forecast { Forecast(@demand, @lead_time, @horizon()) }
+
+fn Stock.note_delivery(edit self, count: PositiveUnits) {
+  @target.note_delivery(count)
+  @was_last_request_unmet = false
+}
 
 // Accounts for the time since the last report. Call it before changing what's on hand.
 fn Stock.advance(edit self, now: Moment) {
   seconds = (now - @clock).float_seconds()
   if seconds > 0.0 {
+    @target.wait(seconds)
     if @is_out_of_stock() {
       @demand.wait_out_of_stock(seconds)
     } else {

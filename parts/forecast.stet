@@ -10,12 +10,13 @@ const deviations_covered = 2.0
 const microsecond = 1e-6
 
 pub data Forecast {
+  horizon: Span,
   expected: Units,  // The demand in one horizon.
   needed: Units,    // That, and a cushion for chance.
 }
 
 // How many seconds a target has to last: until the next review, and then until its order arrives.
-pub fn horizon(lead_time: LeadTime, review_seconds: Amount) -> Span {
+pub fn horizon_for(lead_time: LeadTime, review_seconds: Amount) -> Span {
   max(lead_time.usual + review_seconds, microsecond)
 }
 
@@ -29,9 +30,15 @@ pub fn Forecast.new(demand: Demand, lead_time: LeadTime, horizon: Span) -> Forec
   // Nothing is ordered until stock is below the target, which may be by a whole request.
   cushion = demand.largest_request + deviations_covered * from_requests.hypot(from_delays)
   Forecast {
+    horizon,
     expected: whole_units(expected.round()),
     needed: whole_units((expected + cushion).ceil()),
   }
+}
+
+// Whether this many units would last the horizon with less than half of the needed cushion left.
+pub fn Forecast.is_too_little(self, count: Int) -> Bool {
+  count < @expected + (@needed - @expected) / 2
 }
 
 // No target can be above max_units, so a larger need calls for the same one.

@@ -6,19 +6,22 @@ fn demand_in(size: Int) -> Demand {
 }
 
 test "the horizon covers the wait for a review and for the delivery" {
-  expect horizon(LeadTime(7.0), 3.0) == 10.0
-  expect horizon(LeadTime(1e-300), 0.0) == 1e-6
+  expect horizon_for(LeadTime(7.0), 3.0) == 10.0
+  expect horizon_for(LeadTime(1e-300), 0.0) == 1e-6
 }
 
 test "larger requests call for a larger cushion" {
-  expect Forecast(demand_in(1), LeadTime(10.0), 10.0) == Forecast { expected: 100, needed: 122 }
-  expect Forecast(demand_in(25), LeadTime(10.0), 10.0) == Forecast { expected: 100, needed: 226 }
+  expect Forecast(demand_in(1), LeadTime(10.0), 10.0)
+    == Forecast { horizon: 10.0, expected: 100, needed: 122 }
+  expect Forecast(demand_in(25), LeadTime(10.0), 10.0)
+    == Forecast { horizon: 10.0, expected: 100, needed: 226 }
 }
 
 test "erratic deliveries call for a larger cushion" {
   var erratic = LeadTime(5.0)
   erratic.note_delivery(15.0, expected: 5.0, share: 1.0)
-  expect Forecast(demand_in(1), erratic, 10.0) == Forecast { expected: 100, needed: 203 }
+  expect Forecast(demand_in(1), erratic, 10.0)
+    == Forecast { horizon: 10.0, expected: 100, needed: 203 }
 }
 
 test "a need that's too large to count is the largest that can be" {

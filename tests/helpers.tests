@@ -10,3 +10,18 @@ pub const usual = Settings { delivery_time: day * 10, demand: Rate { units: 10, 
 pub fn must_order(edit stock: Stock, now: Moment) -> Order {
   stock.reorder(now) else panic("the test expects an order")
 }
+
+// A stock with its first target on hand, and no adjustment pending.
+pub fn full_stock(settings: Settings = usual) -> Stock {
+  var stock = Stock(settings, on_day(0))
+  stock.receive_unordered(stock.target(), on_day(0))
+  stock
+}
+
+pub fn withdraw_singly(edit stock: Stock, count: Int, now: Moment) {
+  for _ in 0..count { stock.withdraw(1, now) }
+}
+
+pub fn refuse_singly(edit stock: Stock, count: Int, now: Moment) {
+  for _ in 0..count { stock.report_unmet(1, now) }
+}

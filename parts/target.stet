@@ -1,0 +1,108 @@
+// Adjusts the level that a stock is topped up to, one step at a time.
+//
+// Reports only gather evidence. The target itself moves in `adjust`, and nowhere else.
+import ./forecast { Forecast }
+import ./units { PositiveUnits, Units, max_units }
+
+// A raise whose extra stock hasn't all arrived.
+pub data Raise {
+  // The units that have to arrive first. They can come from any order, so a lost or canceled one
+  // doesn't hold adjustments up for good.
+  awaited: PositiveUnits,
+
+  // The unmet units that this raise would have served, had it come sooner.
+  spare: Units,
+
+  // The seconds until it should have arrived. A shortage after that says how late the supplier is
+  // this once, and not how much stock is usually needed.
+  due_in: F64,
+}
+
+pub type Phase = settled | raised(Raise)
+
+pub type Target {
+  pub readonly units: PositiveUnits,
+  pub readonly least: PositiveUnits,
+  pub readonly most: PositiveUnits,
+  pub readonly cushion: Units = 0,  // The part beyond expected demand, when the target was set.
+  pub readonly phase: Phase = :settled,
+  pub readonly ran_low: Bool = false,  // Whether there's a shortage that no raise has answered.
+  missed: Units = 0,                   // The unmet units in that shortage.
+}
+  claim @least <= @units <= @most
+
+// Filling the stock for the first time counts as a raise, since it's bound to be low until then.
+pub fn Target.new(
+  least: PositiveUnits,
+  most: PositiveUnits,
+  forecast: Forecast,
+  on_hand: Units,
+) -> Target {
+  require least <= most
+
+  var target = Target { units: least, least, most }
+  target.move_to(forecast.needed.clamp(least, most), forecast)
+  target.await_stock(on_hand, spare: max(target.units - on_hand, 0), forecast)
+  target
+}
+
+pub fn Target.wait(edit self, seconds: F64) {
+  if edit @phase is :raised(raise) { raise.due_in -= seconds }
+}
+
+pub fn Target.note_withdrawal(edit self, left_on_hand: Units) {
+  // A quarter of the cushion is left at this point, so most raises come before anyone goes without.
+  if @phase is not :raised(_) and left_on_hand <= @cushion / 4 { @ran_low = true }
+}
+
+pub fn Target.note_unmet(edit self, count: Units) {
+  var unanswered: Int = count
+  if edit @phase is :raised(raise) {
+    answered = min(count, raise.spare)
+    raise.spare -= answered
+    unanswered = if raise.due_in > 0.0 { count - answered } else { 0 }
+  }
+
+  // Whenever it comes, a request that's larger than the target shows that to be too small.
+  @missed = min(max(@missed + unanswered, count - @units), max_units)
+  if @missed > 0 { @ran_low = true }
+}
+
+pub fn Target.note_delivery(edit self, count: Units) {
+  if @phase is :raised(raise) {
+    left = raise.awaited - count
+    @phase = if left > 0 { :raised(Raise { ..raise, awaited: left }) } else { :settled }
+  }
+}
+
+// `position` is what's on hand or on order.
+pub fn Target.adjust(edit self, forecast: Forecast, on_hand: Units, position: Int) {
+  if @phase is :raised(_) { return }
+  if @ran_low or forecast.is_too_little(max(position, @units)) { @raise(forecast, on_hand) }
+}
+
+// Makes up for what was missed, and adds half to the cushion. The forecast may call for more.
+fn Target.raise(edit self, forecast: Forecast, on_hand: Units) {
+  break_even = @units + @missed
+  raised = min(max(forecast.needed, break_even + max(@cushion / 2, 1)), @most)
+  if raised > @units {
+    @move_to(raised, forecast)
+    @await_stock(on_hand, spare: max(raised - break_even, 0), forecast)
+  }
+
+  @ran_low = false
+  @missed = 0
+}
+
+fn Target.move_to(edit self, level: PositiveUnits, forecast: Forecast) {
+  proved require @least <= level <= @most
+
+  @units = level
+  @cushion = max(level - forecast.expected, 0)
+}
+
+fn Target.await_stock(edit self, on_hand: Units, spare: Units, forecast: Forecast) {
+  if on_hand < @units {
+    @phase = :raised(Raise { awaited: @units - on_hand, spare, due_in: forecast.horizon })
+  }
+}
