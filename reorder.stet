@@ -21,7 +21,13 @@ pub type Order = ledger.Order
 pub type OrderId = ledger.OrderId
 pub type Refusal = ledger.Refusal
 
-pub type Adjustment = | raise
+// A horizon is the time that the target has to last for: the delivery time and the review interval.
+const horizons_of_surplus = 12.0
+
+// How far behind the others a report can be, and still be taken as just late.
+const horizons_out_of_order = 12.0
+
+pub type Adjustment = raise | cut
 
 pub data Rate { units: Units, per: Duration } where per > 0s
 
@@ -35,6 +41,10 @@ pub data Settings {
   // How often you call `reorder`. Leave it at zero if you call it after every report.
   review_interval: Duration = 0s,
 
+  // How long a surplus lasts before the target is cut. To keep stock for a peak, make it longer
+  // than the time between peaks. The default is 12 times the delivery time and review interval.
+  long_surplus: Duration? = none,
+
   // The target stays within these. Whole packs can take the stock above it by less than a pack.
   min_target: PositiveUnits = 1,
   max_target: PositiveUnits = max_units,
@@ -43,6 +53,7 @@ pub data Settings {
 pub type Stock {
   pack_sizes: PackSizes,
   review_seconds: Amount,
+  long_surplus_seconds: F64?,
   ledger: Ledger,
   demand: Demand,
   lead_time: LeadTime,
@@ -61,6 +72,7 @@ pub fn Stock.new(settings: Settings, now: Moment, on_hand: Units = 0) -> Stock {
   Stock {
     pack_sizes: settings.pack_sizes,
     review_seconds,
+    long_surplus_seconds: settings.long_surplus.map(long => long.float_seconds()),
     ledger: Ledger(on_hand),
     demand,
     lead_time,
@@ -133,7 +145,7 @@ pub fn Stock.cancel(edit self, id: OrderId) fails Refusal { @ledger.cancel(id) }
 // is outstanding from this call on, so `cancel` it if you can't place it.
 pub fn Stock.reorder(edit self, now: Moment) -> Order? {
   @advance(now)
-  @target.adjust(@forecast(), @on_hand(), @ledger.position())
+  @target.adjust(@forecast(), @on_hand(), @ledger.position(), @is_out_of_stock(), @long_surplus())
   @ledger.order_up_to(@target(), @pack_sizes, placed_at: now, expected_at: now + @delivery_time())
 }
 
@@ -154,6 +166,7 @@ pub fn Stock.pending_adjustment(self) -> Adjustment? {
   match @target.phase {
     :settled => none
     :raised(_) => :raise
+    :cut => :cut
   }
 }
 
@@ -181,6 +194,11 @@ pub fn Stock.is_out_of_stock(self) -> Bool { @on_hand() == 0 or @was_last_reques
 
 fn Stock.horizon(self) -> Span { horizon_for(@lead_time, @review_seconds) }
 
+// In less than one horizon, a surplus wouldn't show what the last adjustment did.
+fn Stock.long_surplus(self) -> F64 {
+  max(@long_surplus_seconds else { horizons_of_surplus * @horizon() }, @horizon())
+}
+
 fn Stock.forecast(self) -> Forecast { Forecast(@demand, @lead_time, @horizon()) }
 
 fn Stock.note_delivery(edit self, count: PositiveUnits) {
@@ -192,11 +210,12 @@ fn Stock.note_delivery(edit self, count: PositiveUnits) {
 fn Stock.advance(edit self, now: Moment) {
   seconds = (now - @clock).float_seconds()
   if seconds > 0.0 {
-    @target.wait(seconds)
     if @is_out_of_stock() {
       @demand.wait_out_of_stock(seconds)
+      @target.wait(seconds)
     } else {
       @demand.wait_in_stock(seconds, @horizon())
+      @target.wait_in_stock(seconds, @on_hand())
     }
   }
 
@@ -204,6 +223,3 @@ fn Stock.advance(edit self, now: Moment) {
   // the clock was set back, and waiting for it to catch up would stop all learning.
   if seconds > 0.0 or -seconds > horizons_out_of_order * @horizon() { @clock = now }
 }
-
-// How far behind the others a report can be, and still be taken as just late.
-const horizons_out_of_order = 12.0

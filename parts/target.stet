@@ -2,7 +2,7 @@
 //
 // Reports only gather evidence. The target itself moves in `adjust`, and nowhere else.
 import ./forecast { Forecast }
-import ./units { PositiveUnits, Units, max_units }
+import ./units { Amount, PositiveUnits, Span, Units, max_units }
 
 // A raise whose extra stock hasn't all arrived.
 pub data Raise {
@@ -18,7 +18,11 @@ pub data Raise {
   due_in: F64,
 }
 
-pub type Phase = settled | raised(Raise)
+// A cut has taken effect once the stock has been run down to the new target.
+pub type Phase = settled | raised(Raise) | cut
+
+// A stretch of time in which more than half of the cushion was always on hand.
+pub data Surplus { seconds: Amount, lowest: Units }
 
 pub type Target {
   pub readonly units: PositiveUnits,
@@ -28,6 +32,7 @@ pub type Target {
   pub readonly phase: Phase = :settled,
   pub readonly ran_low: Bool = false,  // Whether there's a shortage that no raise has answered.
   missed: Units = 0,                   // The unmet units in that shortage.
+  pub readonly surplus: Surplus? = none,
 }
   claim @least <= @units <= @most
 
@@ -50,12 +55,26 @@ pub fn Target.wait(edit self, seconds: F64) {
   if edit @phase is :raised(raise) { raise.due_in -= seconds }
 }
 
+// Only time in stock can be a surplus, and only under a target that has taken effect.
+pub fn Target.wait_in_stock(edit self, seconds: Span, on_hand: Units) {
+  @wait(seconds)
+  if @phase is :settled and @surplus is none {
+    @surplus = Surplus { seconds: 0.0, lowest: on_hand }
+  }
+
+  @note_level(on_hand)
+  if edit @surplus is some(surplus) { surplus.seconds += seconds }
+}
+
 pub fn Target.note_withdrawal(edit self, left_on_hand: Units) {
+  @note_level(left_on_hand)
+
   // A quarter of the cushion is left at this point, so most raises come before anyone goes without.
   if @phase is not :raised(_) and left_on_hand <= @cushion / 4 { @ran_low = true }
 }
 
 pub fn Target.note_unmet(edit self, count: Units) {
+  @surplus = none
   var unanswered: Int = count
   if edit @phase is :raised(raise) {
     answered = min(count, raise.spare)
@@ -75,10 +94,32 @@ pub fn Target.note_delivery(edit self, count: Units) {
   }
 }
 
-// `position` is what's on hand or on order.
-pub fn Target.adjust(edit self, forecast: Forecast, on_hand: Units, position: Int) {
-  if @phase is :raised(_) { return }
-  if @ran_low or forecast.is_too_little(max(position, @units)) { @raise(forecast, on_hand) }
+// `position` is what's on hand or on order, and `long` is the seconds that a surplus has to last.
+pub fn Target.adjust(
+  edit self,
+  forecast: Forecast,
+  on_hand: Units,
+  position: Int,
+  is_out_of_stock: Bool,
+  long: F64,
+) {
+  is_low = @ran_low or forecast.is_too_little(max(position, @units))
+  if @phase is :cut and (position <= @units or is_low) { @phase = :settled }
+  if @phase is not :settled { return }
+
+  if is_low {
+    @raise(forecast, on_hand)
+  } else if not is_out_of_stock and @surplus is some(surplus) and surplus.seconds >= long {
+    @cut(forecast, unused: surplus.lowest)
+  }
+}
+
+fn Target.note_level(edit self, level: Units) {
+  if level <= @cushion / 2 {
+    @surplus = none
+  } else if edit @surplus is some(surplus) {
+    surplus.lowest = min(surplus.lowest, level)
+  }
 }
 
 // Makes up for what was missed, and adds half to the cushion. The forecast may call for more.
@@ -92,6 +133,18 @@ fn Target.raise(edit self, forecast: Forecast, on_hand: Units) {
 
   @ran_low = false
   @missed = 0
+  @surplus = none
+}
+
+// Gives up half of what was neither used nor called for by the forecast.
+fn Target.cut(edit self, forecast: Forecast, unused: Units) {
+  excess = min(unused, @units - max(forecast.needed, @least))
+  if excess > 0 {
+    @move_to(@units - excess.ceil_div(2), forecast)
+    @phase = :cut
+  }
+
+  @surplus = none
 }
 
 fn Target.move_to(edit self, level: PositiveUnits, forecast: Forecast) {
