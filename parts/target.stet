@@ -124,11 +124,11 @@ fn Target.note_level(edit self, level: Units) {
 
 // Makes up for what was missed, and adds half to the cushion. The forecast may call for more.
 fn Target.raise(edit self, forecast: Forecast, on_hand: Units) {
-  break_even = @units + @missed
-  raised = min(max(forecast.needed, break_even + max(@cushion / 2, 1)), @most)
+  raised = min(max(forecast.needed, @units + @missed + max(@cushion / 2, 1)), @most)
   if raised > @units {
+    increase = raised - @units
     @move_to(raised, forecast)
-    @await_stock(on_hand, spare: max(raised - break_even, 0), forecast)
+    @await_stock(on_hand, spare: increase, forecast)
   }
 
   @ran_low = false

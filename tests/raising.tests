@@ -103,3 +103,13 @@ test "no shortage takes the target past its limit" {
     expect stock.target() == 200 and stock.on_hand() == 200
   }
 }
+
+test "a shortage that carries on while its raise is on the way is only made up once" {
+  var stock = full_stock()
+  run_down(edit stock, last: 11)
+  refuse_singly(edit stock, 100, on_day(22))
+  order = must_order(edit stock, on_day(22))
+  refuse_singly(edit stock, 100, on_day(31))
+  stock.receive(order.id, order.units, on_day(32))
+  expect stock.reorder(on_day(32)) is none
+}
