@@ -98,7 +98,7 @@ pub fn Stock.report_unmet(edit self, count: Units, now: Moment) {
   @advance(now)
   if count == 0 { return }
   @demand.note_unmet(count)
-  @target.note_unmet(count)
+  @target.note_unmet(count, @on_hand())
   @was_last_request_unmet = true
 }
 
@@ -107,6 +107,7 @@ pub fn Stock.expire(edit self, count: Units, now: Moment) fails Refusal {
   if count > @on_hand() { fail Refusal.not_enough(@on_hand()) }
   @advance(now)
   @ledger.expire(count)
+  @target.note_expiry(count, @on_hand())
 }
 
 // Reports the delivery of all or part of an order. The order is outstanding until it has all come.
@@ -215,7 +216,7 @@ fn Stock.advance(edit self, now: Moment) {
       @target.wait(seconds)
     } else {
       @demand.wait_in_stock(seconds, @horizon())
-      @target.wait_in_stock(seconds, @on_hand())
+      @target.wait_in_stock(seconds)
     }
   }
 

@@ -21,7 +21,7 @@ pub data Raise {
 // A cut has taken effect once the stock has been run down to the new target.
 pub type Phase = settled | raised(Raise) | cut
 
-// A stretch of time in which more than half of the cushion was always on hand.
+// A stretch of time in which every request left more than half of the cushion untouched.
 pub data Surplus { seconds: Amount, lowest: Units }
 
 pub type Target {
@@ -33,6 +33,10 @@ pub type Target {
   pub readonly ran_low: Bool = false,  // Whether there's a shortage that no raise has answered.
   missed: Units = 0,                   // The unmet units in that shortage.
   pub readonly surplus: Surplus? = none,
+
+  // Expired units that haven't been replaced. They're judged as if they were still on hand, since
+  // answering a shortage that expiry caused with more stock would only make more expire.
+  pub readonly spoiled: Units = 0,
 }
   claim @least <= @units <= @most
 
@@ -56,13 +60,10 @@ pub fn Target.wait(edit self, seconds: F64) {
 }
 
 // Only time in stock can be a surplus, and only under a target that has taken effect.
-pub fn Target.wait_in_stock(edit self, seconds: Span, on_hand: Units) {
+pub fn Target.wait_in_stock(edit self, seconds: Span) {
   @wait(seconds)
-  if @phase is :settled and @surplus is none {
-    @surplus = Surplus { seconds: 0.0, lowest: on_hand }
-  }
+  if @phase is :settled and @surplus is none { @surplus = Surplus { seconds: 0.0, lowest: @units } }
 
-  @note_level(on_hand)
   if edit @surplus is some(surplus) { surplus.seconds += seconds }
 }
 
@@ -70,16 +71,18 @@ pub fn Target.note_withdrawal(edit self, left_on_hand: Units) {
   @note_level(left_on_hand)
 
   // A quarter of the cushion is left at this point, so most raises come before anyone goes without.
-  if @phase is not :raised(_) and left_on_hand <= @cushion / 4 { @ran_low = true }
+  if @phase is not :raised(_) and left_on_hand + @spoiled <= @cushion / 4 { @ran_low = true }
 }
 
-pub fn Target.note_unmet(edit self, count: Units) {
-  @surplus = none
-  var unanswered: Int = count
+pub fn Target.note_unmet(edit self, count: Units, on_hand: Units) {
+  excused = min(count, @spoiled)
+  @spoiled -= excused
+  var unanswered: Int = count - excused
+  if unanswered > 0 { @surplus = none } else { @note_level(on_hand) }
   if edit @phase is :raised(raise) {
-    answered = min(count, raise.spare)
+    answered = min(unanswered, raise.spare)
     raise.spare -= answered
-    unanswered = if raise.due_in > 0.0 { count - answered } else { 0 }
+    unanswered = if raise.due_in > 0.0 { unanswered - answered } else { 0 }
   }
 
   // Whenever it comes, a request that's larger than the target shows that to be too small.
@@ -87,7 +90,13 @@ pub fn Target.note_unmet(edit self, count: Units) {
   if @missed > 0 { @ran_low = true }
 }
 
+// Only what takes the stock below its target needs replacing.
+pub fn Target.note_expiry(edit self, count: Units, left_on_hand: Units) {
+  @spoiled = min(@spoiled + count, max(@units - left_on_hand, 0))
+}
+
 pub fn Target.note_delivery(edit self, count: Units) {
+  @spoiled -= min(count, @spoiled)
   if @phase is :raised(raise) {
     left = raise.awaited - count
     @phase = if left > 0 { :raised(Raise { ..raise, awaited: left }) } else { :settled }
@@ -114,7 +123,8 @@ pub fn Target.adjust(
   }
 }
 
-fn Target.note_level(edit self, level: Units) {
+fn Target.note_level(edit self, on_hand: Units) {
+  level = on_hand + @spoiled
   if level <= @cushion / 2 {
     @surplus = none
   } else if edit @surplus is some(surplus) {
