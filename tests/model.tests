@@ -1,0 +1,182 @@
+// Runs any sequence of calls, at any times, beside a plain account that's kept from the spec's
+// words.
+import reorder { OrderId, Settings, Stock, Units }
+import ./helpers { day, on_day }
+
+pub type Call =
+  | withdraw(Units)
+  | withdraw_share(Sixteenths)
+  | report_unmet(Units)
+  | expire(Units)
+  | expire_share(Sixteenths)
+  | receive(Pick, Units)
+  | receive_rest(Pick)
+  | receive_unordered(Units)
+  | cancel(Pick)
+  | reorder
+
+// A share of what's on hand, which makes a call that succeeds at any scale.
+pub type Sixteenths = Int where 0 <= it <= 16
+
+// Counts back from the latest order, which may be closed or may never have existed.
+pub type Pick = Int where 0 <= it <= 3
+
+pub type Step { call: Call, then_reorder: Bool, time: Time }
+pub type Time = days_later(u8) | jump_to(Moment)
+
+pub type Account {
+  settings: Settings,
+  now: Moment = on_day(0),
+  received: Int,
+  used: Int = 0,
+  expired: Int = 0,
+  lacking: List<Int> = [],  // What each order that was ever placed still lacks.
+}
+
+pub fn Account.new(settings: Settings, on_hand: Units) -> Account {
+  Account { settings, received: on_hand }
+}
+
+fn Account.on_hand(self) -> Int { @received - @used - @expired }
+
+pub fn Account.take_step(edit self, edit stock: Stock, step: Step) {
+  @now = match step.time {
+    :days_later(n) => @now + day * n
+    :jump_to(moment) => moment
+  }
+
+  @check_call(edit stock, step.call)
+  if step.then_reorder { @check_call(edit stock, :reorder) }
+}
+
+fn Account.check_call(edit self, edit stock: Stock, call: Call) {
+  was_empty = @on_hand() == 0
+  (target, demand, pending) = (stock.target(), stock.demand_per(day), stock.pending_adjustment())
+  @make(edit stock, call)
+
+  expect stock.on_hand() == @on_hand() and stock.on_order() == @lacking.sum()
+  expect (Int(stock.received()), Int(stock.used())) == (@received, @used)
+  expect stock.expired() == @expired
+  expect stock.orders().map(order => order.remaining) == @lacking.filter(count => count > 0)
+  expect @settings.min_target <= stock.target() <= @settings.max_target
+  expect stock.demand_per(day).is_finite() and stock.delivery_time() >= 0s
+  if was_empty {
+    expect stock.demand_per(day) >= demand and stock.target() >= target
+  }
+
+  if call is not :reorder or pending == :raise { expect stock.target() == target }
+}
+
+fn Account.make(edit self, edit stock: Stock, call: Call) {
+  match call {
+    :withdraw(count) => if count > @on_hand() {
+      expect stock.withdraw(count, @now) fails :not_enough(_)
+    } else {
+      stock.withdraw(count, @now)
+      @used += count
+    }
+    :withdraw_share(share) => @make(edit stock, :withdraw(@share_on_hand(share)))
+    :report_unmet(count) => stock.report_unmet(count, @now)
+    :expire(count) => if count > @on_hand() {
+      expect stock.expire(count, @now) fails :not_enough(_)
+    } else {
+      stock.expire(count, @now)
+      @expired += count
+    }
+    :expire_share(share) => @make(edit stock, :expire(@share_on_hand(share)))
+    :receive(pick, count) => if @lacks(pick) == 0 {
+      expect stock.receive(@id(pick), count, @now) fails :no_such_order(_)
+    } else if @received + count > most {
+      expect stock.receive(@id(pick), count, @now) fails :too_many_received
+    } else {
+      stock.receive(@id(pick), count, @now)
+      @received += count
+      @lacking[@index(pick)] = max(@lacks(pick) - count, 0)
+    }
+    :receive_rest(pick) => @make(edit stock, :receive(pick, min(@lacks(pick), most)))
+    :receive_unordered(count) => if @received + count > most {
+      expect stock.receive_unordered(count, @now) fails :too_many_received
+    } else {
+      stock.receive_unordered(count, @now)
+      @received += count
+    }
+    :cancel(pick) => if @lacks(pick) == 0 {
+      expect stock.cancel(@id(pick)) fails :no_such_order(_)
+    } else {
+      stock.cancel(@id(pick))
+      @lacking[@index(pick)] = 0
+    }
+    :reorder => @reorder(edit stock)
+  }
+}
+
+fn Account.reorder(edit self, edit stock: Stock) {
+  placed = stock.reorder(@now)
+  gap = stock.target() - @on_hand() - @lacking.sum()
+  expect (placed is not none) == (gap > 0)
+  if placed is some(order) {
+    expect order.packs.all(packs => @settings.pack_sizes.has(packs.size))
+    expect order.units == order.packs.sum(packs => packs.size * packs.count)
+    expect order.units >= gap and @settings.pack_sizes.all(size => order.units - size < gap)
+    @lacking.push(order.units)
+    expect order.id == @id(0)
+  }
+
+  expect stock.reorder(@now) is none
+}
+
+const most = 1_000_000_000_000_000_000
+
+fn Account.share_on_hand(self, share: Sixteenths) -> Units {
+  Units(@on_hand().mul_div(share, 16, :half_even) else panic("a share is no more than the whole"))
+}
+
+fn Account.index(self, pick: Pick) -> Int { @lacking.size - 1 - pick }
+fn Account.id(self, pick: Pick) -> OrderId { OrderId(@index(pick) + 1) }
+fn Account.lacks(self, pick: Pick) -> Int { @lacking.get(@index(pick)) else 0 }
+
+fn check_steps(settings: Settings, on_hand: Units, steps: [Step]) {
+  var stock = Stock(settings, on_day(0), on_hand), account = Account(settings, on_hand)
+  for step in steps { account.take_step(edit stock, step) }
+}
+
+test "any calls keep the rules, with any settings" (
+  settings: Settings,
+  on_hand: Units,
+  steps: List<Step>,
+) {
+  check_steps(settings, on_hand, steps)
+}
+
+test "any calls keep the rules, with everyday settings" (on_hand: u8, steps: List<Step>) {
+  check_steps(Settings { delivery_time: day * 5, pack_sizes: [4, 10] }, on_hand, steps)
+}
+
+test "the longest times and the largest counts are handled" {
+  forever = Duration.from_seconds(Int.max_value())
+  settings = Settings {
+    delivery_time: each(1us, forever),
+    review_interval: each(0s, forever),
+    demand: reorder.Rate { units: each(0, most), per: each(1us, forever) },
+    pack_sizes: [each(1, most - 1)],
+  }
+
+  calls: List<Call> = [
+    :reorder,
+    :receive_rest(0),
+    :withdraw_share(16),
+    :report_unmet(most),
+    :cancel(0),
+  ]
+  check_steps(settings, 0, (calls + calls).map(call => Step {
+    call,
+    then_reorder: true,
+    time: :days_later(1),
+  }))
+
+  // An order is placed at the first moment that there is, and arrives at the last.
+  check_steps(settings, 0, [
+    Step { call: :reorder, then_reorder: false, time: :jump_to(on_day(0) - forever) },
+    Step { call: :receive_rest(0), then_reorder: true, time: :jump_to(on_day(0) + forever) },
+  ])
+}
