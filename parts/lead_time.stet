@@ -30,6 +30,6 @@ pub fn LeadTime.note_delivery(edit self, taken: Amount, expected: F64, share: Sh
   @evidence = min(@evidence + share, orders_remembered)
   weight = share / @evidence
   error = seconds - @usual
-  @usual = (1.0 - weight) * @usual + weight * seconds
+  @usual += weight * error
   @variance = (1.0 - weight) * (@variance + weight * error * error)
 }

@@ -180,3 +180,11 @@ test "the longest times and the largest counts are handled" {
     Step { call: :receive_rest(0), then_reorder: true, time: :jump_to(on_day(0) + forever) },
   ])
 }
+
+test "the longest delivery time stays a Duration, whatever share of an order arrives" {
+  forever = Duration.from_seconds(Int.max_value())
+  var stock = Stock(Settings { delivery_time: forever, min_target: 100 }, on_day(0))
+  _ = stock.reorder(on_day(0) - forever)
+  stock.receive(OrderId(1), each(1..100), on_day(0) + forever)
+  expect stock.delivery_time() > forever - 1s
+}
