@@ -61,9 +61,20 @@ pub type Stock {
   clock: Moment,  // The time up to which the stock has been watched.
   was_last_request_unmet: Bool = false,
 }
+  claim @on_hand() == @received() - @used() - @expired()
+
+  // Time out of stock is never taken as low demand.
+  claim every pub method {
+    if (old self).is_out_of_stock() {
+      @demand.per_second >= old @demand.per_second and @target() >= (old self).target()
+    }
+  }
 
 // What's on hand at the start counts as received.
 pub fn Stock.new(settings: Settings, now: Moment, on_hand: Units = 0) -> Stock {
+  claim result.received() == on_hand and result.on_hand() == on_hand and result.on_order() == 0
+  claim result.pack_sizes == settings.pack_sizes
+
   review_seconds = settings.review_interval.float_seconds()
   lead_time = LeadTime(settings.delivery_time.float_seconds())
   horizon = horizon_for(lead_time, review_seconds)
@@ -83,6 +94,15 @@ pub fn Stock.new(settings: Settings, now: Moment, on_hand: Units = 0) -> Stock {
 
 // Takes units out of stock. If there aren't that many it takes none, and fails.
 pub fn Stock.withdraw(edit self, count: Units, now: Moment) fails Refusal {
+  claim fails == (count > (old self).on_hand())
+  claim if fails {
+    identical(self, old self)
+  } else {
+    @has_booked(old self, received: 0, used: count, expired: 0)
+  }
+
+  claim identical(@ledger.orders, old @ledger.orders)
+
   if count > @on_hand() { fail Refusal.not_enough(@on_hand()) }
   @advance(now)
   if count == 0 { return }
@@ -95,6 +115,9 @@ pub fn Stock.withdraw(edit self, count: Units, now: Moment) fails Refusal {
 // Reports units that were asked for and not supplied. Report a request once, however often it's
 // retried.
 pub fn Stock.report_unmet(edit self, count: Units, now: Moment) {
+  claim identical(@ledger, old @ledger)
+  claim if count > 0 { @is_out_of_stock() }
+
   @advance(now)
   if count == 0 { return }
   @demand.note_unmet(count)
@@ -104,6 +127,15 @@ pub fn Stock.report_unmet(edit self, count: Units, now: Moment) {
 
 // Writes off units that expired, or were lost or damaged. They aren't demand.
 pub fn Stock.expire(edit self, count: Units, now: Moment) fails Refusal {
+  claim fails == (count > (old self).on_hand())
+  claim if fails {
+    identical(self, old self)
+  } else {
+    @has_booked(old self, received: 0, used: 0, expired: count)
+  }
+
+  claim identical(@ledger.orders, old @ledger.orders)
+
   if count > @on_hand() { fail Refusal.not_enough(@on_hand()) }
   @advance(now)
   @ledger.expire(count)
@@ -112,6 +144,18 @@ pub fn Stock.expire(edit self, count: Units, now: Moment) fails Refusal {
 
 // Reports the delivery of all or part of an order. The order is outstanding until it has all come.
 pub fn Stock.receive(edit self, id: OrderId, count: Units, now: Moment) fails Refusal {
+  spec lacked = (old self).remaining(id)
+
+  claim fails == (lacked == 0 or (old self).received() + count > max_units)
+  claim if fails {
+    identical(self, old self)
+  } else {
+    @has_booked(old self, received: count, used: 0, expired: 0)
+  }
+
+  claim if succeeds { @remaining(id) == max(lacked - count, 0) }
+  claim @has_same_orders(old self, except: id)
+
   order = @order(id) else fail Refusal.no_such_order(id)
   if not @ledger.has_room_for(count) { fail Refusal.too_many_received }
   @advance(now)
@@ -131,6 +175,15 @@ pub fn Stock.receive(edit self, id: OrderId, count: Units, now: Moment) fails Re
 
 // Reports units that came without an outstanding order, such as a return or a canceled order.
 pub fn Stock.receive_unordered(edit self, count: Units, now: Moment) fails Refusal {
+  claim fails == ((old self).received() + count > max_units)
+  claim if fails {
+    identical(self, old self)
+  } else {
+    @has_booked(old self, received: count, used: 0, expired: 0)
+  }
+
+  claim identical(@ledger.orders, old @ledger.orders)
+
   if not @ledger.has_room_for(count) { fail Refusal.too_many_received }
   @advance(now)
   if count == 0 { return }
@@ -140,11 +193,43 @@ pub fn Stock.receive_unordered(edit self, count: Units, now: Moment) fails Refus
 
 // Gives up on what's left of an order that couldn't be placed or won't come. Until then it counts
 // toward the target, however late it is.
-pub fn Stock.cancel(edit self, id: OrderId) fails Refusal { @ledger.cancel(id) }
+pub fn Stock.cancel(edit self, id: OrderId) fails Refusal {
+  claim fails == ((old self).order(id) is none)
+  claim if fails {
+    identical(self, old self)
+  } else {
+    @has_booked(old self, received: 0, used: 0, expired: 0)
+  }
+
+  claim @order(id) is none and @has_same_orders(old self, except: id)
+
+  @ledger.cancel(id)
+}
 
 // Adjusts the target if that's due, and returns the order to place now, if one is needed. The order
 // is outstanding from this call on, so `cancel` it if you can't place it.
 pub fn Stock.reorder(edit self, now: Moment) -> Order? {
+  spec counted = (old self).on_hand() + (old self).on_order()
+
+  claim (result is not none) == (counted < @target())
+  claim @has_booked(old self, received: 0, used: 0, expired: 0)
+  claim if result is some(order) {
+    (old self).order(order.id) is none
+      and @order(order.id) == order
+      and order.remaining == order.units
+      and @has_same_orders(old self, except: order.id)
+  } else {
+    identical(@ledger, old @ledger)
+  }
+
+  // The order is whole packs, fills the target, and wouldn't fill it with a pack less.
+  claim if result is some(order) {
+    order.units == order.packs.sum(each => each.size * each.count)
+      and (every each in order.packs { @pack_sizes.has(each.size) })
+      and counted + order.units >= @target()
+      and every size in @pack_sizes { counted + order.units - size < @target() }
+  }
+
   @advance(now)
   @target.adjust(@forecast(), @on_hand(), @ledger.position(), @is_out_of_stock(), @long_surplus())
   @ledger.order_up_to(@target(), @pack_sizes, placed_at: now, expected_at: now + @delivery_time())
@@ -223,4 +308,18 @@ fn Stock.advance(edit self, now: Moment) {
   // A report that's a little behind mustn't make time count twice. One that's far behind means that
   // the clock was set back, and waiting for it to catch up would stop all learning.
   if seconds > 0.0 or -seconds > horizons_out_of_order * @horizon() { @clock = now }
+}
+
+// The claims above are written in these terms, which are never compiled.
+
+spec fn Stock.has_booked(self, before: Stock, received: Int, used: Int, expired: Int) -> Bool {
+  @received() == before.received() + received
+    and @used() == before.used() + used
+    and @expired() == before.expired() + expired
+}
+
+spec fn Stock.remaining(self, id: OrderId) -> Int { @order(id)?.remaining else 0 }
+
+spec fn Stock.has_same_orders(self, before: Stock, except: OrderId) -> Bool {
+  every id: OrderId { id == except or @order(id) == before.order(id) }
 }
