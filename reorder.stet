@@ -70,10 +70,37 @@ pub type Stock {
     }
   }
 
+  claim every pub method {
+    @pack_sizes == old @pack_sizes
+      and @target.least == old @target.least
+      and @target.most == old @target.most
+  }
+
+  // Reports never move the target, and only requests can show that stock ran low.
+  claim every pub method except [reorder] {
+    @target() == (old self).target() and (@target.phase is :cut) == (old @target.phase is :cut)
+  }
+  claim every pub method except [withdraw, report_unmet] {
+    if @target.ran_low { old @target.ran_low }
+  }
+
+  // The target stays put until the stock for a raise has arrived.
+  claim every pub method {
+    if (old self).awaited() > 0 {
+      @target() == (old self).target()
+        and @awaited() == max((old self).awaited() - (@received() - (old self).received()), 0)
+    }
+  }
+
+  // A raise never waits for more than `reorder` would order.
+  claim if @target.phase is :raised(raise) { raise.awaited <= @target.units - @ledger.on_hand }
+
 // What's on hand at the start counts as received.
 pub fn Stock.new(settings: Settings, now: Moment, on_hand: Units = 0) -> Stock {
   claim result.received() == on_hand and result.on_hand() == on_hand and result.on_order() == 0
   claim result.pack_sizes == settings.pack_sizes
+  claim result.target.least == settings.min_target and result.target.most == settings.max_target
+  claim not result.target.ran_low and result.awaited() == max(result.target() - on_hand, 0)
 
   review_seconds = settings.review_interval.float_seconds()
   lead_time = LeadTime(settings.delivery_time.float_seconds())
@@ -102,6 +129,8 @@ pub fn Stock.withdraw(edit self, count: Units, now: Moment) fails Refusal {
   }
 
   claim identical(@ledger.orders, old @ledger.orders)
+
+  claim if @target.ran_low and not old @target.ran_low { @on_hand() <= @cushion() / 4 }
 
   if count > @on_hand() { fail Refusal.not_enough(@on_hand()) }
   @advance(now)
@@ -160,8 +189,8 @@ pub fn Stock.receive(edit self, id: OrderId, count: Units, now: Moment) fails Re
   if not @ledger.has_room_for(count) { fail Refusal.too_many_received }
   @advance(now)
   if count == 0 { return }
-  @ledger.receive(id, count)
   @note_delivery(count)
+  @ledger.receive(id, count)
 
   // A delivery that seems to come before its order only shows that the clock was set back.
   if now >= order.placed_at {
@@ -187,8 +216,8 @@ pub fn Stock.receive_unordered(edit self, count: Units, now: Moment) fails Refus
   if not @ledger.has_room_for(count) { fail Refusal.too_many_received }
   @advance(now)
   if count == 0 { return }
-  @ledger.add(count)
   @note_delivery(count)
+  @ledger.add(count)
 }
 
 // Gives up on what's left of an order that couldn't be placed or won't come. Until then it counts
@@ -228,6 +257,22 @@ pub fn Stock.reorder(edit self, now: Moment) -> Order? {
       and (every each in order.packs { @pack_sizes.has(each.size) })
       and counted + order.units >= @target()
       and every size in @pack_sizes { counted + order.units - size < @target() }
+  }
+
+  claim if @target() > (old self).target() {
+    (old @target.ran_low or @forecast().is_too_little(counted))
+      and @awaited() == max(@target() - @on_hand(), 0)
+  }
+
+  claim if @target() < (old self).target() {
+    (old self).pending_adjustment() is none
+      and @pending_adjustment() == :cut
+      and @target() >= @forecast().needed
+  }
+
+  // A cut is pending until the stock has been run down to it, or has run low.
+  claim if (old self).pending_adjustment() == :cut and counted > (old self).target() {
+    @pending_adjustment() == :cut or old @target.ran_low or @forecast().is_too_little(counted)
   }
 
   @advance(now)
@@ -295,7 +340,7 @@ fn Stock.note_delivery(edit self, count: PositiveUnits) {
 // Accounts for the time since the last report. Call it before changing what's on hand.
 fn Stock.advance(edit self, now: Moment) {
   seconds = (now - @clock).float_seconds()
-  if seconds > 0.0 {
+  if now > @clock {
     if @is_out_of_stock() {
       @demand.wait_out_of_stock(seconds)
       @target.wait(seconds)
@@ -307,7 +352,7 @@ fn Stock.advance(edit self, now: Moment) {
 
   // A report that's a little behind mustn't make time count twice. One that's far behind means that
   // the clock was set back, and waiting for it to catch up would stop all learning.
-  if seconds > 0.0 or -seconds > horizons_out_of_order * @horizon() { @clock = now }
+  if now > @clock or -seconds > horizons_out_of_order * @horizon() { @clock = now }
 }
 
 // The claims above are written in these terms, which are never compiled.
@@ -317,6 +362,13 @@ spec fn Stock.has_booked(self, before: Stock, received: Int, used: Int, expired:
     and @used() == before.used() + used
     and @expired() == before.expired() + expired
 }
+
+// The units that have to arrive before a raise has taken effect.
+spec fn Stock.awaited(self) -> Int {
+  if @target.phase is :raised(raise) { raise.awaited } else { 0 }
+}
+
+pub spec fn Stock.max_target(self) -> Int { @target.most }
 
 spec fn Stock.remaining(self, id: OrderId) -> Int { @order(id)?.remaining else 0 }
 

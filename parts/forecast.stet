@@ -13,7 +13,7 @@ pub data Forecast {
   horizon: Span,
   expected: Units,  // The demand in one horizon.
   needed: Units,    // That, and a cushion for chance.
-}
+} where expected <= needed
 
 // How many seconds a target has to last: until the next review, and then until its order arrives.
 pub fn horizon_for(lead_time: LeadTime, review_seconds: Amount) -> Span {

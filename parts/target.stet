@@ -39,6 +39,7 @@ pub type Target {
   pub readonly spoiled: Units = 0,
 }
   claim @least <= @units <= @most
+  claim @phase is :settled or @surplus is none
 
 // Filling the stock for the first time counts as a raise, since it's bound to be low until then.
 pub fn Target.new(
@@ -112,6 +113,8 @@ pub fn Target.adjust(
   is_out_of_stock: Bool,
   long: F64,
 ) {
+  claim if @units < old @units { old @surplus is some(surplus) and surplus.seconds >= long }
+
   is_low = @ran_low or forecast.is_too_little(max(position, @units))
   if @phase is :cut and (position <= @units or is_low) { @phase = :settled }
   if @phase is not :settled { return }
@@ -134,6 +137,7 @@ fn Target.note_level(edit self, on_hand: Units) {
 
 // Makes up for what was missed, and adds half to the cushion. The forecast may call for more.
 fn Target.raise(edit self, forecast: Forecast, on_hand: Units) {
+  @surplus = none
   raised = min(max(forecast.needed, @units + @missed + max(@cushion / 2, 1)), @most)
   if raised > @units {
     increase = raised - @units
@@ -143,18 +147,16 @@ fn Target.raise(edit self, forecast: Forecast, on_hand: Units) {
 
   @ran_low = false
   @missed = 0
-  @surplus = none
 }
 
 // Gives up half of what was neither used nor called for by the forecast.
 fn Target.cut(edit self, forecast: Forecast, unused: Units) {
+  @surplus = none
   excess = min(unused, @units - max(forecast.needed, @least))
   if excess > 0 {
     @move_to(@units - excess.ceil_div(2), forecast)
     @phase = :cut
   }
-
-  @surplus = none
 }
 
 fn Target.move_to(edit self, level: PositiveUnits, forecast: Forecast) {
@@ -165,6 +167,8 @@ fn Target.move_to(edit self, level: PositiveUnits, forecast: Forecast) {
 }
 
 fn Target.await_stock(edit self, on_hand: Units, spare: Units, forecast: Forecast) {
+  proved require @surplus is none
+
   if on_hand < @units {
     @phase = :raised(Raise { awaited: @units - on_hand, spare, due_in: forecast.horizon })
   }
