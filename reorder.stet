@@ -5,6 +5,7 @@
 
 pub module
 
+import json { Json }
 import ./parts/demand { Demand }
 import ./parts/forecast { Forecast, horizon_for }
 import ./parts/lead_time { LeadTime }
@@ -94,6 +95,9 @@ pub type Stock {
 
   // A raise never waits for more than `reorder` would order.
   claim if @target.phase is :raised(raise) { raise.awaited <= @target.units - @ledger.on_hand }
+
+// A stock can be saved, with its orders and all that it has learned.
+pub Stock is Json
 
 // What's on hand at the start counts as received.
 pub fn Stock.new(settings: Settings, now: Moment, on_hand: Units = 0) -> Stock {

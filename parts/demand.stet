@@ -1,4 +1,5 @@
 // Learns how fast a stock is wanted: a moving average of the units requested per second in stock.
+import json { Json }
 import ./units { Amount, PositiveUnits, Span }
 
 // Demand fades from memory over this many horizons or this many requests, whichever takes longer.
@@ -20,6 +21,8 @@ pub type Demand {
   // The units that would usually have been requested since stock ran out, less those reported.
   presumed_unmet: Amount = 0.0,
 }
+
+pub Demand is Json
 
 // The guess counts for as much as one horizon of real demand. A horizon is the time, in seconds,
 // that the target has to last for.

@@ -1,4 +1,5 @@
 // Learns how long a delivery takes, and how much that varies.
+import json { Json }
 import ./units { Amount, Span }
 
 // The averages cover about this many orders.
@@ -17,6 +18,8 @@ pub type LeadTime {
   variance: Amount = 0.0,
   evidence: Span = 1.0,  // How many orders the averages are of. The first guess counts as one.
 }
+
+pub LeadTime is Json
 
 pub fn LeadTime.new(guess: Span) -> LeadTime { LeadTime { usual: guess, guess } }
 

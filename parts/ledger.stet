@@ -1,4 +1,5 @@
 // The books of one stock: what's on hand, and what's on its way.
+import json { Json }
 import ./packs { PackSizes, Packs, cover, smallest, units_in }
 import ./units { PositiveUnits, Units, max_units }
 
@@ -38,6 +39,8 @@ pub type Ledger {
   claim @on_hand == @received - @used - @expired
   claim @on_order == @orders.values().sum(order => order.remaining)
   claim every id, order in @orders { order.id == id and Int(id) <= @last_id }
+
+pub Ledger is Json
 
 pub fn Ledger.new(on_hand: Units) -> Ledger { Ledger { on_hand, received: on_hand } }
 

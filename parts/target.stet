@@ -1,6 +1,7 @@
 // Adjusts the level that a stock is topped up to, one step at a time.
 //
 // Reports only gather evidence. The target itself moves in `adjust`, and nowhere else.
+import json { Json }
 import ./forecast { Forecast }
 import ./units { Amount, PositiveUnits, Span, Units, max_units }
 
@@ -40,6 +41,8 @@ pub type Target {
 }
   claim @least <= @units <= @most
   claim @phase is :settled or @surplus is none
+
+pub Target is Json
 
 // Filling the stock for the first time counts as a raise, since it's bound to be low until then.
 pub fn Target.new(

@@ -1,0 +1,29 @@
+import json
+import reorder { Settings, Stock, Units }
+import ./helpers { must_order, on_day, usual }
+import ./model { Account, Step }
+
+test "a stock that's saved and loaded after every call acts like one that never was" (
+  settings: Settings,
+  on_hand: Units,
+  steps: List<Step>,
+) {
+  var kept = Stock(settings, on_day(0), on_hand), kept_account = Account(settings, on_hand)
+  var loaded = copy kept, loaded_account = copy kept_account
+  for step in steps {
+    kept_account.take_step(edit kept, step)
+    loaded_account.take_step(edit loaded, step)
+    loaded = json.decode<Stock>(json.encode(loaded))
+    expect json.encode(loaded) == json.encode(kept) and loaded.orders() == kept.orders()
+    expect loaded.demand_per(1s) == kept.demand_per(1s)
+  }
+}
+
+test "a saved stock whose books don't add up is refused" {
+  var stock = Stock(usual, on_day(0), on_hand: 21)
+  _ = must_order(edit stock, on_day(0))
+  saved = json.encode(stock)
+  (right, wrong) = each((`"on_hand":21`, `"on_hand":20`), (`"on_order":100`, `"on_order":0`))
+  expect saved.contains(right)
+  expect json.decode<Stock>(saved.replace(right, wrong)) fails json.Error { .. }
+}
