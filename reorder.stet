@@ -97,7 +97,7 @@ pub type Stock {
   claim if @target.phase is :raised(raise) { raise.awaited <= @target.units - @ledger.on_hand }
 
 // A stock can be saved, with its orders and all that it has learned.
-pub Stock is Json
+pub Stock is Json { is_saved = true }
 
 // What's on hand at the start counts as received.
 pub fn Stock.new(settings: Settings, now: Moment, on_hand: Units = 0) -> Stock {
