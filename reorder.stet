@@ -64,7 +64,10 @@ pub type Stock {
 }
   claim @on_hand() == @received() - @used() - @expired()
 
-  // Time out of stock is never taken as low demand.
+  // Time out of stock is never taken as low demand, and only ends with a withdrawal or a delivery.
+  claim every pub method except [withdraw, receive, receive_unordered] {
+    if (old self).is_out_of_stock() { @is_out_of_stock() }
+  }
   claim every pub method {
     if (old self).is_out_of_stock() {
       @demand.per_second >= old @demand.per_second and @target() >= (old self).target()
@@ -80,6 +83,9 @@ pub type Stock {
   // Reports never move the target, and only requests can show that stock ran low.
   claim every pub method except [reorder] {
     @target() == (old self).target() and (@target.phase is :cut) == (old @target.phase is :cut)
+  }
+  claim every pub method except [reorder] {
+    if old @target.ran_low { @target.ran_low }
   }
   claim every pub method except [withdraw, report_unmet] {
     if @target.ran_low { old @target.ran_low }
@@ -135,6 +141,9 @@ pub fn Stock.withdraw(edit self, count: Units, now: Moment) fails Refusal {
   claim identical(@ledger.orders, old @ledger.orders)
 
   claim if @target.ran_low and not old @target.ran_low { @on_hand() <= @cushion() / 4 }
+  claim if succeeds and count > 0 and @on_hand() <= @cushion() / 4 {
+    @target.ran_low or @awaited() > 0 or @target.spoiled > 0
+  }
 
   if count > @on_hand() { fail Refusal.not_enough(@on_hand()) }
   @advance(now)
@@ -149,7 +158,7 @@ pub fn Stock.withdraw(edit self, count: Units, now: Moment) fails Refusal {
 // retried.
 pub fn Stock.report_unmet(edit self, count: Units, now: Moment) {
   claim identical(@ledger, old @ledger)
-  claim if count > 0 { @is_out_of_stock() }
+  claim if count > 0 { @is_out_of_stock() } else { @target.ran_low == old @target.ran_low }
 
   @advance(now)
   if count == 0 { return }
@@ -266,6 +275,11 @@ pub fn Stock.reorder(edit self, now: Moment) -> Order? {
   claim if @target() > (old self).target() {
     (old @target.ran_low or @forecast().is_too_little(counted))
       and @awaited() == max(@target() - @on_hand(), 0)
+      and not @target.ran_low
+  }
+
+  claim if old @target.ran_low and (old self).awaited() == 0 {
+    @target() > (old self).target() or @target() == @max_target()
   }
 
   claim if @target() < (old self).target() {
@@ -325,7 +339,11 @@ pub fn Stock.delivery_time(self) -> Duration {
 
 // A few units that are too few for what's asked are as good as none. So an unmet request counts as
 // being out of stock, until something is withdrawn or received.
-pub fn Stock.is_out_of_stock(self) -> Bool { @on_hand() == 0 or @was_last_request_unmet }
+pub fn Stock.is_out_of_stock(self) -> Bool {
+  claim if @on_hand() == 0 { result }
+
+  @on_hand() == 0 or @was_last_request_unmet
+}
 
 fn Stock.horizon(self) -> Span { horizon_for(@lead_time, @review_seconds) }
 
