@@ -1,7 +1,9 @@
 # Notes
 
 ## Open questions about the spec
-- The spec doesn't say whether an order may mix pack sizes. Here it may.
+- May an order mix pack sizes? Here it may. It has less than one smallest pack to spare, but isn't always the closest fit: 12 units from packs of 6 and 10 come as 16.
+- Should a shortage that expiry caused raise the target? Here it doesn't, since more stock would expire too and the target would grow without end. The cost is that a batch which expires all at once leaves a gap until it's replaced.
+- Is an unmet request lost, or does it wait? Here it's lost. One that's served later counts as demand twice, which errs toward more stock.
 
 ## Rules that must always hold
 1. What I have on hand is what I received, minus what I used and what expired.
@@ -10,3 +12,20 @@
 4. Every order is a whole number of packs, in sizes that I permit.
 5. My target only rises after stock ran low, and only falls after a long surplus.
 6. One adjustment takes effect before the next one is made.
+
+## Other rules
+- A stock is out when nothing is on hand, and also from an unmet request until the next withdrawal or delivery.
+- Unmet requests raise the learned demand only by what they exceed it by.
+- Each report counts as one request, so reporting a day's total at once earns a larger cushion.
+- The opening stock counts as received, and the first filling counts as a pending raise.
+- A raise adds the unmet units and half of the cushion, or more if the forecast calls for it.
+- Units that go unmet while a raise is pending cause another only if they exceed that raise, and came within a horizon of it. A request that's larger than the target always does.
+- A cut takes half of what was neither touched nor called for by the forecast. A stock that nobody uses is therefore cut once, and then waits to be run down.
+- A surplus has to last for at least one horizon, whatever `long_surplus` says.
+- The target is at least 1, since demand can't be seen at an empty shelf.
+- A delivery counts as at most three times as slow as was expected or first guessed, so that one outage isn't learned as normal. A canceled order teaches nothing.
+- A delivery of more than its order lacked is all counted, and closes only that order. A delivery for a closed order is refused.
+- A report that's dated up to 12 horizons before the latest counts as made at that latest time. An earlier one means that the clock was set back, and time runs on from there.
+- A count of zero only reports the time.
+- A stock can receive 10^18 units in its life, and refuses more.
+- Settings are fixed when a stock is made.

@@ -1,2 +1,69 @@
 # reorder
-A Stet package that decides when and how much to replenish a stock. SPEC.md describes it.
+A Stet package that decides when and how much to replenish a stock of anything that takes time to replace, from reserved identifiers to spare parts. You report what happens. It learns demand and delivery time, adjusts its target, and returns orders in whole packs. It reads no clock and places no orders itself.
+
+Add it with `stet add PATH/TO/THIS/FOLDER local/reorder`.
+
+```stet
+import local/reorder { Rate, Settings, Stock }
+
+fn main() {
+  settings = Settings {
+    delivery_time: 48h,                    // A first guess.
+    demand: Rate { units: 10, per: 24h },  // So is this.
+    pack_sizes: [12, 50],
+  }
+
+  var bolts = Stock(settings, Clock.now(), on_hand: 3)
+
+  // Someone wants 5. Give what there is, and report the rest.
+  wanted = 5
+  supplied = min(wanted, bolts.on_hand())
+  bolts.withdraw(supplied, Clock.now())
+  bolts.report_unmet(wanted - supplied, Clock.now())
+
+  if bolts.reorder(Clock.now()) is some(order) {
+    for packs in order.packs { Console.print("order {packs.count} x {packs.size}") }
+
+    // When it arrives. If you can't place it, call `bolts.cancel(order.id)`.
+    bolts.receive(order.id, order.units, Clock.now() + 48h)
+  }
+
+  Console.print("{bolts.on_hand()} on hand")
+}
+```
+This prints `order 3 x 12` and `36 on hand`. demo/main.stet runs a workshop for two years, through a rush and a slower supplier.
+
+| Call | What it does |
+|-|-|
+| `withdraw(count, now)` | Takes units out, or fails if there are too few. |
+| `report_unmet(count, now)` | Reports units that were wanted and not supplied. Report a request once, however often it's retried. |
+| `expire(count, now)` | Writes off units, which don't count as demand. |
+| `reorder(now)` | Adjusts the target if that's due, and returns an order if one is needed. Call it after each report, or once in each `review_interval`. |
+| `receive(id, count, now)` | Takes in all or part of an order. |
+| `receive_unordered(count, now)` | Takes in units that no outstanding order covers. |
+| `cancel(id)` | Gives up on the rest of an order. **A lost order counts toward the target until you cancel it,** so watch the `expected_at` of `orders()`. |
+| `on_hand`, `on_order`, `received`, `used`, `expired`, `order(id)`, `orders`, `is_out_of_stock` | Read the books. |
+| `target`, `cushion`, `pending_adjustment`, `demand_per(period)`, `delivery_time` | Read what it has learned. |
+
+Only `delivery_time` has to be set. reorder.stet describes the other settings: `review_interval`, `long_surplus`, `min_target` and `max_target`. A count is 0 to 10^18, so check one from outside with `Units.of(n)`. A Stock is a plain value, which `json.encode` saves and `json.decode<Stock>` loads.
+
+## How it decides
+The target has to last for a *horizon*: the delivery time and the review interval. It's the demand that's expected in that time, and a cushion. Whenever what's on hand and on order is below the target, `reorder` tops it up.
+- **It's raised after stock runs low.** That's when a request goes unmet, a withdrawal leaves a quarter of the cushion or less, or the learned demand and delivery time say that what's on hand and coming won't last. The raise has taken effect once enough has arrived to fill the new target.
+- **It's cut after a long surplus,** which is 12 horizons in stock without touching the second half of the cushion. The cut has taken effect once the stock has been run down to the new target, or runs low.
+
+NOTES.md has the finer rules.
+
+## What's proved
+- Stock on hand is what was received, minus what was used or expired. Each report books just its own count, fails only for the reasons given, and changes nothing if it fails.
+- An order is returned exactly when what's on hand and on order is below the target, so asking twice never orders twice. An order stays outstanding until it's delivered or canceled.
+- Every order is whole packs of your sizes. It fills the target, and wouldn't with any pack less.
+- No call that finds the stock out lowers the learned demand or the target.
+- Only `reorder` moves the target, and it stays within your limits. It rises only after stock ran low, and then stays put until the stock for that raise has arrived. A withdrawal that leaves the stock low always leads to a raise, unless one is pending, expired units are unreplaced or the target is at its limit. A cut is never made while another adjustment is pending.
+- After a request goes unmet, the next `reorder` has that many units on hand or on order, unless a raise is pending or `max_target` is lower.
+
+## What's only tested
+- The estimates of demand and delivery time, the forecast that "won't last" relies on, the timing of a surplus, and the size of each adjustment.
+- That the result is a good one. Simulated shops check service and stock levels under steady, jumping, rare and lumpy demand, slow and erratic suppliers, outages and expiry.
+- That a saved stock carries on just as it would have. Its books are checked on each load.
+- That no call panics. The arithmetic is checked at run time, and tested with the largest counts and times.
