@@ -55,7 +55,7 @@ The target has to last for a *horizon*: the delivery time and the review interva
 NOTES.md has the finer rules.
 
 ## What's proved
-- Stock on hand is what was received, minus what was used or expired. Each report books just its own count, fails only for the reasons given, and changes nothing if it fails.
+- Stock on hand is what was received, minus what was used or expired. Each report books just its own count. It fails only if too little is on hand, its order isn't outstanding or the total received would pass 10^18, and then it changes nothing.
 - An order is returned exactly when what's on hand and on order is below the target, so asking twice never orders twice. An order stays outstanding until it's delivered or canceled.
 - Every order is whole packs of your sizes. It fills the target, and wouldn't with any pack less.
 - No call that finds the stock out lowers the learned demand or the target.
