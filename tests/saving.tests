@@ -1,6 +1,6 @@
 import json
-import reorder { Settings, Stock, Units }
-import ./helpers { must_order, on_day, usual }
+import reorder { OrderId, Settings, Stock, Units }
+import ./helpers { day, must_order, on_day, usual }
 import ./model { Account, Step }
 
 test "a stock that's saved and loaded after every call acts like one that never was" (
@@ -26,4 +26,19 @@ test "a saved stock whose books don't add up is refused" {
   (right, wrong) = each((`"on_hand":21`, `"on_hand":20`), (`"on_order":100`, `"on_order":0`))
   expect saved.contains(right)
   expect json.decode<Stock>(saved.replace(right, wrong)) fails json.Error { .. }
+}
+
+// A raise is pending in this one, and its order is partly delivered. Never write it afresh.
+const first_release: [u8] = embed "first_release.json"
+
+test "a stock that the first release saved still loads, and carries on" {
+  var stock = json.decode<Stock>(first_release)
+  expect (stock.on_hand(), stock.on_order(), stock.target()) == (100, 370, 465)
+  expect stock.demand_per(day).to_fixed(2) == "11.99" and stock.delivery_time() / 1h == 248
+  expect stock.reorder(on_day(25)) is none and stock.pending_adjustment() == :raise
+  stock.receive(OrderId(1), 370, on_day(26))
+  expect stock.pending_adjustment() is none
+  stock.withdraw(10, on_day(27))
+  order = must_order(edit stock, on_day(27))
+  expect order.id == OrderId(2) and order.units == 10
 }
