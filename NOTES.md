@@ -4,6 +4,7 @@
 - May an order mix pack sizes? Here it may. It has less than one smallest pack to spare, but isn't always the closest fit: 12 units from packs of 6 and 10 come as 16.
 - Should a shortage that expiry caused raise the target? Here it doesn't, since more stock would expire too and the target would grow without end. The cost is that a batch which expires all at once leaves a gap until it's replaced.
 - Is an unmet request lost, or does it wait? Here it's lost. One that's served later counts as demand twice, which errs toward more stock.
+- Is a very old date a late report, or a clock that was set back? Here it's a clock, until a call returns to the present. So one such report does no harm, but the time between several in a row is counted again, even if the stock was really out then. After a date far in the future no call returns to the latest time, so from then on even one very old date has its time counted again.
 
 ## Rules that must always hold
 1. What I have on hand is what I received, minus what I used and what expired.
@@ -25,7 +26,7 @@
 - The target is at least 1, since demand can't be seen at an empty shelf.
 - A delivery counts as at most three times as slow as was expected or first guessed, so that one outage isn't learned as normal. A canceled order teaches nothing.
 - A delivery of more than its order lacked is all counted, and closes only that order. A delivery for a closed order is refused.
-- A report that's dated up to 12 horizons before the latest counts as made at that latest time. An earlier one means that the clock was set back, and time runs on from there.
+- A report that's dated up to 12 horizons before the latest lets no time pass. An earlier one means that the clock was set back, and time runs on from there. Once a call is nearer to the latest time than to the set-back clock, time runs from the latest again.
 - A count of zero only reports the time.
 - A stock can receive 10^18 units in its life, and refuses more.
 - Settings are fixed when a stock is made.

@@ -61,7 +61,11 @@ pub type Stock {
   target: Target,
   clock: Moment,  // The time up to which the stock has been watched.
   was_last_request_unmet: Bool = false,
+
+  // The latest time that was ever given, if `clock` has been set back and is still behind it.
+  set_back_from: Moment? = none,
 }
+  claim if @set_back_from is some(latest) { @clock < latest }
   claim @on_hand() == @received() - @used() - @expired()
 
   // Time out of stock is never taken as low demand, and only ends with a withdrawal or a delivery.
@@ -361,6 +365,13 @@ fn Stock.note_delivery(edit self, count: PositiveUnits) {
 
 // Accounts for the time since the last report. Call it before changing what's on hand.
 fn Stock.advance(edit self, now: Moment) {
+  // A call that's nearer to the latest time than to the clock shows that the reports before it only
+  // had old dates. The time between has been counted, and may have been spent out of stock.
+  if @set_back_from is some(latest) and now - @clock > latest - now {
+    @clock = latest
+    @set_back_from = none
+  }
+
   seconds = (now - @clock).float_seconds()
   if now > @clock {
     if @is_out_of_stock() {
@@ -370,11 +381,14 @@ fn Stock.advance(edit self, now: Moment) {
       @demand.wait_in_stock(seconds, @horizon())
       @target.wait_in_stock(seconds)
     }
-  }
 
-  // A report that's a little behind mustn't make time count twice. One that's far behind means that
-  // the clock was set back, and waiting for it to catch up would stop all learning.
-  if now > @clock or -seconds > horizons_out_of_order * @horizon() { @clock = now }
+    @clock = now
+  } else if now < @clock and -seconds > horizons_out_of_order * @horizon() {
+    // A report that's a little behind mustn't make time count twice. One that's far behind may mean
+    // that the clock was set back, and waiting for it to catch up would stop all learning.
+    if @set_back_from is none { @set_back_from = @clock }
+    @clock = now
+  }
 }
 
 // The claims above are written in these terms, which are never compiled.

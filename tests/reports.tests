@@ -82,18 +82,3 @@ test "a refused report changes nothing, and no time passes" {
   expect stock.receive(OrderId(7), 1, on_day(99)) fails :no_such_order(_)
   expect stock.on_hand() == 5 and stock.demand_per(day) == 10.0
 }
-
-test "a late report doesn't make time count twice" {
-  var in_order = Stock(usual, on_day(0), on_hand: 200)
-  var mixed = Stock(usual, on_day(0), on_hand: 200)
-  for n in [5, 5, 6] { in_order.withdraw(10, on_day(n)) }
-  for n in [5, 2, 6] { mixed.withdraw(10, on_day(n)) }
-  expect mixed.demand_per(day) == in_order.demand_per(day)
-}
-
-test "learning goes on after one date far in the future" {
-  var stock = Stock(usual, on_day(0), on_hand: 10_000)
-  stock.withdraw(10, on_day(100_000))
-  for n in 1..=500 { stock.withdraw(10, on_day(n)) }
-  expect (stock.demand_per(day) - 10.0).abs() < 0.5
-}

@@ -1,0 +1,45 @@
+// Reports whose dates are late, wrong or from a clock that was set back.
+import reorder { Stock }
+import ./helpers { day, full_stock, on_day, usual }
+
+test "a late report doesn't make time count twice" {
+  var in_order = Stock(usual, on_day(0), on_hand: 200)
+  var mixed = Stock(usual, on_day(0), on_hand: 200)
+  for n in [5, 5, 6] { in_order.withdraw(10, on_day(n)) }
+  for n in [5, 2, 6] { mixed.withdraw(10, on_day(n)) }
+  expect mixed.demand_per(day) == in_order.demand_per(day)
+}
+
+test "learning goes on after one date far in the future" {
+  var stock = Stock(usual, on_day(0), on_hand: 10_000)
+  stock.withdraw(10, on_day(100_000))
+  for n in 1..=500 { stock.withdraw(10, on_day(n)) }
+  expect (stock.demand_per(day) - 10.0).abs() < 0.5
+}
+
+test "reports with old dates don't turn a past time out of stock into quiet time" {
+  var stock = full_stock()
+  stock.expire(121, on_day(1))
+  stock.receive_unordered(121, on_day(200))
+  before = stock.demand_per(day)
+  old_days: List<Int> = each([1], [-10_000], [1, -500])
+  for n in old_days { stock.withdraw(0, on_day(n)) }
+  _ = stock.reorder(on_day(each(199, 200)))
+  expect stock.target() == 121 and stock.demand_per(day) == before
+}
+
+test "a report can be twelve delivery times behind before the clock is taken as set back" {
+  (behind, is_set_back) = each((120, false), (121, true))
+  var stock = Stock(usual, on_day(0), on_hand: 200)
+  stock.withdraw(0, on_day(-behind))
+  stock.withdraw(0, on_day(-behind + 5))
+  expect (stock.demand_per(day) < 10.0) == is_set_back
+}
+
+test "learning goes on as a clock that was set back catches up" {
+  var stock = Stock(usual, on_day(300), on_hand: 10_000)
+  for n in 1..=500 {
+    stock.withdraw(10, on_day(n))
+    if n > 200 { expect (stock.demand_per(day) - 10.0).abs() < 0.5 }
+  }
+}
