@@ -1,5 +1,5 @@
 // Laws about several calls, each of which rules out a harm. This file is only here for its proofs.
-import ./reorder { Stock, Units }
+import ./reorder { OrderId, Stock, Units }
 
 // Asking twice never orders twice.
 pub fn asks_twice(edit stock: Stock, now: Moment) -> Bool {
@@ -17,4 +17,22 @@ pub fn provides_for(edit stock: Stock, count: Units, now: Moment, later: Moment)
 
   stock.report_unmet(count, now)
   _ = stock.reorder(later)
+}
+
+// However long a stock was out, the review after its delivery finds no lower demand, and makes no
+// cut unless there was a surplus before. That holds even if a report with an old date comes
+// between.
+pub fn comes_back(edit stock: Stock, id: OrderId?, count: Units, now: Moment, earlier: Moment) {
+  proved require stock.is_out_of_stock(), earlier <= now, stock.latest() <= now
+  claim stock.demand_per_second() >= (old stock).demand_per_second()
+  claim if (old stock).surplus_seconds() == 0.0 { stock.target() >= (old stock).target() }
+
+  if id is some(known) {
+    stock.receive(known, count, now)
+  } else {
+    stock.receive_unordered(count, now)
+  }
+
+  stock.withdraw(0, earlier)
+  _ = stock.reorder(now)
 }

@@ -78,6 +78,14 @@ pub type Stock {
     }
   }
 
+  // Nor is that time stored up for a later call, as a surplus or as evidence about demand.
+  claim every pub method {
+    if (old self).is_out_of_stock() { @surplus_seconds() <= (old self).surplus_seconds() }
+  }
+  claim every pub method except [withdraw, report_unmet] {
+    if (old self).is_out_of_stock() { @demand.has_same_estimate(old @demand) }
+  }
+
   claim every pub method {
     @pack_sizes == old @pack_sizes
       and @target.least == old @target.least
@@ -139,7 +147,7 @@ pub fn Stock.withdraw(edit self, count: Units, now: Moment) fails Refusal {
   claim if fails {
     identical(self, old self)
   } else {
-    @has_booked(old self, received: 0, used: count, expired: 0)
+    @has_booked(old self, received: 0, used: count, expired: 0) and @has_watched(old self, now)
   }
 
   claim identical(@ledger.orders, old @ledger.orders)
@@ -161,7 +169,7 @@ pub fn Stock.withdraw(edit self, count: Units, now: Moment) fails Refusal {
 // Reports units that were asked for and not supplied. Report a request once, however often it's
 // retried.
 pub fn Stock.report_unmet(edit self, count: Units, now: Moment) {
-  claim identical(@ledger, old @ledger)
+  claim identical(@ledger, old @ledger) and @has_watched(old self, now)
   claim if count > 0 { @is_out_of_stock() } else { @target.ran_low == old @target.ran_low }
 
   @advance(now)
@@ -177,7 +185,7 @@ pub fn Stock.expire(edit self, count: Units, now: Moment) fails Refusal {
   claim if fails {
     identical(self, old self)
   } else {
-    @has_booked(old self, received: 0, used: 0, expired: count)
+    @has_booked(old self, received: 0, used: 0, expired: count) and @has_watched(old self, now)
   }
 
   claim identical(@ledger.orders, old @ledger.orders)
@@ -196,7 +204,7 @@ pub fn Stock.receive(edit self, id: OrderId, count: Units, now: Moment) fails Re
   claim if fails {
     identical(self, old self)
   } else {
-    @has_booked(old self, received: count, used: 0, expired: 0)
+    @has_booked(old self, received: count, used: 0, expired: 0) and @has_watched(old self, now)
   }
 
   claim if succeeds { @remaining(id) == max(lacked - count, 0) }
@@ -225,7 +233,7 @@ pub fn Stock.receive_unordered(edit self, count: Units, now: Moment) fails Refus
   claim if fails {
     identical(self, old self)
   } else {
-    @has_booked(old self, received: count, used: 0, expired: 0)
+    @has_booked(old self, received: count, used: 0, expired: 0) and @has_watched(old self, now)
   }
 
   claim identical(@ledger.orders, old @ledger.orders)
@@ -258,7 +266,7 @@ pub fn Stock.reorder(edit self, now: Moment) -> Order? {
   spec counted = (old self).on_hand() + (old self).on_order()
 
   claim (result is not none) == (counted < @target())
-  claim @has_booked(old self, received: 0, used: 0, expired: 0)
+  claim @has_booked(old self, received: 0, used: 0, expired: 0) and @has_watched(old self, now)
   claim if result is some(order) {
     (old self).order(order.id) is none
       and @order(order.id) == order
@@ -398,6 +406,17 @@ spec fn Stock.has_booked(self, before: Stock, received: Int, used: Int, expired:
     and @used() == before.used() + used
     and @expired() == before.expired() + expired
 }
+
+// The time up to `now` is accounted for, so a later call can't count it under other conditions.
+spec fn Stock.has_watched(self, before: Stock, now: Moment) -> Bool {
+  @clock >= now and @latest() == max(before.latest(), now)
+}
+
+// The latest time that any call was given.
+pub spec fn Stock.latest(self) -> Moment { @set_back_from else @clock }
+
+pub spec fn Stock.surplus_seconds(self) -> F64 { @target.surplus_seconds() }
+pub spec fn Stock.demand_per_second(self) -> F64 { @demand.per_second }
 
 // The units that have to arrive before a raise has taken effect.
 spec fn Stock.awaited(self) -> Int {

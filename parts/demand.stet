@@ -43,7 +43,7 @@ pub fn Demand.wait_in_stock(edit self, seconds: Span, horizon: Span) {
 
 // People stop asking at an empty shelf, so demand is presumed to carry on as it was.
 pub fn Demand.wait_out_of_stock(edit self, seconds: Span) {
-  claim @per_second == old @per_second
+  claim @has_same_estimate(old self)
 
   @presumed_unmet += @per_second * seconds
 }
@@ -70,4 +70,9 @@ pub fn Demand.note_unmet(edit self, units: PositiveUnits) {
 
 fn Demand.note_size(edit self, units: PositiveUnits) {
   @largest_request = max(F64(units), @largest_request * (1.0 - 1.0 / requests_remembered))
+}
+
+// Everything that's been learned is as it was, including how fast it will fade.
+pub spec fn Demand.has_same_estimate(self, before: Demand) -> Bool {
+  identical(self, Demand { ..before, presumed_unmet: @presumed_unmet })
 }

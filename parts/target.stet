@@ -176,3 +176,6 @@ fn Target.await_stock(edit self, on_hand: Units, spare: Units, forecast: Forecas
     @phase = :raised(Raise { awaited: @units - on_hand, spare, due_in: forecast.horizon })
   }
 }
+
+// How long the current surplus has lasted.
+pub spec fn Target.surplus_seconds(self) -> F64 { @surplus?.seconds else 0.0 }

@@ -1,0 +1,45 @@
+// What time out of stock does to the calls that come after it.
+import reorder { Settings, Stock }
+import ./helpers { day, full_stock, on_day, usual, withdraw_singly }
+
+test "time out of stock isn't a surplus once the stock is back" {
+  var stock = full_stock()
+  stock.expire(121, on_day(1))
+  stock.receive_unordered(121, on_day(200))
+  expect stock.reorder(on_day(200)) is none and stock.target() == 121
+
+  // Only the first day was spent in stock, so 119 are left.
+  expect stock.reorder(on_day(318)) is none and stock.target() == 121
+  expect stock.reorder(on_day(319)) is none and stock.target() < 121
+}
+
+type WayOut = used_up | expired | refused
+
+// Runs a stock out for some days, fills it, and records what it makes of the next year. Its target
+// starts at the limit, so that no raise is pending, which would stop a surplus by itself.
+fn year_after(way_out: WayOut, days_out: Int, requests: [u8]) -> List<(Int, F64)> {
+  var stock = full_stock(Settings { ..usual, max_target: 121 })
+  match way_out {
+    :used_up => withdraw_singly(edit stock, 121, on_day(50))
+    :expired => stock.expire(121, on_day(50))
+    :refused => stock.report_unmet(122, on_day(50))
+  }
+
+  _ = stock.reorder(on_day(50 + days_out / 2))
+  back = 50 + days_out
+  stock.receive_unordered(1000, on_day(back))
+  var seen = List<(Int, F64)>()
+  for month in 0..12 {
+    now = on_day(back + 30 * month)
+    stock.withdraw(min(Int(requests.get(month) else 0), stock.on_hand()), now)
+    _ = stock.reorder(now)
+    seen.push((stock.target(), stock.demand_per(day)))
+  }
+
+  seen
+}
+
+test "the length of a silent outage makes no difference afterward" (days: u16, requests: List<u8>) {
+  way_out = each(WayOut.all)
+  expect year_after(way_out, days, requests) == year_after(way_out, 0, requests)
+}
