@@ -86,6 +86,21 @@ pub type Stock {
     if (old self).is_out_of_stock() { @demand.has_same_estimate(old @demand) }
   }
 
+  // A stock with units on hand is only out from an unmet request to the next withdrawal or
+  // delivery.
+  claim every pub method except [report_unmet] {
+    if not (old self).is_out_of_stock()
+        or @received() > (old self).received()
+        or @used() > (old self).used() {
+      @is_out_of_stock() == (@on_hand() == 0)
+    }
+  }
+  claim every pub method {
+    if (old self).is_out_of_stock() and not @is_out_of_stock() {
+      @received() > (old self).received() or @used() > (old self).used()
+    }
+  }
+
   claim every pub method {
     @pack_sizes == old @pack_sizes
       and @target.least == old @target.least
@@ -120,6 +135,7 @@ pub Stock is Json { is_saved = true }
 // What's on hand at the start counts as received.
 pub fn Stock.new(settings: Settings, now: Moment, on_hand: Units = 0) -> Stock {
   claim result.received() == on_hand and result.on_hand() == on_hand and result.on_order() == 0
+  claim result.is_out_of_stock() == (on_hand == 0)
   claim result.pack_sizes == settings.pack_sizes
   claim result.target.least == settings.min_target and result.target.most == settings.max_target
   claim not result.target.ran_low and result.awaited() == max(result.target() - on_hand, 0)
@@ -170,7 +186,8 @@ pub fn Stock.withdraw(edit self, count: Units, now: Moment) fails Refusal {
 // retried.
 pub fn Stock.report_unmet(edit self, count: Units, now: Moment) {
   claim identical(@ledger, old @ledger) and @has_watched(old self, now)
-  claim if count > 0 { @is_out_of_stock() } else { @target.ran_low == old @target.ran_low }
+  claim @is_out_of_stock() == (count > 0 or (old self).is_out_of_stock())
+  claim if count == 0 { @target.ran_low == old @target.ran_low }
 
   @advance(now)
   if count == 0 { return }

@@ -1,6 +1,6 @@
 // What time out of stock does to the calls that come after it.
 import reorder { Settings, Stock }
-import ./helpers { day, full_stock, on_day, usual, withdraw_singly }
+import ./helpers { day, full_stock, must_order, on_day, usual, withdraw_singly }
 
 test "time out of stock isn't a surplus once the stock is back" {
   var stock = full_stock()
@@ -11,6 +11,37 @@ test "time out of stock isn't a surplus once the stock is back" {
   // Only the first day was spent in stock, so 119 are left.
   expect stock.reorder(on_day(318)) is none and stock.target() == 121
   expect stock.reorder(on_day(319)) is none and stock.target() < 121
+}
+
+test "a delivery ends being out of stock, so that quiet time counts again" {
+  var stock = Stock(usual, on_day(0), on_hand: 3)
+  order = must_order(edit stock, on_day(0))
+  stock.report_unmet(5, on_day(0))
+  stock.receive(order.id, 0, on_day(10))
+  stock.receive_unordered(0, on_day(10))
+  expect stock.is_out_of_stock()
+
+  if each(true, false) {
+    stock.receive(order.id, 200, on_day(10))
+  } else {
+    stock.receive_unordered(200, on_day(10))
+  }
+
+  expect not stock.is_out_of_stock()
+  _ = stock.reorder(on_day(130))
+  expect stock.demand_per(day) < 1.0 and stock.target() < 121
+}
+
+test "the time before a report counts as the stock was before it" {
+  var emptied = full_stock(), watched = full_stock(), filled = Stock(usual, on_day(0))
+  emptied.expire(121, on_day(50))
+  watched.withdraw(0, on_day(50))
+  expect emptied.demand_per(day) == watched.demand_per(day) < 10.0
+
+  order = must_order(edit filled, on_day(0))
+  filled.receive(order.id, order.units, on_day(50))
+  _ = filled.reorder(on_day(50))
+  expect filled.demand_per(day) == 10.0
 }
 
 type WayOut = used_up | expired | refused
