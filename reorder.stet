@@ -107,6 +107,9 @@ pub type Stock {
       and @target.most == old @target.most
   }
 
+  // Only the delivery of an order teaches anything about the supplier.
+  claim every pub method except [receive] { identical(@lead_time, old @lead_time) }
+
   // Reports never move the target, and only requests can show that stock ran low.
   claim every pub method except [reorder] {
     @target() == (old self).target() and (@target.phase is :cut) == (old @target.phase is :cut)

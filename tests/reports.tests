@@ -36,20 +36,6 @@ test "outstanding orders are listed oldest first" {
   expect stock.orders().map(order => order.units) == [2, 3]
 }
 
-test "delivery time is learned from each order's own age" {
-  var stock = Stock(usual, on_day(0))
-  order = must_order(edit stock, on_day(5))
-  stock.receive(order.id, order.units, on_day(25))
-  expect stock.delivery_time() == day * 15
-}
-
-test "a delivery from before its order is counted, and teaches nothing" {
-  var stock = Stock(usual, on_day(0))
-  order = must_order(edit stock, on_day(5))
-  stock.receive(order.id, order.units, on_day(4))
-  expect stock.on_hand() == 121 and stock.delivery_time() == day * 10
-}
-
 test "quiet time lowers demand in stock, and not out of stock" {
   var full = Stock(usual, on_day(0), on_hand: 200), empty = Stock(usual, on_day(0))
   full.receive_unordered(1, on_day(365))

@@ -1,0 +1,86 @@
+// What a stock learns about its supplier.
+import reorder { Settings, Stock }
+import ./helpers { day, full_stock, must_order, on_day, usual }
+
+fn delivery_days(stock: Stock) -> F64 {
+  stock.delivery_time().float_seconds() / day.float_seconds()
+}
+
+// Has one unit ordered on the given day, and delivered so many days later.
+fn deliver_one(edit stock: Stock, ordered: Int, days: Int) {
+  stock.expire(stock.on_hand() - stock.target() + 1, on_day(ordered))
+  order = must_order(edit stock, on_day(ordered))
+  stock.receive(order.id, 1, on_day(ordered + days))
+}
+
+const fixed = Settings { ..usual, min_target: 121, max_target: 121 }
+
+test "delivery time is learned from each order's own age" {
+  var stock = Stock(usual, on_day(0))
+  order = must_order(edit stock, on_day(5))
+  stock.receive(order.id, order.units, on_day(25))
+  expect stock.delivery_time() == day * 15
+}
+
+test "a delivery from before its order is counted, and teaches nothing" {
+  var stock = Stock(usual, on_day(0))
+  order = must_order(edit stock, on_day(5))
+  stock.receive(order.id, order.units, on_day(4))
+  expect stock.on_hand() == 121 and stock.delivery_time() == day * 10
+}
+
+test "one straggling unit doesn't make a whole order late" {
+  var stock = Stock(usual, on_day(0))
+  order = must_order(edit stock, on_day(0))
+  stock.receive(order.id, 120, on_day(10))
+
+  // Units beyond what the order lacked don't add to its weight.
+  stock.receive(order.id, each(1, 500), on_day(30))
+  expect delivery_days(stock).to_fixed(2) == "10.08"
+}
+
+type Days = Int where 0 <= it <= 40
+
+test "an order counts as the mean wait of its units" (parts: List<(u8, Days)>) {
+  var stock = Stock(usual, on_day(0))
+  id = must_order(edit stock, on_day(0)).id
+
+  // The guess counts as one order of 121 units that took 10 days.
+  var waits = List.filled(121, 10)
+  for (count, days) in parts {
+    order = stock.order(id) else break
+    stock.receive(id, count, on_day(days))
+    waits.grow_by(min(Int(count), order.remaining), min(days, 30))
+    expect (delivery_days(stock) - F64(waits.sum()) / F64(waits.size)).abs() < 1e-9
+  }
+}
+
+test "a delivery at the moment of its order is learned from" {
+  var stock = full_stock(fixed)
+  deliver_one(edit stock, ordered: 0, days: 0)
+  expect stock.delivery_time() == day * 5
+}
+
+test "a delivery counts as at most three times what its own order expected" {
+  var stock = full_stock(fixed)
+  deliver_one(edit stock, ordered: 0, days: 1000)
+  expect stock.delivery_time() == day * 20
+  deliver_one(edit stock, ordered: 1000, days: 1000)
+  expect delivery_days(stock).to_fixed(1) == "33.3"  // The mean of 10, 30 and 60.
+}
+
+test "an order is expected after the learned delivery time" {
+  var stock = full_stock(fixed)
+  deliver_one(edit stock, ordered: 0, days: 20)
+  stock.withdraw(1, on_day(20))
+  expect must_order(edit stock, on_day(20)).expected_at == on_day(35)
+}
+
+test "a canceled order teaches nothing, even if its units come after all" {
+  var stock = Stock(usual, on_day(0))
+  order = must_order(edit stock, on_day(0))
+  stock.cancel(order.id)
+  expect stock.receive(order.id, 121, on_day(25)) fails :no_such_order(_)
+  stock.receive_unordered(121, on_day(25))
+  expect stock.delivery_time() == day * 10
+}
