@@ -230,6 +230,11 @@ pub fn Stock.receive(edit self, id: OrderId, count: Units, now: Moment) fails Re
   claim if succeeds { @remaining(id) == max(lacked - count, 0) }
   claim @has_same_orders(old self, except: id)
 
+  // A partly delivered order keeps its packs and its dates.
+  claim if @order(id) is some(after) and (old self).order(id) is some(before) {
+    after == Order { ..before, remaining: after.remaining }
+  }
+
   order = @order(id) else fail Refusal.no_such_order(id)
   if not @ledger.has_room_for(count) { fail Refusal.too_many_received }
   @advance(now)
@@ -291,6 +296,7 @@ pub fn Stock.reorder(edit self, now: Moment) -> Order? {
     (old self).order(order.id) is none
       and @order(order.id) == order
       and order.remaining == order.units
+      and order.placed_at == now
       and @has_same_orders(old self, except: order.id)
   } else {
     identical(@ledger, old @ledger)
@@ -356,6 +362,10 @@ pub fn Stock.order(self, id: OrderId) -> Order? { try @ledger.orders.get(id) }
 
 // The outstanding orders, oldest first.
 pub fn Stock.orders(self) -> List<Order> {
+  claim every order in result { @order(order.id) == order }
+  claim every _, order in @ledger.orders { result.has(order) }
+  claim result.sum(order => order.remaining) == @on_order()
+
   @ledger.orders.values().sorted_by(order => Int(order.id))
 }
 

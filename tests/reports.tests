@@ -1,4 +1,5 @@
-import reorder { OrderId, Packs, Settings, Stock }
+import json
+import reorder { Order, OrderId, Packs, Refusal, Settings, Stock }
 import ./helpers { day, must_order, on_day, usual }
 
 test "the first order fills the first target, in whole packs" {
@@ -23,6 +24,14 @@ test "an order counts however late it is, until it's canceled" {
   expect stock.reorder(on_day(1000)) is none
   stock.cancel(order.id)
   expect must_order(edit stock, on_day(1000)).units == 121
+}
+
+test "a partly delivered order keeps its packs and dates, and only its rest is on order" {
+  var stock = Stock(Settings { ..usual, pack_sizes: [10, 50] }, on_day(0))
+  order = must_order(edit stock, on_day(0))
+  stock.receive(order.id, 7, on_day(3))
+  expect stock.orders() == [Order { ..order, remaining: 123 }] and stock.on_order() == 123
+  expect stock.reorder(on_day(3)) is none
 }
 
 test "outstanding orders are listed oldest first" {
@@ -67,4 +76,22 @@ test "a refused report changes nothing, and no time passes" {
   expect stock.expire(6, on_day(99)) fails :not_enough(5)
   expect stock.receive(OrderId(7), 1, on_day(99)) fails :no_such_order(_)
   expect stock.on_hand() == 5 and stock.demand_per(day) == 10.0
+}
+
+test "a delivery past the most that a stock can receive is refused, and changes nothing" {
+  var stock = Stock(usual, on_day(0), on_hand: 1)
+  order = must_order(edit stock, on_day(0))
+  before = json.encode(stock)
+  most = 1_000_000_000_000_000_000
+  expect stock.receive(order.id, most, on_day(99)) fails :too_many_received
+  expect stock.receive_unordered(most, on_day(99)) fails :too_many_received
+  expect json.encode(stock) == before
+  stock.receive(order.id, most - 1, on_day(99))
+  expect stock.received() == most
+}
+
+test "a refusal says what was wrong" {
+  expect "{Refusal.not_enough(5)}" == "not enough stock, with 5 on hand"
+  expect "{Refusal.no_such_order(OrderId(7))}" == "order 7 isn't outstanding"
+  expect "{Refusal.too_many_received}".contains("more than 1000000000000000000 units")
 }
