@@ -103,6 +103,8 @@ pub type Stock {
 
   claim every pub method {
     @pack_sizes == old @pack_sizes
+      and identical(@review_seconds, old @review_seconds)
+      and identical(@long_surplus_seconds, old @long_surplus_seconds)
       and @target.least == old @target.least
       and @target.most == old @target.most
   }
@@ -141,6 +143,9 @@ pub fn Stock.new(settings: Settings, now: Moment, on_hand: Units = 0) -> Stock {
   claim result.is_out_of_stock() == (on_hand == 0)
   claim result.pack_sizes == settings.pack_sizes
   claim result.target.least == settings.min_target and result.target.most == settings.max_target
+  claim result.review_seconds == settings.review_interval.float_seconds()
+  claim result.long_surplus_seconds == settings.long_surplus?.float_seconds()
+  claim result.latest() == now and result.surplus_seconds() == 0.0
   claim not result.target.ran_low and result.awaited() == max(result.target() - on_hand, 0)
 
   review_seconds = settings.review_interval.float_seconds()
@@ -176,6 +181,10 @@ pub fn Stock.withdraw(edit self, count: Units, now: Moment) fails Refusal {
     @target.ran_low or @awaited() > 0 or @target.spoiled > 0
   }
 
+  claim if succeeds and count > 0 and @on_hand() + @target.spoiled <= @cushion() / 2 {
+    @surplus_seconds() == 0.0
+  }
+
   if count > @on_hand() { fail Refusal.not_enough(@on_hand()) }
   @advance(now)
   if count == 0 { return }
@@ -191,6 +200,7 @@ pub fn Stock.report_unmet(edit self, count: Units, now: Moment) {
   claim identical(@ledger, old @ledger) and @has_watched(old self, now)
   claim @is_out_of_stock() == (count > 0 or (old self).is_out_of_stock())
   claim if count == 0 { @target.ran_low == old @target.ran_low }
+  claim if count > old @target.spoiled { @surplus_seconds() == 0.0 }
 
   @advance(now)
   if count == 0 { return }
@@ -281,6 +291,7 @@ pub fn Stock.cancel(edit self, id: OrderId) fails Refusal {
   }
 
   claim @order(id) is none and @has_same_orders(old self, except: id)
+  claim identical(self, Stock { ..old self, ledger: @ledger })
 
   @ledger.cancel(id)
 }
@@ -326,9 +337,18 @@ pub fn Stock.reorder(edit self, now: Moment) -> Order? {
       and @target() >= @forecast().needed
   }
 
+  // A cut takes a long surplus, and never more than half of the target.
+  claim if @target() < (old self).target() {
+    @is_long((old self).surplus_by(now)) and @target() >= (old self).target() / 2
+  }
+
   // A cut is pending until the stock has been run down to it, or has run low.
   claim if (old self).pending_adjustment() == :cut and counted > (old self).target() {
     @pending_adjustment() == :cut or old @target.ran_low or @forecast().is_too_little(counted)
+  }
+
+  claim if (old self).pending_adjustment() == :cut and counted <= (old self).target() {
+    @pending_adjustment() != :cut
   }
 
   @advance(now)
@@ -403,6 +423,11 @@ fn Stock.note_delivery(edit self, count: PositiveUnits) {
 
 // Accounts for the time since the last report. Call it before changing what's on hand.
 fn Stock.advance(edit self, now: Moment) {
+  claim @has_watched(old self, now)
+
+  proof time_only_adds(@surplus_seconds(), since: @clock, now)
+  proof time_only_adds(@surplus_seconds(), since: @latest(), now)
+
   // A call that's nearer to the latest time than to the clock shows that the reports before it only
   // had old dates. The time between has been counted, and may have been spent out of stock.
   if @set_back_from is some(latest) and now - @clock > latest - now {
@@ -439,7 +464,26 @@ spec fn Stock.has_booked(self, before: Stock, received: Int, used: Int, expired:
 
 // The time up to `now` is accounted for, so a later call can't count it under other conditions.
 spec fn Stock.has_watched(self, before: Stock, now: Moment) -> Bool {
-  @clock >= now and @latest() == max(before.latest(), now)
+  @clock >= now
+    and @latest() == max(before.latest(), now)
+    and @surplus_seconds() <= before.surplus_by(now)
+}
+
+// The longest that the surplus can have lasted by `now`. It only grows by the time that's spent in
+// stock with no adjustment pending.
+spec fn Stock.surplus_by(self, now: Moment) -> F64 {
+  since = if now >= @latest() { @latest() } else { @clock }
+  if @is_out_of_stock() or @pending_adjustment() is not none or now <= since {
+    @surplus_seconds()
+  } else {
+    @surplus_seconds() + (now - since).float_seconds()
+  }
+}
+
+// This spells out the horizon and the 12 for itself, so that a slip in the code's can't change it.
+spec fn Stock.is_long(self, seconds: F64) -> Bool {
+  horizon = max(@lead_time.usual + @review_seconds, 1e-6)
+  seconds >= horizon and seconds >= (@long_surplus_seconds else { 12.0 * horizon })
 }
 
 // The latest time that any call was given.
@@ -459,4 +503,11 @@ spec fn Stock.remaining(self, id: OrderId) -> Int { @order(id)?.remaining else 0
 
 spec fn Stock.has_same_orders(self, before: Stock, except: OrderId) -> Bool {
   every id: OrderId { id == except or @order(id) == before.order(id) }
+}
+
+proof fn time_only_adds(seconds: F64, since: Moment, now: Moment) {
+  require seconds >= 0.0
+  claim if now > since { seconds <= seconds + (now - since).float_seconds() }
+
+  prove if now > since { (now - since).float_seconds() >= 0.0 }
 }

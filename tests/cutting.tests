@@ -85,3 +85,40 @@ test "a stock that has just run out isn't cut for the surplus before" {
   stock.expire(121, on_day(500))
   expect must_order(edit stock, on_day(500)).units == 121
 }
+
+test "a stock that has just turned a request away isn't cut, even if expiry is to blame" {
+  var stock = full_stock()
+  stock.expire(120, on_day(500))
+  stock.report_unmet(2, on_day(500))
+  expect target_on(edit stock, 500) == 121
+}
+
+test "the surplus is judged as if expired units were still on hand" {
+  // What's expired and not yet asked for has to be more than half of the cushion, which is 10.
+  (unmet, is_cut) = each((0, true), (109, true), (110, false))
+  var stock = full_stock()
+  stock.expire(120, on_day(100))
+  stock.withdraw(1, on_day(100))
+  refuse_singly(edit stock, unmet, on_day(100))
+  stock.receive_unordered(121, on_day(100))
+  expect (target_on(edit stock, 120) < 121) == is_cut
+}
+
+test "the review interval lengthens a long surplus" {
+  var stock = full_stock(Settings { ..usual, review_interval: day * 30 })
+  expect target_on(edit stock, 479) == 441
+  expect target_on(edit stock, 480) < 441
+}
+
+test "a cut also waits for what's on order to be used" {
+  var stock = full_stock()
+  stock.expire(71, on_day(0))
+  _ = must_order(edit stock, on_day(0))
+  expect (target_on(edit stock, 120), stock.on_hand(), stock.on_order()) == (63, 50, 71)
+  expect stock.reorder(on_day(121)) is none and stock.pending_adjustment() == :cut
+}
+
+test "a surplus with nothing to cut leaves no cut pending" {
+  var stock = full_stock(Settings { ..usual, min_target: 121 })
+  expect target_on(edit stock, 500) == 121 and stock.pending_adjustment() is none
+}
