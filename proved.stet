@@ -36,3 +36,15 @@ pub fn comes_back(edit stock: Stock, id: OrderId?, count: Units, now: Moment, ea
   stock.withdraw(0, earlier)
   _ = stock.reorder(now)
 }
+
+// One shortage earns one raise, however often the stock is reviewed before that raise arrives.
+pub fn raises_once(edit stock: Stock, count: Units, now: Moment, later: Moment) -> Bool {
+  claim result
+
+  before = stock.target()
+  _ = stock.reorder(now)
+  raised = stock.target()
+  if raised <= before or raised <= stock.on_hand() { return true }
+  stock.report_unmet(count, later)
+  stock.reorder(later) is none and stock.target() == raised
+}

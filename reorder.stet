@@ -131,6 +131,16 @@ pub type Stock {
     }
   }
 
+  // Nothing but a raise makes it wait.
+  claim every pub method {
+    if @awaited() > (old self).awaited() { @target() > (old self).target() }
+  }
+
+  // Expiry only excuses a shortage until as many units have been delivered.
+  claim every pub method except [expire] {
+    @target.spoiled <= max(old @target.spoiled - (@received() - (old self).received()), 0)
+  }
+
   // A raise never waits for more than `reorder` would order.
   claim if @target.phase is :raised(raise) { raise.awaited <= @target.units - @ledger.on_hand }
 
@@ -145,7 +155,7 @@ pub fn Stock.new(settings: Settings, now: Moment, on_hand: Units = 0) -> Stock {
   claim result.target.least == settings.min_target and result.target.most == settings.max_target
   claim result.review_seconds == settings.review_interval.float_seconds()
   claim result.long_surplus_seconds == settings.long_surplus?.float_seconds()
-  claim result.latest() == now and result.surplus_seconds() == 0.0
+  claim result.latest() == now and result.surplus_seconds() == 0.0 and result.target.spoiled == 0
   claim not result.target.ran_low and result.awaited() == max(result.target() - on_hand, 0)
 
   review_seconds = settings.review_interval.float_seconds()
@@ -200,7 +210,9 @@ pub fn Stock.report_unmet(edit self, count: Units, now: Moment) {
   claim identical(@ledger, old @ledger) and @has_watched(old self, now)
   claim @is_out_of_stock() == (count > 0 or (old self).is_out_of_stock())
   claim if count == 0 { @target.ran_low == old @target.ran_low }
-  claim if count > old @target.spoiled { @surplus_seconds() == 0.0 }
+  claim if count > old @target.spoiled {
+    @surplus_seconds() == 0.0 and (@target.ran_low or @awaited() > 0)
+  }
 
   @advance(now)
   if count == 0 { return }
@@ -219,6 +231,7 @@ pub fn Stock.expire(edit self, count: Units, now: Moment) fails Refusal {
   }
 
   claim identical(@ledger.orders, old @ledger.orders)
+  claim @target.spoiled <= old @target.spoiled + count
 
   if count > @on_hand() { fail Refusal.not_enough(@on_hand()) }
   @advance(now)
@@ -300,6 +313,7 @@ pub fn Stock.cancel(edit self, id: OrderId) fails Refusal {
 // is outstanding from this call on, so `cancel` it if you can't place it.
 pub fn Stock.reorder(edit self, now: Moment) -> Order? {
   spec counted = (old self).on_hand() + (old self).on_order()
+  spec once_topped_up = max(counted, (old self).target())
 
   claim (result is not none) == (counted < @target())
   claim @has_booked(old self, received: 0, used: 0, expired: 0) and @has_watched(old self, now)
@@ -322,13 +336,14 @@ pub fn Stock.reorder(edit self, now: Moment) -> Order? {
   }
 
   claim if @target() > (old self).target() {
-    (old @target.ran_low or @forecast().is_too_little(counted))
+    (old @target.ran_low or @forecast().is_too_little(once_topped_up))
+      and @target() >= min(@forecast().needed, @max_target())
       and @awaited() == max(@target() - @on_hand(), 0)
       and not @target.ran_low
   }
 
-  claim if old @target.ran_low and (old self).awaited() == 0 {
-    @target() > (old self).target() or @target() == @max_target()
+  claim if old @target.ran_low or @forecast().is_too_little(once_topped_up) {
+    (old self).awaited() > 0 or @target() > (old self).target() or @target() == @max_target()
   }
 
   claim if @target() < (old self).target() {
@@ -370,6 +385,8 @@ pub fn Stock.cushion(self) -> Units { @target.cushion }
 
 // The adjustment that has yet to take effect, if any. No other is made until it has.
 pub fn Stock.pending_adjustment(self) -> Adjustment? {
+  claim (result == :raise) == (@awaited() > 0) and (result == :cut) == (@target.phase is :cut)
+
   match @target.phase {
     :settled => none
     :raised(_) => :raise

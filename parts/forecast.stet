@@ -38,6 +38,9 @@ pub fn Forecast.new(demand: Demand, lead_time: LeadTime, horizon: Span) -> Forec
 
 // Whether this many units would last the horizon with less than half of the needed cushion left.
 pub fn Forecast.is_too_little(self, count: Int) -> Bool {
+  // Too few for the expected demand are always too little, and all that's needed never is.
+  claim if result { count < @needed } else { count >= @expected }
+
   count < @expected + (@needed - @expected) / 2
 }
 

@@ -27,3 +27,13 @@ test "erratic deliveries call for a larger cushion" {
 test "a need that's too large to count is the largest that can be" {
   expect Forecast(Demand(1e30, 1.0), LeadTime(1.0), 1.0).needed == max_units
 }
+
+test "too little is less than the expected demand and half of the cushion" {
+  forecast = Forecast { horizon: 1.0, expected: 100, needed: 130 }
+  expect forecast.is_too_little(114) and not forecast.is_too_little(115)
+}
+
+test "expected demand is rounded to the nearest unit" {
+  (per_second, expected) = each((2.4, 2), (2.6, 3))
+  expect Forecast(Demand(per_second, 1.0), LeadTime(1.0), 1.0).expected == expected
+}

@@ -113,3 +113,55 @@ test "a shortage that carries on while its raise is on the way is only made up o
   stock.receive(order.id, order.units, on_day(32))
   expect stock.reorder(on_day(32)) is none
 }
+
+test "what's on order doesn't hide that the shelf ran low" {
+  var stock = full_stock()
+  for n in 1..=12 {
+    withdraw_singly(edit stock, 10, on_day(n))
+    _ = must_order(edit stock, on_day(n))
+    expect stock.target() == if n < 12 { 121 } else { 131 }
+  }
+}
+
+test "a raise adds to the cushion all that isn't expected demand" {
+  var stock = full_stock()
+  run_down(edit stock, last: 11)
+  refuse_singly(edit stock, 30, on_day(15))
+  _ = stock.reorder(on_day(15))
+  expect F64(stock.target() - stock.cushion()) == stock.demand_per(day * 10).round()
+}
+
+test "a shortage at the limit leaves no raise pending" {
+  var stock = full_stock(Settings { ..usual, max_target: 121 })
+  run_down(edit stock, last: 11)
+  expect must_order(edit stock, on_day(13)).units == 121 and stock.pending_adjustment() is none
+}
+
+test "a target that's too small isn't raised while plenty is on hand or on order" {
+  var stock = Stock(Settings { ..usual, pack_sizes: [1000] }, on_day(0), on_hand: 121)
+  stock.withdraw(1, on_day(0))
+  order = must_order(edit stock, on_day(0))
+  if each(true, false) { stock.receive(order.id, order.units, on_day(0)) }
+  stock.withdraw(100, on_day(0))
+  expect stock.reorder(on_day(0)) is none and stock.target() == 121
+}
+
+test "the first filling only answers as many unmet units as the opening stock lacked" {
+  (unmet, is_raised) = each((21, false), (22, true))
+  var stock = Stock(usual, on_day(0), on_hand: 100)
+  order = must_order(edit stock, on_day(0))
+  refuse_singly(edit stock, unmet, on_day(5))
+  stock.receive(order.id, order.units, on_day(10))
+  _ = stock.reorder(on_day(10))
+  expect (stock.target() > 121) == is_raised
+}
+
+test "a raise is overdue one horizon after it was made" {
+  (early_by, is_raised) = each((1s, true), (0s, false))
+  var (stock, order) = just_raised()
+  stock.report_unmet(1, on_day(12))
+  refuse_singly(edit stock, 10, on_day(22) - early_by)
+  stock.receive(order.id, order.units, on_day(22))
+  _ = stock.reorder(on_day(22))
+  expect (stock.target() > 131) == is_raised
+}
