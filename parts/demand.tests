@@ -73,3 +73,24 @@ test "one huge request is forgotten as others come" {
   demand.withdraw_steadily(1, gap: 1.0, times: 120)
   expect demand.largest_request == 1.0
 }
+
+test "a large request counts whether or not it's met, and fades by a sixteenth with each later one" {
+  var demand = Demand(1.0, horizon)
+  if each(true, false) { demand.note_withdrawal(160) } else { demand.note_unmet(160) }
+  demand.wait_out_of_stock(1e6)
+  demand.wait_in_stock(1e6, horizon)
+  expect demand.largest_request == 160.0
+  demand.note_withdrawal(1)
+  expect demand.largest_request == 150.0
+}
+
+test "a seldom needed part is remembered as long when the time between is reported often" {
+  var once = Demand(0.0, horizon), often = Demand(0.0, horizon)
+  for _ in 0..80 {
+    once.withdraw_steadily(5, gap: 1000.0, times: 1)
+    for _ in 0..99 { often.wait_in_stock(10.0, horizon) }
+    often.withdraw_steadily(5, gap: 10.0, times: 1)
+  }
+
+  expect (once.per_second - often.per_second).abs() < 1e-9
+}

@@ -44,3 +44,10 @@ test "a supplier who was instant can be learned to be slow" {
   for _ in 0..50 { lead_time.deliver(200.0) }
   expect lead_time.usual > 195.0
 }
+
+test "once it has settled, an order moves the estimate an eighth of the way" {
+  var lead_time = LeadTime(10.0)
+  for _ in 0..100 { lead_time.deliver(10.0) }
+  lead_time.deliver(18.0)
+  expect lead_time.usual == 11.0
+}
