@@ -1,7 +1,7 @@
 // Runs any sequence of calls, at any times, beside a plain account that's kept from the spec's
 // words.
 import reorder { OrderId, Settings, Stock, Units }
-import ./helpers { day, on_day }
+import ./helpers { day, on_day, usual }
 
 pub type Call =
   | withdraw(Units)
@@ -30,7 +30,9 @@ pub type Account {
   received: Int,
   used: Int = 0,
   expired: Int = 0,
-  lacking: List<Int> = [],  // What each order that was ever placed still lacks.
+  lacking: List<Int> = [],        // What each order that was ever placed still lacks.
+  was_turned_away: Bool = false,  // Whether a request went unmet since units last came or went.
+  time_in_stock: Duration = 0s,   // Since the target last moved.
 }
 
 pub fn Account.new(settings: Settings, on_hand: Units) -> Account {
@@ -39,20 +41,26 @@ pub fn Account.new(settings: Settings, on_hand: Units) -> Account {
 
 fn Account.on_hand(self) -> Int { @received - @used - @expired }
 
+fn Account.is_out(self) -> Bool { @on_hand() == 0 or @was_turned_away }
+
 pub fn Account.take_step(edit self, edit stock: Stock, step: Step) {
+  before = @now
   @now = match step.time {
     :days_later(n) => @now + day * n
     :jump_to(moment) => moment
   }
 
+  if not @is_out() and @now > before { @time_in_stock += @now - before }
   @check_call(edit stock, step.call)
   if step.then_reorder { @check_call(edit stock, :reorder) }
 }
 
 fn Account.check_call(edit self, edit stock: Stock, call: Call) {
-  was_empty = @on_hand() == 0
+  (was_out, moved) = (@is_out(), @received + @used)
   (target, demand, pending) = (stock.target(), stock.demand_per(day), stock.pending_adjustment())
   @make(edit stock, call)
+  if call is :report_unmet(count) and count > 0 { @was_turned_away = true }
+  if @received + @used > moved { @was_turned_away = false }
 
   expect stock.on_hand() == @on_hand() and stock.on_order() == @lacking.sum()
   expect (Int(stock.received()), Int(stock.used())) == (@received, @used)
@@ -60,11 +68,24 @@ fn Account.check_call(edit self, edit stock: Stock, call: Call) {
   expect stock.orders().map(order => order.remaining) == @lacking.filter(count => count > 0)
   expect @settings.min_target <= stock.target() <= @settings.max_target
   expect stock.demand_per(day).is_finite() and stock.delivery_time() >= 0s
-  if was_empty {
+  expect stock.is_out_of_stock() == @is_out()
+  if was_out {
     expect stock.demand_per(day) >= demand and stock.target() >= target
   }
 
   if call is not :reorder or pending == :raise { expect stock.target() == target }
+
+  // The stock adds up its time in floats, which can round by that millisecond.
+  if stock.target() < target {
+    expect pending is none and @time_in_stock >= @long_surplus(stock) - 1ms
+  }
+
+  if stock.target() != target { @time_in_stock = 0s }
+}
+
+fn Account.long_surplus(self, stock: Stock) -> Duration {
+  horizon = stock.delivery_time() + @settings.review_interval
+  max(@settings.long_surplus else { horizon * 12 }, horizon)
 }
 
 fn Account.make(edit self, edit stock: Stock, call: Call) {
@@ -150,6 +171,24 @@ test "any calls keep the rules, with any settings" (
 
 test "any calls keep the rules, with everyday settings" (on_hand: u8, steps: List<Step>) {
   check_steps(Settings { delivery_time: day * 5, pack_sizes: [4, 10] }, on_hand, steps)
+}
+
+// Counts that are near the target let a run go through cuts and raises in turn.
+type SmallCall = withdraw(u8) | report_unmet(u8) | expire(u8) | fill(Pick) | cancel(Pick) | wait
+
+test "any calls keep the rules, with everyday counts" (calls: List<(SmallCall, u8)>) {
+  check_steps(usual, 121, calls.map(((call, days)) => Step {
+    call: match call {
+      :withdraw(count) => :withdraw(count)
+      :report_unmet(count) => :report_unmet(count)
+      :expire(count) => :expire(count)
+      :fill(pick) => :receive_rest(pick)
+      :cancel(pick) => :cancel(pick)
+      :wait => :withdraw(0)
+    },
+    then_reorder: true,
+    time: :days_later(days),
+  }))
 }
 
 test "the longest times and the largest counts are handled" {
