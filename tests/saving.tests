@@ -23,7 +23,14 @@ test "a saved stock whose books don't add up is refused" {
   var stock = Stock(usual, on_day(0), on_hand: 21)
   _ = must_order(edit stock, on_day(0))
   saved = json.encode(stock)
-  (right, wrong) = each((`"on_hand":21`, `"on_hand":20`), (`"on_order":100`, `"on_order":0`))
+  (right, wrong) = each(
+    (`"on_hand":21`, `"on_hand":20`),
+    (`"on_order":100`, `"on_order":0`),
+    (`"last_id":1`, `"last_id":0`),
+    (`"least":1,`, `"least":122,`),
+    (`"awaited":100`, `"awaited":101`),
+    (`"pack_sizes":[1]`, `"pack_sizes":[]`),
+  )
   expect saved.contains(right)
   expect json.decode<Stock>(saved.replace(right, wrong)) fails json.Error { .. }
 }

@@ -1,0 +1,26 @@
+// Has a million orders outstanding, saves them, and receives them all. A call whose time grew with
+// the number of orders would run past the script's time limit.
+import json
+import reorder { Settings, Stock }
+
+const count = 1_000_000
+
+fn main() -> u8 {
+  var now = Moment.epoch()
+  settings = Settings { delivery_time: 1000h, min_target: count, max_target: count }
+  var stock = Stock(settings, now, on_hand: count)
+  for _ in 0..count {
+    now += 1s
+    stock.withdraw(1, now)
+    _ = stock.reorder(now)
+  }
+
+  stock = json.decode<Stock>(json.encode(stock))
+  orders = stock.orders()
+  for order in orders { stock.receive(order.id, order.units, order.placed_at + 500h) }
+
+  found = (orders.size, Int(stock.on_hand()), stock.on_order(), stock.delivery_time())
+  if found == (count, count, 0, 500h) { return 0 }
+  Log.line("the orders, the units on hand and on order, and the delivery time are {found}")
+  1
+}
