@@ -122,3 +122,12 @@ test "a surplus with nothing to cut leaves no cut pending" {
   var stock = full_stock(Settings { ..usual, min_target: 121 })
   expect target_on(edit stock, 500) == 121 and stock.pending_adjustment() is none
 }
+
+test "a request that only expiry kept from being met doesn't end a surplus" {
+  var stock = full_stock()
+  stock.expire(25, on_day(100))
+  withdraw_singly(edit stock, 76, on_day(100))
+  stock.report_unmet(25, on_day(100))
+  stock.receive_unordered(101, on_day(100))
+  expect target_on(edit stock, 120) < 121
+}
