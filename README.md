@@ -55,15 +55,31 @@ The target has to last for a *horizon*: the delivery time and the review interva
 NOTES.md has the finer rules.
 
 ## What's proved
+These hold for every call that returns, on any stock.
 - Stock on hand is what was received, minus what was used or expired. Each report books just its own count. It fails only if too little is on hand, its order isn't outstanding or the total received would pass 10^18, and then it changes nothing.
-- An order is returned exactly when what's on hand and on order is below the target, so asking twice never orders twice. An order stays outstanding until it's delivered or canceled.
-- Every order is whole packs of your sizes. It fills the target, and wouldn't with any pack less.
-- No call that finds the stock out lowers the learned demand or the target.
-- Only `reorder` moves the target, and it stays within your limits. It rises only after stock ran low, and then stays put until the stock for that raise has arrived. A withdrawal that leaves the stock low always leads to a raise, unless one is pending, expired units are unreplaced or the target is at its limit. A cut is never made while another adjustment is pending.
+- An order is returned exactly when what's on hand and on order is below the target, so asking twice never orders twice. An order stays outstanding until it's delivered or canceled. `orders()` lists every such order, and what they lack adds up to `on_order()`.
+- Every order is whole packs of your sizes. It fills the target, and wouldn't with any pack less. A partial delivery doesn't change its packs or its dates.
+- A stock is out exactly when nothing is on hand, or a request has gone unmet since units were last withdrawn or received.
+- No call that finds the stock out lowers the learned demand or the target, or adds to a surplus. Nor does it leave that time for the next call: a `reorder` at the moment of a delivery finds no lower demand, and makes no cut unless a surplus began before the stock ran out. That holds even if one report with an old date comes between.
+- Only `reorder` moves the target, and it stays within your limits.
+- The target rises only after stock ran low, and then stays put until the stock for that raise has arrived. A low withdrawal, an unmet request or a forecast that the stock won't last always leads to a raise, unless one is pending, expired units are unreplaced or the target is at its limit.
+- The target falls only after a long surplus, by half at most, and never while another adjustment is pending. A surplus only grows by time in stock. It ends with an unmet request, or a withdrawal that reaches the second half of the cushion, unless unreplaced expired units would have covered it.
 - After a request goes unmet, the next `reorder` has that many units on hand or on order, unless a raise is pending or `max_target` is lower.
+- Only `receive` changes the learned delivery time.
+
+Where the proofs stop:
+- "Low" and "long" are measured by the cushion, the forecast and the learned delivery time, whose values are only tested.
+- Time is what your dates say. Dates that are more than 12 horizons old can make it count twice, even if the stock was really out then. The top of NOTES.md says when.
 
 ## What's only tested
-- The estimates of demand and delivery time, the forecast that "won't last" relies on, the timing of a surplus, and the size of each adjustment.
+- The estimates of demand and delivery time, including the weight of a partial delivery, and that expired units aren't demand.
+- The forecast, the cushion, and the exact size of each adjustment.
+- That a long surplus does lead to a cut, and which of the requests that go unmet while a raise is pending earn another.
+- That the length of an outage in which nobody asks makes no difference to the year after it, and that learning goes on after the clock is set back.
 - That the result is a good one. Simulated shops check service and stock levels under steady, jumping, rare and lumpy demand, slow and erratic suppliers, outages and expiry.
-- That a saved stock carries on just as it would have. Its books are checked on each load.
-- That no call panics. The arithmetic is checked at run time, and tested with the largest counts and times.
+- That a saved stock carries on just as it would have, and that one from the first release still loads.
+- That no call panics. It's tested with the largest counts and times, and a million outstanding orders.
+
+## What's checked at run time
+- The arithmetic, which panics if it overflows or an estimate goes out of range.
+- A stock's books, limits and pending raise, each time that it's loaded. Its estimates are mostly taken on trust, so a save that was edited by hand can make a later call panic.
