@@ -60,7 +60,7 @@ These hold for every call that returns, on any stock.
 - An order is returned exactly when what's on hand and on order is below the target, so asking twice never orders twice. An order stays outstanding until it's delivered or canceled. `orders()` lists every such order, and what they lack adds up to `on_order()`.
 - Every order is whole packs of your sizes. It fills the target, and wouldn't with any pack less. A partial delivery doesn't change its packs or its dates.
 - A stock is out exactly when nothing is on hand, or a request has gone unmet since units were last withdrawn or received.
-- No call that finds the stock out lowers the learned demand or the target, or adds to a surplus. Nor does it leave that time for the next call: a `reorder` at the moment of a delivery finds no lower demand, and makes no cut unless a surplus began before the stock ran out. That holds even if one report with an old date comes between.
+- No call that finds the stock out lowers the learned demand or the target, or adds to a surplus. Nor does it leave that time for the next call: if a delivery is the latest report, a `reorder` at that moment finds no lower demand, and makes no cut unless a surplus began before the stock ran out. That holds even if one report with an old date comes between.
 - Only `reorder` moves the target, and it stays within your limits.
 - The target rises only after stock ran low, and then stays put until the stock for that raise has arrived. A low withdrawal, an unmet request or a forecast that the stock won't last always leads to a raise, unless one is pending, expired units are unreplaced or the target is at its limit.
 - The target falls only after a long surplus, by half at most, and never while another adjustment is pending. A surplus only grows by time in stock. It ends with an unmet request, or a withdrawal that reaches the second half of the cushion, unless unreplaced expired units would have covered it.

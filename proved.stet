@@ -19,21 +19,28 @@ pub fn provides_for(edit stock: Stock, count: Units, now: Moment, later: Moment)
   _ = stock.reorder(later)
 }
 
+pub type Report = withdraw(Units) | report_unmet(Units) | expire(Units) | deliver(OrderId?, Units)
+
+fn make(edit stock: Stock, report: Report, now: Moment) {
+  match report {
+    :withdraw(count) => stock.withdraw(count, now)
+    :report_unmet(count) => stock.report_unmet(count, now)
+    :expire(count) => stock.expire(count, now)
+    :deliver(some(id), count) => stock.receive(id, count, now)
+    :deliver(none, count) => stock.receive_unordered(count, now)
+  }
+}
+
 // However long a stock was out, the review after its delivery finds no lower demand, and makes no
 // cut unless there was a surplus before. That holds even if a report with an old date comes
 // between.
-pub fn comes_back(edit stock: Stock, id: OrderId?, count: Units, now: Moment, earlier: Moment) {
+pub fn comes_back(edit stock: Stock, first: Report, now: Moment, late: Report, earlier: Moment) {
   proved require stock.is_out_of_stock(), earlier <= now, stock.latest() <= now
   claim stock.demand_per_second() >= (old stock).demand_per_second()
   claim if (old stock).surplus_seconds() == 0.0 { stock.target() >= (old stock).target() }
 
-  if id is some(known) {
-    stock.receive(known, count, now)
-  } else {
-    stock.receive_unordered(count, now)
-  }
-
-  stock.withdraw(0, earlier)
+  make(edit stock, first, now)
+  make(edit stock, late, earlier)
   _ = stock.reorder(now)
 }
 
