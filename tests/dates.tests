@@ -1,6 +1,6 @@
 // Reports whose dates are late, wrong or from a clock that was set back.
 import reorder { Stock }
-import ./helpers { day, full_stock, on_day, usual }
+import ./helpers { day, full_stock, on_day, usual, withdraw_singly }
 
 test "a late report doesn't make time count twice" {
   var in_order = Stock(usual, on_day(0), on_hand: 200)
@@ -26,6 +26,30 @@ test "reports with old dates don't turn a past time out of stock into quiet time
   for n in old_days { stock.withdraw(0, on_day(n)) }
   _ = stock.reorder(on_day(each(199, 200)))
   expect stock.target() == 121 and stock.demand_per(day) == before
+}
+
+test "late sales from both sides of an outage don't turn it into quiet time" {
+  var stock = full_stock()
+  stock.expire(121, on_day(10))
+  stock.receive_unordered(123, on_day(200))
+  for n in 201..=450 {
+    stock.receive_unordered(10, on_day(n))
+    withdraw_singly(edit stock, 10, on_day(n))
+  }
+
+  before = stock.demand_per(day)
+  for n in [5, 205] { stock.withdraw(1, on_day(n)) }
+  expect stock.demand_per(day) >= before
+}
+
+test "after a date far in the future, an old date doesn't turn an outage into quiet time" {
+  var stock = Stock(usual, on_day(0))
+  stock.withdraw(0, on_day(100_000))
+  _ = stock.reorder(on_day(1))
+  stock.receive_unordered(121, on_day(200))
+  stock.withdraw(0, on_day(1))
+  _ = stock.reorder(on_day(200))
+  expect stock.target() == 121 and stock.demand_per(day) == 10.0
 }
 
 test "a report can be twelve delivery times behind before the clock is taken as set back" {
