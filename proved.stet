@@ -44,6 +44,22 @@ pub fn comes_back(edit stock: Stock, first: Report, now: Moment, late: Report, e
   _ = stock.reorder(now)
 }
 
+// The time up to the stock's clock has been judged, and some of it may have been spent out of
+// stock. No run of reports from that time, however old and in whatever order, makes it count again.
+pub fn catches_up(edit stock: Stock, late: [(Report, Moment)]) {
+  proved require every (_, date) in late { stock.has_passed(date) }
+  claim stock.demand_per_second() >= (old stock).demand_per_second()
+  claim stock.surplus_seconds() <= (old stock).surplus_seconds()
+
+  for (report, date) in late {
+    invariant stock.has_same_clock(old stock)
+    invariant stock.demand_per_second() >= (old stock).demand_per_second()
+    invariant stock.surplus_seconds() <= (old stock).surplus_seconds()
+
+    make(edit stock, report, date)
+  }
+}
+
 // One shortage earns one raise, however often the stock is reviewed before that raise arrives.
 pub fn raises_once(edit stock: Stock, count: Units, now: Moment, later: Moment) -> Bool {
   claim result

@@ -506,6 +506,12 @@ spec fn Stock.is_long(self, seconds: F64) -> Bool {
 // The latest time that any call was given.
 pub spec fn Stock.latest(self) -> Moment { @set_back_from else @clock }
 
+pub spec fn Stock.has_passed(self, date: Moment) -> Bool { date <= @clock }
+
+pub spec fn Stock.has_same_clock(self, before: Stock) -> Bool {
+  @clock == before.clock and @set_back_from == before.set_back_from
+}
+
 pub spec fn Stock.surplus_seconds(self) -> F64 { @target.surplus_seconds() }
 pub spec fn Stock.demand_per_second(self) -> F64 { @demand.per_second }
 
