@@ -4,7 +4,7 @@
 - May an order mix pack sizes? Here it may. It has less than one smallest pack to spare, but isn't always the closest fit: 12 units from packs of 6 and 10 come as 16.
 - Should a shortage that expiry caused raise the target? Here it doesn't, since more stock would expire too and the target would grow without end. The cost is that a batch which expires all at once leaves a gap until it's replaced.
 - Is an unmet request lost, or does it wait? Here it's lost. One that's served later counts as demand twice, which errs toward more stock.
-- Is a very old date a late report, or a clock that was set back? Here it's a clock, until a call returns to the present. So one such report does no harm, but the time between several in a row is counted again, even if the stock was really out then. After a date far in the future no call returns to the latest time, so from then on even one very old date has its time counted again.
+- Is a very old date given to `reorder` a mistake, or a clock that was set back? Here it's a clock, until a call returns to the present. So the time between that `reorder` and other calls with old dates is counted again, even if the stock was really out then. After a date far in the future, so is the time from that `reorder` to the present. The alternative is never to go back, and then one date far in the future would stop all learning.
 
 ## Rules that must always hold
 1. What I have on hand is what I received, minus what I used and what expired.
@@ -28,7 +28,7 @@
 - A delivery counts as at most three times as slow as was expected or first guessed, so that one outage isn't learned as normal. A canceled order teaches nothing.
 - A partial delivery counts toward the delivery time by its share of the order, so one straggling unit doesn't make a whole order late.
 - A delivery of more than its order lacked is all counted, and closes only that order. A delivery for a closed order is refused.
-- A report that's dated up to 12 horizons before the latest lets no time pass. An earlier one means that the clock was set back, and time runs on from there. Once a call is nearer to the latest time than to the set-back clock, time runs from the latest again.
+- A report that's dated before the stock's clock lets no time pass, however old it is. Nor does a `reorder` that's up to 12 horizons behind. An earlier `reorder` means that the clock was set back, and time runs on from there. Once a call is nearer to the latest time than to the set-back clock, time runs from the latest again.
 - A count of zero only reports the time.
 - A stock can receive 10^18 units in its life, and refuses more.
 - Settings are fixed when a stock is made.

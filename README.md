@@ -38,7 +38,7 @@ This prints `order 3 x 12` and `36 on hand`. demo/main.stet runs a workshop for 
 | `withdraw(count, now)` | Takes units out, or fails if there are too few. |
 | `report_unmet(count, now)` | Reports units that were wanted and not supplied. Report a request once, however often it's retried. |
 | `expire(count, now)` | Writes off units, which don't count as demand. |
-| `reorder(now)` | Adjusts the target if that's due, and returns an order if one is needed. Call it after each report, or once in each `review_interval`. |
+| `reorder(now)` | Adjusts the target if that's due, and returns an order if one is needed. Call it after each report, or once in each `review_interval`. Always give it the present time, even after a report that was dated earlier. |
 | `receive(id, count, now)` | Takes in all or part of an order. |
 | `receive_unordered(count, now)` | Takes in units that no outstanding order covers. |
 | `cancel(id)` | Gives up on the rest of an order. **A lost order counts toward the target until you cancel it,** so watch the `expected_at` of `orders()`. |
@@ -60,7 +60,8 @@ These hold for every call that returns, on any stock.
 - An order is returned exactly when what's on hand and on order is below the target, so asking twice never orders twice. An order stays outstanding until it's delivered or canceled. `orders()` lists every such order, and what they lack adds up to `on_order()`.
 - Every order is whole packs of your sizes. It fills the target, and wouldn't with any pack less. A partial delivery doesn't change its packs or its dates.
 - A stock is out exactly when nothing is on hand, or a request has gone unmet since units were last withdrawn or received.
-- No call that finds the stock out lowers the learned demand or the target, or adds to a surplus. Nor does it leave that time for the next call: if a delivery is the latest report, a `reorder` at that moment finds no lower demand, and makes no cut unless a surplus began before the stock ran out. That holds even if one report with an old date comes between.
+- No call that finds the stock out lowers the learned demand or the target, or adds to a surplus. Nor does it leave that time for the next call: if a delivery is the latest report, a `reorder` at that moment finds no lower demand, and makes no cut unless a surplus began before the stock ran out. That holds even if a report with an old date comes between.
+- No run of late reports, however old and in whatever order, lowers the learned demand or adds to a surplus.
 - Only `reorder` moves the target, and it stays within your limits.
 - The target rises only after stock ran low, and then stays put until the stock for that raise has arrived. A low withdrawal, an unmet request or a forecast that the stock won't last always leads to a raise, unless one is pending, expired units are unreplaced or the target is at its limit.
 - The target falls only after a long surplus, by half at most, and never while another adjustment is pending. A surplus only grows by time in stock. It ends with an unmet request, or a withdrawal that reaches the second half of the cushion, unless unreplaced expired units would have covered it.
@@ -69,7 +70,7 @@ These hold for every call that returns, on any stock.
 
 Where the proofs stop:
 - "Low" and "long" are measured by the cushion, the forecast and the learned delivery time, whose values are only tested.
-- Time is what your dates say. Dates that are more than 12 horizons old can make it count twice, even if the stock was really out then. The top of NOTES.md says when.
+- Time is what your dates say. A `reorder` that's dated more than 12 horizons back can make it count twice, even if the stock was really out then. The top of NOTES.md says when.
 
 ## What's only tested
 - The estimates of demand and delivery time, including the weight of a partial delivery, and that expired units aren't demand.

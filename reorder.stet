@@ -25,7 +25,7 @@ pub type Refusal = ledger.Refusal
 // A horizon is the time that the target has to last for: the delivery time and the review interval.
 const horizons_of_surplus = 12.0
 
-// How far behind the others a report can be, and still be taken as just late.
+// How far behind the other calls a `reorder` can be, before the clock is taken as set back.
 const horizons_out_of_order = 12.0
 
 pub type Adjustment = raise | cut
@@ -311,6 +311,8 @@ pub fn Stock.cancel(edit self, id: OrderId) fails Refusal {
 
 // Adjusts the target if that's due, and returns the order to place now, if one is needed. The order
 // is outstanding from this call on, so `cancel` it if you can't place it.
+//
+// `now` has to be the present, even after a report that was dated earlier.
 pub fn Stock.reorder(edit self, now: Moment) -> Order? {
   spec counted = (old self).on_hand() + (old self).on_order()
   spec once_topped_up = max(counted, (old self).target())
@@ -367,6 +369,7 @@ pub fn Stock.reorder(edit self, now: Moment) -> Order? {
   }
 
   @advance(now)
+  @set_back_if_far_ahead(now)
   @target.adjust(@forecast(), @on_hand(), @ledger.position(), @is_out_of_stock(), @long_surplus())
   @ledger.order_up_to(@target(), @pack_sizes, placed_at: now, expected_at: now + @delivery_time())
 }
@@ -445,15 +448,16 @@ fn Stock.advance(edit self, now: Moment) {
   proof time_only_adds(@surplus_seconds(), since: @clock, now)
   proof time_only_adds(@surplus_seconds(), since: @latest(), now)
 
-  // A call that's nearer to the latest time than to the clock shows that the reports before it only
-  // had old dates. The time between has been counted, and may have been spent out of stock.
+  // A call that's nearer to the latest time than to the clock shows that the clock was set back by
+  // mistake. The time between has been counted, and may have been spent out of stock.
   if @set_back_from is some(latest) and now - @clock > latest - now {
     @clock = latest
     @set_back_from = none
   }
 
-  seconds = (now - @clock).float_seconds()
+  // A late report lets no time pass, however old it is.
   if now > @clock {
+    seconds = (now - @clock).float_seconds()
     if @is_out_of_stock() {
       @demand.wait_out_of_stock(seconds)
       @target.wait(seconds)
@@ -463,9 +467,13 @@ fn Stock.advance(edit self, now: Moment) {
     }
 
     @clock = now
-  } else if now < @clock and -seconds > horizons_out_of_order * @horizon() {
-    // A report that's a little behind mustn't make time count twice. One that's far behind may mean
-    // that the clock was set back, and waiting for it to catch up would stop all learning.
+  }
+}
+
+// A report can be about any time, but `reorder` is about the present. If that's far behind, the
+// clock was set back or a date was wrong, and waiting for it to catch up would stop all learning.
+fn Stock.set_back_if_far_ahead(edit self, now: Moment) {
+  if now < @clock and (@clock - now).float_seconds() > horizons_out_of_order * @horizon() {
     if @set_back_from is none { @set_back_from = @clock }
     @clock = now
   }

@@ -13,17 +13,22 @@ test "a late report doesn't make time count twice" {
 test "learning goes on after one date far in the future" {
   var stock = Stock(usual, on_day(0), on_hand: 10_000)
   stock.withdraw(10, on_day(100_000))
+  _ = stock.reorder(on_day(0))
   for n in 1..=500 { stock.withdraw(10, on_day(n)) }
   expect (stock.demand_per(day) - 10.0).abs() < 0.5
 }
 
-test "reports with old dates don't turn a past time out of stock into quiet time" {
+test "calls with old dates don't turn a past time out of stock into quiet time" {
   var stock = full_stock()
   stock.expire(121, on_day(1))
   stock.receive_unordered(121, on_day(200))
   before = stock.demand_per(day)
   old_days: List<Int> = each([1], [-10_000], [1, -500])
-  for n in old_days { stock.withdraw(0, on_day(n)) }
+  is_review = each(true, false)
+  for n in old_days {
+    if is_review { _ = stock.reorder(on_day(n)) } else { stock.withdraw(0, on_day(n)) }
+  }
+
   _ = stock.reorder(on_day(each(199, 200)))
   expect stock.target() == 121 and stock.demand_per(day) == before
 }
@@ -52,16 +57,17 @@ test "after a date far in the future, an old date doesn't turn an outage into qu
   expect stock.target() == 121 and stock.demand_per(day) == 10.0
 }
 
-test "a report can be twelve delivery times behind before the clock is taken as set back" {
+test "a review can be twelve delivery times behind before the clock is taken as set back" {
   (behind, is_set_back) = each((120, false), (121, true))
   var stock = Stock(usual, on_day(0), on_hand: 200)
-  stock.withdraw(0, on_day(-behind))
+  _ = stock.reorder(on_day(-behind))
   stock.withdraw(0, on_day(-behind + 5))
   expect (stock.demand_per(day) < 10.0) == is_set_back
 }
 
 test "learning goes on as a clock that was set back catches up" {
   var stock = Stock(usual, on_day(300), on_hand: 10_000)
+  _ = stock.reorder(on_day(0))
   for n in 1..=500 {
     stock.withdraw(10, on_day(n))
     if n > 200 { expect (stock.demand_per(day) - 10.0).abs() < 0.5 }
