@@ -73,3 +73,10 @@ test "learning goes on as a clock that was set back catches up" {
     if n > 200 { expect (stock.demand_per(day) - 10.0).abs() < 0.5 }
   }
 }
+
+test "one report with a mistyped year doesn't get the target cut" {
+  var stock = full_stock()
+  stock.withdraw(1, on_day(366))
+  _ = stock.reorder(on_day(1))
+  expect stock.target() == 121
+}
