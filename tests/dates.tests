@@ -80,3 +80,20 @@ test "one report with a mistyped year doesn't get the target cut" {
   _ = stock.reorder(on_day(1))
   expect stock.target() == 121
 }
+
+type Days = Int where 0 <= it <= 500
+
+// Each review is on time, while the report before it may be dated any number of days ahead.
+test "a cut waits for twelve delivery times to have really passed" (steps: List<(u8, Days)>) {
+  var stock = full_stock(), today = 0
+  for (days_later, ahead) in steps {
+    today += days_later % 32
+    stock.withdraw(0, on_day(today + ahead))
+    _ = stock.reorder(on_day(today))
+    if today < 120 { expect stock.target() == 121 }
+  }
+
+  // Those dates don't put the cut off for good.
+  for n in 0..=500 { _ = stock.reorder(on_day(today + n)) }
+  expect stock.target() < 121
+}
