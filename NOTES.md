@@ -23,7 +23,7 @@
 - Units that go unmet while a raise is pending cause another only if they exceed that raise, and came within a horizon of it. A request that's larger than the target always does.
 - A cut takes half of what was neither touched nor called for by the forecast. A stock that nobody uses is therefore cut once, and then waits to be run down.
 - A surplus has to last for at least one horizon, whatever `long_surplus` says.
-- Only a request can end a surplus. Time out of stock that expiry caused just pauses it, and quiet time counts however few units are on hand.
+- Only a request, or a clock that's set back, can end a surplus. Its length is taken up to the `reorder` that judges it, even if a report was dated later. Time out of stock that expiry caused just pauses it, and quiet time counts however few units are on hand.
 - The target is at least 1, since demand can't be seen at an empty shelf.
 - A delivery counts as at most three times as slow as was expected or first guessed, so that one outage isn't learned as normal. A canceled order teaches nothing.
 - A partial delivery counts toward the delivery time by its share of the order, so one straggling unit doesn't make a whole order late.

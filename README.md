@@ -75,7 +75,7 @@ Where the proofs stop:
 ## What's only tested
 - The estimates of demand and delivery time, including the weight of a partial delivery, and that expired units aren't demand.
 - The forecast, the cushion, and the exact size of each adjustment.
-- That a long surplus does lead to a cut, and which of the requests that go unmet while a raise is pending earn another.
+- That a long surplus does lead to a cut, that a report dated in the future doesn't bring one early, and which of the requests that go unmet while a raise is pending earn another.
 - That the length of an outage in which nobody asks makes no difference to the year after it, and that learning goes on after the clock is set back.
 - That the result is a good one. Simulated shops check service and stock levels under steady, jumping, rare and lumpy demand, slow and erratic suppliers, outages and expiry.
 - That a saved stock carries on just as it would have, and that one from the first release still loads.

@@ -370,7 +370,8 @@ pub fn Stock.reorder(edit self, now: Moment) -> Order? {
 
   @advance(now)
   @set_back_if_far_ahead(now)
-  @target.adjust(@forecast(), @on_hand(), @ledger.position(), @is_out_of_stock(), @long_surplus())
+  long = @long_surplus(now)
+  @target.adjust(@forecast(), @on_hand(), @ledger.position(), @is_out_of_stock(), long)
   @ledger.order_up_to(@target(), @pack_sizes, placed_at: now, expected_at: now + @delivery_time())
 }
 
@@ -430,8 +431,14 @@ pub fn Stock.is_out_of_stock(self) -> Bool {
 fn Stock.horizon(self) -> Span { horizon_for(@lead_time, @review_seconds) }
 
 // In less than one horizon, a surplus wouldn't show what the last adjustment did.
-fn Stock.long_surplus(self) -> F64 {
-  max(@long_surplus_seconds else { horizons_of_surplus * @horizon() }, @horizon())
+fn Stock.long_surplus(self, now: Moment) -> F64 {
+  claim result.is_nan() or @is_long(result)
+
+  long = max(@long_surplus_seconds else { horizons_of_surplus * @horizon() }, @horizon())
+  proof time_only_adds(long, since: now, @clock)
+
+  // If a report was dated after the present, that much of the surplus hasn't passed yet.
+  if @clock > now { long + (@clock - now).float_seconds() } else { long }
 }
 
 fn Stock.forecast(self) -> Forecast { Forecast(@demand, @lead_time, @horizon()) }
@@ -476,6 +483,7 @@ fn Stock.set_back_if_far_ahead(edit self, now: Moment) {
   if now < @clock and (@clock - now).float_seconds() > horizons_out_of_order * @horizon() {
     if @set_back_from is none { @set_back_from = @clock }
     @clock = now
+    @target.end_surplus()  // It may have been measured in time that never passed.
   }
 }
 
@@ -537,8 +545,7 @@ spec fn Stock.has_same_orders(self, before: Stock, except: OrderId) -> Bool {
 }
 
 proof fn time_only_adds(seconds: F64, since: Moment, now: Moment) {
-  require seconds >= 0.0
-  claim if now > since { seconds <= seconds + (now - since).float_seconds() }
+  claim if seconds >= 0.0 and now > since { seconds <= seconds + (now - since).float_seconds() }
 
   prove if now > since { (now - since).float_seconds() >= 0.0 }
 }

@@ -71,6 +71,8 @@ pub fn Target.wait_in_stock(edit self, seconds: Span) {
   if edit @surplus is some(surplus) { surplus.seconds += seconds }
 }
 
+pub fn Target.end_surplus(edit self) { @surplus = none }
+
 pub fn Target.note_withdrawal(edit self, left_on_hand: Units) {
   @note_level(left_on_hand)
 
