@@ -17,6 +17,7 @@
 ## Other rules
 - A stock is out when nothing is on hand, and also from an unmet request until the next withdrawal or delivery.
 - Unmet requests raise the learned demand only by what they exceed it by.
+- If a stock is drawn on after an outage and is out again within a sixteenth of that outage (or of a horizon, if that's less), it's selling out. Until a delivery lasts longer, or goes untouched for a sixteenth of a horizon, its withdrawals count as unmet requests do, and its moments in stock don't lower the learned demand.
 - Each report counts as one request, so reporting a day's total at once earns a larger cushion.
 - The opening stock counts as received, and the first filling counts as a pending raise.
 - A raise adds the unmet units and half of the cushion, or more if the forecast calls for it.

@@ -73,7 +73,7 @@ Where the proofs stop:
 - Time is what your dates say. A `reorder` that's dated more than 12 horizons back can make it count twice, even if the stock was really out then. The top of NOTES.md says when.
 
 ## What's only tested
-- The estimates of demand and delivery time, including the weight of a partial delivery, and that expired units aren't demand.
+- The estimates of demand and delivery time, including the weight of a partial delivery, that expired units aren't demand, and that a stock whose deliveries sell out at once learns what's asked for.
 - The forecast, the cushion, and the exact size of each adjustment.
 - That a long surplus does lead to a cut, that a report dated in the future doesn't bring one early, and which of the requests that go unmet while a raise is pending earn another.
 - That the length of an outage in which nobody asks makes no difference to the year after it, and that learning goes on after the clock is set back.

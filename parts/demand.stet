@@ -7,6 +7,15 @@ import ./units { Amount, PositiveUnits, Span }
 const horizons_remembered = 4.0
 const requests_remembered = 16.0
 
+// A stock has recovered once it's been in stock for this share of the time that it was out, or of a
+// horizon if that's less.
+const share_to_recover = 1.0 / 16.0
+
+// A stock is `selling_out` if it's drawn on after an outage, and is out again before it recovers.
+// Its moments in stock are then taken as part of the outage. They're too short to measure a rate
+// by, since what's withdrawn in them is the demand of the time between.
+pub type Shelf = steady | drawn_on | selling_out
+
 pub type Demand {
   pub readonly per_second: Amount,
 
@@ -20,6 +29,9 @@ pub type Demand {
 
   // The units that would usually have been requested since stock ran out, less those reported.
   presumed_unmet: Amount = 0.0,
+
+  shelf: Shelf = :steady,
+  to_recover: Amount = 0.0,  // The seconds in stock until it has recovered from its outages.
 }
 
 pub Demand is Json
@@ -30,14 +42,23 @@ pub fn Demand.new(guess_per_second: Amount, horizon: Span) -> Demand {
   Demand { per_second: guess_per_second, evidence: horizon }
 }
 
-// This is the only way for the estimate to fall.
 pub fn Demand.wait_in_stock(edit self, seconds: Span, horizon: Span) {
+  // A stock that nobody draws on isn't selling out, however briefly it's in stock each time.
+  to_recover = max(min(@to_recover, share_to_recover * horizon - @current_gap), 0.0)
+  measured = if @shelf is :selling_out { seconds - to_recover } else { seconds }
+  if measured > 0.0 { @measure(measured, horizon) }
+  if seconds >= to_recover { @shelf = :steady }
+  @to_recover = max(to_recover - seconds, 0.0)
+  @current_gap += seconds
+}
+
+// This is the only way for the estimate to fall.
+fn Demand.measure(edit self, seconds: Span, horizon: Span) {
   memory = max(horizons_remembered * horizon, requests_remembered * @usual_gap)
   kept = min(@evidence, memory) * (-seconds / memory).exp()
   gained = -memory * (-seconds / memory).expm1()
   @evidence = kept + gained
   @per_second *= kept / @evidence
-  @current_gap += seconds
   @presumed_unmet = 0.0
 }
 
@@ -46,13 +67,21 @@ pub fn Demand.wait_out_of_stock(edit self, seconds: Span) {
   claim @has_same_estimate(old self)
 
   @presumed_unmet += @per_second * seconds
+  @to_recover += share_to_recover * seconds
+  if @shelf is :drawn_on { @shelf = :selling_out }
 }
 
 pub fn Demand.note_withdrawal(edit self, units: PositiveUnits) {
   claim @per_second >= old @per_second
 
-  @note_size(units)
-  @per_second += F64(units) / @evidence
+  if @shelf is :selling_out {
+    @note_unmet(units)
+  } else {
+    @note_size(units)
+    @per_second += F64(units) / @evidence
+    if @to_recover > 0.0 { @shelf = :drawn_on }
+  }
+
   @usual_gap += (@current_gap - @usual_gap) / requests_remembered
   @current_gap = 0.0
 }
@@ -74,5 +103,10 @@ fn Demand.note_size(edit self, units: PositiveUnits) {
 
 // Everything that's been learned is as it was, including how fast it will fade.
 pub spec fn Demand.has_same_estimate(self, before: Demand) -> Bool {
-  identical(self, Demand { ..before, presumed_unmet: @presumed_unmet })
+  identical(self, Demand {
+    ..before,
+    presumed_unmet: @presumed_unmet,
+    shelf: @shelf,
+    to_recover: @to_recover,
+  })
 }

@@ -1,6 +1,7 @@
 // A stock whose deliveries are gone as soon as they come, so that it's hardly ever in stock.
-import reorder { Order, Settings, Stock }
+import reorder { Rate, Settings, Stock }
 import ./helpers { day, full_stock, on_day, usual }
+import ./world { Conditions, World }
 
 test "a stock that sells each day's delivery at once doesn't learn ever more demand" {
   var stock = full_stock(Settings { ..usual, max_target: 100 })
@@ -40,4 +41,38 @@ test "a stock that's hardly ever in stock learns what's asked for" (
   var stock = Stock(Settings { delivery_time: day * 10 }, on_day(0))
   hand_to_mouth(edit stock, shortfall, wanted, after: 1m * minutes + each(0s, 1ms))
   expect 0.95 <= stock.demand_per(day) / F64(wanted) <= 1.1
+}
+
+test "a stock that was selling out learns that demand has fallen, once deliveries last" {
+  var stock = Stock(usual, on_day(0))
+  hand_to_mouth(edit stock, :sold_out, 40, after: 0s)
+  stock.receive_unordered(1000, on_day(366))
+  for n in 366..700 { stock.withdraw(1, on_day(n)) }
+  expect (stock.demand_per(day) - 1.0).abs() < 0.1
+}
+
+test "a stock that was selling out learns that nobody wants it, even if each delivery expires" {
+  var stock = Stock(usual, on_day(0))
+  hand_to_mouth(edit stock, :rest_expires, 10, after: 1h)
+  for n in 366..5000 {
+    stock.receive_unordered(10, on_day(n))
+    stock.expire(10, on_day(n) + 1h)
+  }
+
+  expect stock.demand_per(day) < 1.0
+}
+
+// Twenty units are wanted in a delivery time, at random, and nobody asks at an empty shelf.
+test "a stock that's far too small doesn't take its time out of stock as low demand" {
+  settings = Settings { delivery_time: 100h, demand: Rate { units: 1, per: 5h }, max_target: 1 }
+  silent = Conditions {
+    requests_per_tick: 0.2,
+    reports_unmet: false,
+    fastest_delivery: 100,
+    slowest_delivery: 100,
+  }
+
+  var world = World(settings, seed: each(1..=3))
+  _ = world.run(silent, 50_000)
+  expect world.stock.demand_per(5h) > 0.75
 }
