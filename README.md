@@ -57,7 +57,7 @@ NOTES.md has the finer rules.
 ## What's proved
 These hold for every call that returns, on any stock.
 - Stock on hand is what was received, minus what was used or expired. Each report books just its own count. It fails only if too little is on hand, its order isn't outstanding or the total received would pass 10^18, and then it changes nothing.
-- An order is returned exactly when what's on hand and on order is below the target, so asking twice never orders twice. An order stays outstanding until it's delivered or canceled. `orders()` lists every such order, and what they lack adds up to `on_order()`.
+- An order is returned exactly when what's on hand and on order is below the target, so asking twice never orders twice. An order stays outstanding until it's delivered or canceled, and its id is never used again. `orders()` lists every such order, and what they lack adds up to `on_order()`.
 - Every order is whole packs of your sizes. It fills the target, and wouldn't with any pack less. A partial delivery doesn't change its packs or its dates.
 - A stock is out exactly when nothing is on hand, or a request has gone unmet since units were last withdrawn or received.
 - No call that finds the stock out lowers the learned demand or the target, or adds to a surplus. Nor does it leave that time for the next call: if a delivery is the latest report, a `reorder` at that moment finds no lower demand, and makes no cut unless a surplus began before the stock ran out. That holds even if a report with an old date comes between.

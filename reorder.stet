@@ -109,6 +109,15 @@ pub type Stock {
       and @target.most == old @target.most
   }
 
+  // No id is used twice, so a delivery for a closed order is never taken for a later one.
+  claim every pub method {
+    every id: OrderId {
+      if (old @ledger).has_issued(id) {
+        @ledger.has_issued(id) and if (old self).order(id) is none { @order(id) is none }
+      }
+    }
+  }
+
   // Only the delivery of an order teaches anything about the supplier.
   claim every pub method except [receive] { identical(@lead_time, old @lead_time) }
 
@@ -321,6 +330,7 @@ pub fn Stock.reorder(edit self, now: Moment) -> Order? {
   claim @has_booked(old self, received: 0, used: 0, expired: 0) and @has_watched(old self, now)
   claim if result is some(order) {
     (old self).order(order.id) is none
+      and @ledger.has_issued(order.id)
       and @order(order.id) == order
       and order.remaining == order.units
       and order.placed_at == now
@@ -356,7 +366,7 @@ pub fn Stock.reorder(edit self, now: Moment) -> Order? {
 
   // A cut takes a long surplus, and never more than half of the target.
   claim if @target() < (old self).target() {
-    @is_long((old self).surplus_by(now)) and @target() >= (old self).target() / 2
+    @is_long((old self).surplus_by(now)) and 2 * @target() >= (old self).target()
   }
 
   // A cut is pending until the stock has been run down to it, or has run low.

@@ -111,3 +111,5 @@ pub fn Ledger.order_up_to(
   @on_order += units
   order
 }
+
+pub spec fn Ledger.has_issued(self, id: OrderId) -> Bool { Int(id) <= @last_id }
