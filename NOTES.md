@@ -2,9 +2,13 @@
 
 ## Open questions about the spec
 - May an order mix pack sizes? Here it may. It has less than one smallest pack to spare, but isn't always the closest fit: 12 units from packs of 6 and 10 come as 16.
-- Should a shortage that expiry caused raise the target? Here it doesn't, since more stock would expire too and the target would grow without end. The cost is that a batch which expires all at once leaves a gap until it's replaced.
+- Should a shortage that expiry caused raise the target? Here it doesn't until as many units have been delivered, since more stock would expire too and the target would grow without end. The cost is that a batch which expires all at once leaves a gap until it's replaced. Any delivery counts, even one that was ordered before the expiry, so with frequent deliveries such a shortage does raise the target. With a shelf life of a tenth of the delivery time, it can pass ten times the demand in a delivery time. The alternative is to wait for the order that replaces them, and serve fewer requests.
 - Is an unmet request lost, or does it wait? Here it's lost. One that's served later counts as demand twice, which errs toward more stock.
 - Is a very old date given to `reorder` a mistake, or a clock that was set back? Here it's a clock, until a call returns to the present. So the time between that `reorder` and other calls with old dates is counted again, even if the stock was really out then. After a date far in the future, so is the time from that `reorder` to the present. The alternative is never to go back, and then one date far in the future would stop all learning.
+- Should a late report change how the time since its date was judged? Here it doesn't. If the withdrawal that emptied the shelf is reported after later calls, the time up to them has been taken as in stock. A late withdrawal also ends an outage that began with an unmet request, even if it's dated before that request. The alternative is to keep a history of reports, and replay it.
+- Should a date in the future be refused? Here it's believed. The time up to it counts as quiet, and if it's within 12 horizons, the requests until then count without any time. So the learned demand first falls and may then overshoot, and a `reorder` that's given the same wrong date can cut the target. The alternative is a setting for the longest gap between calls.
+- Should a supplier who rations be answered with larger orders? Here each longer wait is learned as delivery time, so the orders grow, and they all come when the rationing ends. Two years of 8 units a day, where 10 are wanted, leave five months of stock. `max_target` is the only limit.
+- What's the demand of a stock that's only in stock for part of each day? Here it's the rate in that part, so 10 units that sell out in 8 hours count as 30 a day, even if no request goes unmet. The alternative is a setting which says that every unmet request is reported.
 
 ## Rules that must always hold
 1. What I have on hand is what I received, minus what I used and what expired.

@@ -55,13 +55,13 @@ The target has to last for a *horizon*: the delivery time and the review interva
 NOTES.md has the finer rules.
 
 ## What's proved
-These hold for every call that returns, on any stock.
+These hold for every call that returns, on any stock whose save wasn't edited.
 - Stock on hand is what was received, minus what was used or expired. Each report books just its own count. It fails only if too little is on hand, its order isn't outstanding or the total received would pass 10^18, and then it changes nothing.
 - An order is returned exactly when what's on hand and on order is below the target, so asking twice never orders twice. An order stays outstanding until it's delivered or canceled, and its id is never used again. `orders()` lists every such order, and what they lack adds up to `on_order()`.
 - Every order is whole packs of your sizes. It fills the target, and wouldn't with any pack less. A partial delivery doesn't change its packs or its dates.
 - A stock is out exactly when nothing is on hand, or a request has gone unmet since units were last withdrawn or received.
 - No call that finds the stock out lowers the learned demand or the target, or adds to a surplus. Nor does it leave that time for the next call: if a delivery is the latest report, a `reorder` at that moment finds no lower demand, and makes no cut unless a surplus began before the stock ran out. That holds even if a report with an old date comes between.
-- No run of late reports, however old and in whatever order, lowers the learned demand or adds to a surplus.
+- No run of reports that are dated up to the stock's clock, however old and in whatever order, lowers the learned demand or adds to a surplus. That clock is the latest date that a call was given, unless `reorder` has set it back.
 - Only `reorder` moves the target, and it stays within your limits.
 - The target rises only after stock ran low, and then stays put until the stock for that raise has arrived. A low withdrawal, an unmet request or a forecast that the stock won't last always leads to a raise, unless one is pending, expired units are unreplaced or the target is at its limit.
 - The target falls only after a long surplus, by half at most, and never while another adjustment is pending. A surplus only grows by time in stock. It ends with an unmet request, or a withdrawal that reaches the second half of the cushion, unless unreplaced expired units would have covered it.
@@ -70,6 +70,7 @@ These hold for every call that returns, on any stock.
 
 Where the proofs stop:
 - "Low" and "long" are measured by the cushion, the forecast and the learned delivery time, whose values are only tested.
+- A stock only knows that it's out once you report it, so the time up to its clock isn't judged again for a late report.
 - Time is what your dates say. A `reorder` that's dated more than 12 horizons back can make it count twice, even if the stock was really out then. The top of NOTES.md says when.
 
 ## What's only tested
@@ -83,4 +84,4 @@ Where the proofs stop:
 
 ## What's checked at run time
 - The arithmetic, which panics if it overflows or an estimate goes out of range.
-- A stock's books, limits and pending raise, each time that it's loaded. Its estimates are mostly taken on trust, so a save that was edited by hand can make a later call panic.
+- A stock's books, limits and pending raise, each time that it's loaded. Its estimates and its orders' packs are mostly taken on trust, so a save that was edited by hand can make a later call panic, or list packs that don't add up to their order.
