@@ -1,5 +1,6 @@
-import reorder { Settings }
-import ./helpers { full_stock, must_order, on_day, refuse_singly, withdraw_singly }
+import json
+import reorder { OrderId, Settings, Stock }
+import ./helpers { day, full_stock, must_order, on_day, refuse_singly, usual, withdraw_singly }
 import ./world { Conditions, World }
 
 test "expired units are replaced, and the gap that they leave doesn't raise the target" {
@@ -49,4 +50,70 @@ test "a perishable that nobody wants any more is run down" {
   _ = world.run(perishable, 2000)
   _ = world.run(Conditions { ..perishable, requests_per_tick: 0.0 }, 6000)
   expect world.stock.target() <= 2
+}
+
+// A shop that's reviewed daily, and starts with nothing on hand.
+fn daily_shop(delivery_days: Int, seed: Int = 1) -> World {
+  settings = Settings { ..usual, delivery_time: day * delivery_days, review_interval: day }
+  World(settings, seed, tick_length: day)
+}
+
+// About 10 a day are wanted of something that keeps for 2 days, and takes 7 to come.
+const fresh_goods = Conditions {
+  requests_in_turn: [7, 13, 9, 15, 6, 10, 12, 8, 14, 5, 11],
+  fastest_delivery: 7,
+  slowest_delivery: 7,
+  shelf_life: 2,
+}
+
+test "a shelf life of 2 days doesn't drive the target up, when deliveries take 7" {
+  var shop = daily_shop(delivery_days: 7)
+  outcome = shop.run(fresh_goods, 1460)
+  expect outcome.highest_target <= 150
+  expect 100 * outcome.expired < 30 * outcome.ordered
+  expect outcome.service() >= 0.98
+}
+
+test "a perishable's target still follows its demand when that triples" {
+  var shop = daily_shop(delivery_days: 7)
+  tripled = fresh_goods.requests_in_turn.map(count => 3 * count)
+  busy = Conditions { ..fresh_goods, requests_in_turn: tripled }
+  _ = shop.run(fresh_goods, 365)
+  _ = shop.run(busy, 60)
+  outcome = shop.run(busy, 305)
+  expect outcome.service() >= 0.98 and outcome.highest_target <= 400
+}
+
+fn withdraw_evenly(edit stock: Stock, count: Int, from_day: Int, to_day: Int) {
+  for n in 1..=count {
+    stock.withdraw(1, on_day(from_day) + day * (to_day - from_day) * n / count)
+  }
+}
+
+// On day 10, order 1 is outstanding for 60 units that were used, and order 2 for 61 that expired.
+fn expired_between_orders() -> Stock {
+  var stock = Stock(usual, on_day(0), on_hand: 121)
+  withdraw_evenly(edit stock, 60, from_day: 0, to_day: 6)
+  expect must_order(edit stock, on_day(6)).units == 60
+  stock.expire(61, on_day(10))
+  expect must_order(edit stock, on_day(10)).units == 61
+  stock
+}
+
+test "an order that was already outstanding doesn't replace expired units" {
+  var stock = expired_between_orders()
+  if each(false, true) { stock = json.decode<Stock>(json.encode(stock)) }
+  stock.receive(OrderId(1), 60, on_day(16))
+  withdraw_evenly(edit stock, 60, from_day: 16, to_day: 19)
+  order = must_order(edit stock, on_day(19))
+  expect (stock.target(), order.units) == (121, 60)
+}
+
+test "the order that was placed after an expiry ends its excuse" {
+  var stock = expired_between_orders()
+  stock.receive(OrderId(1), 60, on_day(16))
+  stock.receive(OrderId(2), 61, on_day(20))
+  withdraw_evenly(edit stock, 121, from_day: 20, to_day: 32)
+  _ = stock.reorder(on_day(32))
+  expect stock.target() == 131
 }

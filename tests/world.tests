@@ -5,7 +5,8 @@ import ./helpers { on_day }
 
 // What the world is like for a while. Times are in ticks, which are an hour by default.
 pub data Conditions {
-  requests_per_tick: F64,
+  requests_per_tick: F64 = 0.0,
+  requests_in_turn: List<Int> = [],  // Each tick's count, over and over, in place of random ones.
   request_size: Int = 1,
   fastest_delivery: Int = 10,
   slowest_delivery: Int = 10,
@@ -18,6 +19,7 @@ pub data Conditions {
 pub data Outcome {
   requested: Int = 0,
   served: Int = 0,
+  ordered: Int = 0,
   expired: Int = 0,
   mean_on_hand: F64 = 0.0,
   highest_target: Int = 0,
@@ -51,6 +53,7 @@ pub fn World.run(edit self, conditions: Conditions, ticks: Int) -> Outcome {
     if @tick % conditions.review_every == 0 and @stock.reorder(@now()) is some(order) {
       delay = @rng.between(conditions.fastest_delivery, conditions.slowest_delivery)
       @shipments.push(Shipment { order, arrives: @tick + delay })
+      outcome.ordered += order.units
     }
 
     outcome.mean_on_hand += F64(@stock.on_hand()) / F64(ticks)
@@ -85,10 +88,7 @@ fn World.discard_older_than(edit self, life: Int) -> Int {
 
 fn World.serve_customers(edit self, conditions: Conditions, edit outcome: Outcome) {
   size = conditions.request_size
-  var within_tick = 0.0
-  loop {
-    within_tick -= (1.0 - @rng.float()).ln() / conditions.requests_per_tick
-    if not within_tick < 1.0 { return }
+  for _ in 0..@count_requests(conditions) {
     outcome.requested += size
     if size <= @stock.on_hand() {
       @stock.withdraw(size, @now())
@@ -97,6 +97,18 @@ fn World.serve_customers(edit self, conditions: Conditions, edit outcome: Outcom
     } else if conditions.reports_unmet {
       @stock.report_unmet(size, @now())
     }
+  }
+}
+
+fn World.count_requests(edit self, conditions: Conditions) -> Int {
+  in_turn = conditions.requests_in_turn
+  if not in_turn.is_empty() { return in_turn[(@tick - 1) % in_turn.size] }
+
+  var count = 0, within_tick = 0.0
+  loop {
+    within_tick -= (1.0 - @rng.float()).ln() / conditions.requests_per_tick
+    if not within_tick < 1.0 { return count }
+    count += 1
   }
 }
 
