@@ -117,3 +117,16 @@ test "the order that was placed after an expiry ends its excuse" {
   _ = stock.reorder(on_day(32))
   expect stock.target() == 131
 }
+
+test "no shelf life takes the target to twice the demand in a horizon" {
+  (delivery_days, shelf_life) = each((7, 1), (7, 2), (7, 4), (30, 2), (30, 5), (30, 15))
+  at_random = Conditions {
+    requests_per_tick: 10.0,
+    fastest_delivery: delivery_days,
+    slowest_delivery: delivery_days,
+    shelf_life,
+  }
+
+  var shop = daily_shop(delivery_days, seed: each(1..=3))
+  expect shop.run(at_random, 1460).highest_target < 2 * 10 * (delivery_days + 1)
+}

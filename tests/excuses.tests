@@ -1,0 +1,88 @@
+// Runs expiries, orders and deliveries in any order, beside a plain list of the excused units.
+import json
+import reorder { OrderId, Settings, Stock }
+import ./helpers { day, on_day, usual }
+import ./model { Pick }
+
+// So far above the counts below that the forecast never calls for more, and the shelf is never low.
+const target = 1_000_000
+
+type Few = Int where 0 <= it <= 20
+
+type Event =
+  | withdraw(Few)
+  | expire(Few)
+  | refuse_excused(Few)
+  | receive(Pick, Few)
+  | receive_unordered(Few)
+  | cancel(Pick)
+  | save_and_load
+
+type Shop {
+  stock: Stock = Stock(Settings { ..usual, min_target: target }, on_day(0), on_hand: target),
+  now: Moment = on_day(0),
+  orders_placed: Int = 0,
+
+  // For each excused unit, oldest first, the number of the first order that can replace it.
+  excused: List<Int> = [],
+}
+
+fn Shop.make(edit self, event: Event) {
+  @now += day
+  match event {
+    :withdraw(count) => @stock.withdraw(count, @now)
+    :expire(count) => {
+      @stock.expire(count, @now)
+      @excused.grow_by(count, @orders_placed + 1)
+      @keep_what_target_lacks()
+    }
+    :refuse_excused(most) => {
+      count = min(most, @excused.size)
+      @stock.report_unmet(count, @now)
+      @excused.remove_range(0, count)
+    }
+    :receive(pick, count) => if @stock.order(OrderId(@orders_placed - pick)) is some(order) {
+      @stock.receive(order.id, count, @now)
+      @replace(count, order_number: Int(order.id))
+    }
+    :receive_unordered(count) => {
+      @stock.receive_unordered(count, @now)
+      @replace(count, order_number: Int.max_value())
+    }
+    :cancel(pick) => if @stock.order(OrderId(@orders_placed - pick)) is some(order) {
+      @stock.cancel(order.id)
+    }
+    :save_and_load => @stock = json.decode<Stock>(json.encode(@stock))
+  }
+}
+
+fn Shop.replace(edit self, count: Int, order_number: Int) {
+  for _ in 0..count {
+    if @excused.find_where(first => first <= order_number) is some(at) { _ = @excused.remove(at) }
+  }
+
+  @keep_what_target_lacks()
+}
+
+fn Shop.keep_what_target_lacks(edit self) {
+  while @excused.size > max(target - @stock.on_hand(), 0) { _ = @excused.remove(0) }
+}
+
+fn Shop.is_raised_by(self, unmet: Int) -> Bool {
+  var tried = copy @stock
+  tried.report_unmet(unmet, @now)
+  _ = tried.reorder(@now)
+  tried.target() > target
+}
+
+test "a shortage raises the target just when it's beyond the expired units that aren't replaced" (
+  steps: List<(Event, Bool)>,
+) {
+  var shop = Shop {}
+  for (event, then_reorder) in steps {
+    shop.make(event)
+    if then_reorder and shop.stock.reorder(shop.now) is not none { shop.orders_placed += 1 }
+    expect not shop.is_raised_by(shop.excused.size)
+    expect shop.is_raised_by(shop.excused.size + 1)
+  }
+}
