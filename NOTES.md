@@ -2,7 +2,6 @@
 
 ## Open questions about the spec
 - May an order mix pack sizes? Here it may. It has less than one smallest pack to spare, but isn't always the closest fit: 12 units from packs of 6 and 10 come as 16.
-- Should a shortage that expiry caused raise the target? Here it doesn't until as many units have been delivered, since more stock would expire too and the target would grow without end. The cost is that a batch which expires all at once leaves a gap until it's replaced. Any delivery counts, even one that was ordered before the expiry, so with frequent deliveries such a shortage does raise the target. With a shelf life of a tenth of the delivery time, it can pass ten times the demand in a delivery time. The alternative is to wait for the order that replaces them, and serve fewer requests.
 - Is an unmet request lost, or does it wait? Here it's lost. One that's served later counts as demand twice, which errs toward more stock.
 - Is a very old date given to `reorder` a mistake, or a clock that was set back? Here it's a clock, until a call returns to the present. So the time between that `reorder` and other calls with old dates is counted again, even if the stock was really out then. After a date far in the future, so is the time from that `reorder` to the present. The alternative is never to go back, and then one date far in the future would stop all learning.
 - Should a late report change how the time since its date was judged? Here it doesn't. If the withdrawal that emptied the shelf is reported after later calls, the time up to them has been taken as in stock. A late withdrawal also ends an outage that began with an unmet request, even if it's dated before that request. The alternative is to keep a history of reports, and replay it.
@@ -17,6 +16,7 @@
 4. Every order is a whole number of packs, in sizes that I permit.
 5. My target only rises after stock ran low, and only falls after a long surplus.
 6. One adjustment takes effect before the next one is made.
+7. A shortage that the excused units would have covered doesn't raise my target, unless the forecast calls for it.
 
 ## Other rules
 - A stock is out when nothing is on hand, and also from an unmet request until the next withdrawal or delivery.
@@ -24,6 +24,12 @@
 - If a stock is drawn on after an outage and is out again within a sixteenth of that outage (or of a horizon, if that's less), it's selling out. Until a delivery lasts longer, or goes untouched for a sixteenth of a horizon, its withdrawals count as unmet requests do, and its moments in stock don't lower the learned demand.
 - Each report counts as one request, so reporting a day's total at once earns a larger cushion.
 - The opening stock counts as received, and the first filling counts as a pending raise.
+- Expired units that take the stock below its target are *excused* until they're replaced: a shortage is judged as if they were still on hand. Each excuses one unmet unit.
+- They're replaced, unit for unit, by `receive_unordered` and by deliveries of any order that `reorder` returned after the expiry was reported. An order that was already outstanding doesn't replace them.
+- After any delivery, no more units stay excused than what's on hand lacks of the target.
+- Whatever ends an excuse takes the oldest units first. So if orders arrive out of turn, the newest expired units may wait for one more delivery.
+- A request that's larger than the whole target isn't excused, even if a cut left that many units excused. The forecast always needs more than the largest recent request.
+- In a save from a release that didn't tell orders apart, any delivery replaces the expired units that it holds.
 - A raise adds the unmet units and half of the cushion, or more if the forecast calls for it.
 - Units that go unmet while a raise is pending cause another only if they exceed that raise, and came within a horizon of it. A request that's larger than the target always does.
 - A cut takes half of what was neither touched nor called for by the forecast. A stock that nobody uses is therefore cut once, and then waits to be run down.

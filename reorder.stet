@@ -145,9 +145,23 @@ pub type Stock {
     if @awaited() > (old self).awaited() { @target() > (old self).target() }
   }
 
-  // Expiry only excuses a shortage until as many units have been delivered.
-  claim every pub method except [expire] {
-    @target.spoiled <= max(old @target.spoiled - (@received() - (old self).received()), 0)
+  // Expired units stay excused until they're replaced, or have excused an unmet request.
+  claim every pub method except [expire, report_unmet, receive, receive_unordered] {
+    @excused() == (old self).excused()
+  }
+
+  // What has expired since an order was placed is known exactly, for as long as it's outstanding.
+  claim every pub method {
+    every id: OrderId {
+      if @order(id) is not none {
+        @ledger.expired_since(id)
+          == if (old self).order(id) is none {
+            0
+          } else {
+            (old @ledger).expired_since(id) + @expired() - (old self).expired()
+          }
+      }
+    }
   }
 
   // A raise never waits for more than `reorder` would order.
@@ -164,7 +178,7 @@ pub fn Stock.new(settings: Settings, now: Moment, on_hand: Units = 0) -> Stock {
   claim result.target.least == settings.min_target and result.target.most == settings.max_target
   claim result.review_seconds == settings.review_interval.float_seconds()
   claim result.long_surplus_seconds == settings.long_surplus?.float_seconds()
-  claim result.latest() == now and result.surplus_seconds() == 0.0 and result.target.spoiled == 0
+  claim result.latest() == now and result.surplus_seconds() == 0.0 and result.excused() == 0
   claim not result.target.ran_low and result.awaited() == max(result.target() - on_hand, 0)
 
   review_seconds = settings.review_interval.float_seconds()
@@ -195,12 +209,10 @@ pub fn Stock.withdraw(edit self, count: Units, now: Moment) fails Refusal {
 
   claim identical(@ledger.orders, old @ledger.orders)
 
-  claim if @target.ran_low and not old @target.ran_low { @on_hand() <= @cushion() / 4 }
-  claim if succeeds and count > 0 and @on_hand() <= @cushion() / 4 {
-    @target.ran_low or @awaited() > 0 or @target.spoiled > 0
-  }
+  claim if @target.ran_low and not old @target.ran_low { @is_low() }
+  claim if succeeds and count > 0 and @is_low() { @target.ran_low or @awaited() > 0 }
 
-  claim if succeeds and count > 0 and @on_hand() + @target.spoiled <= @cushion() / 2 {
+  claim if succeeds and count > 0 and @on_hand() + @excused() <= @cushion() / 2 {
     @surplus_seconds() == 0.0
   }
 
@@ -219,7 +231,9 @@ pub fn Stock.report_unmet(edit self, count: Units, now: Moment) {
   claim identical(@ledger, old @ledger) and @has_watched(old self, now)
   claim @is_out_of_stock() == (count > 0 or (old self).is_out_of_stock())
   claim if count == 0 { @target.ran_low == old @target.ran_low }
-  claim if count > old @target.spoiled {
+  claim @excused() == max((old self).excused() - count, 0)
+  claim if count <= min((old self).excused(), @target()) { @target.ran_low == old @target.ran_low }
+  claim if count > (old self).excused() {
     @surplus_seconds() == 0.0 and (@target.ran_low or @awaited() > 0)
   }
 
@@ -240,7 +254,7 @@ pub fn Stock.expire(edit self, count: Units, now: Moment) fails Refusal {
   }
 
   claim identical(@ledger.orders, old @ledger.orders)
-  claim @target.spoiled <= old @target.spoiled + count
+  claim if succeeds { @excused() == min((old self).excused() + count, @lacking()) }
 
   if count > @on_hand() { fail Refusal.not_enough(@on_hand()) }
   @advance(now)
@@ -262,6 +276,15 @@ pub fn Stock.receive(edit self, id: OrderId, count: Units, now: Moment) fails Re
   claim if succeeds { @remaining(id) == max(lacked - count, 0) }
   claim @has_same_orders(old self, except: id)
 
+  // It replaces excused units one for one, but none that expired after it was ordered.
+  spec too_recent = min((old self).excused(), (old @ledger).expired_since(id))
+
+  claim if succeeds and count > 0 {
+    @excused() == min(max((old self).excused() - count, too_recent), @lacking())
+  } else {
+    @excused() == (old self).excused()
+  }
+
   // A partly delivered order keeps its packs and its dates.
   claim if @order(id) is some(after) and (old self).order(id) is some(before) {
     after == Order { ..before, remaining: after.remaining }
@@ -271,7 +294,7 @@ pub fn Stock.receive(edit self, id: OrderId, count: Units, now: Moment) fails Re
   if not @ledger.has_room_for(count) { fail Refusal.too_many_received }
   @advance(now)
   if count == 0 { return }
-  @note_delivery(count)
+  @note_delivery(count, @ledger.expired_since(id))
   @ledger.receive(id, count)
 
   // A delivery that seems to come before its order only shows that the clock was set back.
@@ -294,11 +317,16 @@ pub fn Stock.receive_unordered(edit self, count: Units, now: Moment) fails Refus
   }
 
   claim identical(@ledger.orders, old @ledger.orders)
+  claim if succeeds and count > 0 {
+    @excused() == min(max((old self).excused() - count, 0), @lacking())
+  } else {
+    @excused() == (old self).excused()
+  }
 
   if not @ledger.has_room_for(count) { fail Refusal.too_many_received }
   @advance(now)
   if count == 0 { return }
-  @note_delivery(count)
+  @note_delivery(count, expired_since: 0)
   @ledger.add(count)
 }
 
@@ -453,8 +481,9 @@ fn Stock.long_surplus(self, now: Moment) -> F64 {
 
 fn Stock.forecast(self) -> Forecast { Forecast(@demand, @lead_time, @horizon()) }
 
-fn Stock.note_delivery(edit self, count: PositiveUnits) {
-  @target.note_delivery(count)
+// Call it before the delivery is booked.
+fn Stock.note_delivery(edit self, count: PositiveUnits, expired_since: Int) {
+  @target.note_delivery(count, expired_since, on_hand: @on_hand() + count)
   @was_last_request_unmet = false
 }
 
@@ -545,6 +574,15 @@ pub spec fn Stock.demand_per_second(self) -> F64 { @demand.per_second }
 spec fn Stock.awaited(self) -> Int {
   if @target.phase is :raised(raise) { raise.awaited } else { 0 }
 }
+
+// The expired units that still excuse a shortage.
+spec fn Stock.excused(self) -> Int { @target.spoiled }
+
+// What's on hand lacks this many units of the target.
+spec fn Stock.lacking(self) -> Int { max(@target() - @on_hand(), 0) }
+
+// Even with the excused units, only a quarter of the cushion would be left.
+spec fn Stock.is_low(self) -> Bool { @on_hand() + @excused() <= @cushion() / 4 }
 
 pub spec fn Stock.max_target(self) -> Int { @target.most }
 

@@ -35,10 +35,17 @@ pub type Ledger {
   pub readonly orders: Map<OrderId, Order> = Map(),
   pub readonly on_order: Int = 0,
   last_id: Int = 0,
+
+  // A tally of expired units, and what it stood at when each outstanding order was placed, if
+  // not 0. It isn't `expired`, since a save that has no tally has to start it at 0 for all of its
+  // orders.
+  expiry_tally: Units = 0,
+  tally_at_order: Map<OrderId, Units> = Map(),
 }
   claim @on_hand == @received - @used - @expired
   claim @on_order == @orders.values().sum(order => order.remaining)
   claim every id, order in @orders { order.id == id and Int(id) <= @last_id }
+  claim every id, tally in @tally_at_order { @orders.has(id) and tally <= @expiry_tally }
 
 pub Ledger is Json
 
@@ -46,6 +53,11 @@ pub fn Ledger.new(on_hand: Units) -> Ledger { Ledger { on_hand, received: on_han
 
 // What's on hand or on its way.
 pub fn Ledger.position(self) -> Int { @on_hand + @on_order }
+
+// The units whose expiry was reported while this order was outstanding.
+pub fn Ledger.expired_since(self, id: OrderId) -> Int {
+  @expiry_tally - (@tally_at_order.get(id) else 0)
+}
 
 pub fn Ledger.use_up(edit self, units: Units) {
   if units > @on_hand { fail Refusal.not_enough(@on_hand) }
@@ -57,6 +69,7 @@ pub fn Ledger.expire(edit self, units: Units) {
   if units > @on_hand { fail Refusal.not_enough(@on_hand) }
   @on_hand -= units
   @expired += units
+  @expiry_tally += units
 }
 
 pub fn Ledger.has_room_for(self, units: Units) -> Bool { @received + units <= max_units }
@@ -84,6 +97,7 @@ pub fn Ledger.receive(edit self, id: OrderId, units: Units) {
 pub fn Ledger.cancel(edit self, id: OrderId) {
   order = @orders.swap_remove(id) else fail Refusal.no_such_order(id)
   @on_order -= order.remaining
+  _ = @tally_at_order.swap_remove(id)
 }
 
 // Orders what the target lacks, counting what's already on its way.
@@ -109,6 +123,7 @@ pub fn Ledger.order_up_to(
   order = Order { id: OrderId(@last_id), packs, units, remaining: units, placed_at, expected_at }
   @orders[order.id] = order
   @on_order += units
+  if @expiry_tally > 0 { @tally_at_order[order.id] = @expiry_tally }
   order
 }
 

@@ -36,7 +36,8 @@ pub type Target {
   pub readonly surplus: Surplus? = none,
 
   // Expired units that haven't been replaced. They're judged as if they were still on hand, since
-  // answering a shortage that expiry caused with more stock would only make more expire.
+  // answering a shortage that expiry caused with more stock would only make more expire. The
+  // oldest always go first, so these are the units that expired last.
   pub readonly spoiled: Units = 0,
 }
   claim @least <= @units <= @most
@@ -93,7 +94,7 @@ pub fn Target.note_unmet(edit self, count: Units, on_hand: Units) {
 
   // Whenever it comes, a request that's larger than the target shows that to be too small.
   @missed = min(max(@missed + unanswered, count - @units), max_units)
-  if @missed > 0 { @ran_low = true }
+  if unanswered > 0 or count > @units { @ran_low = true }
 }
 
 // Only what takes the stock below its target needs replacing.
@@ -101,8 +102,11 @@ pub fn Target.note_expiry(edit self, count: Units, left_on_hand: Units) {
   @spoiled = min(@spoiled + count, max(@units - left_on_hand, 0))
 }
 
-pub fn Target.note_delivery(edit self, count: Units) {
-  @spoiled -= min(count, @spoiled)
+// The units that expired since a delivery was ordered aren't replaced by it, as it was meant for
+// others. `on_hand` includes the delivery.
+pub fn Target.note_delivery(edit self, count: Units, expired_since: Int, on_hand: Units) {
+  replaced = min(count, max(@spoiled - expired_since, 0))
+  @spoiled = min(@spoiled - replaced, max(@units - on_hand, 0))
   if @phase is :raised(raise) {
     left = raise.awaited - count
     @phase = if left > 0 { :raised(Raise { ..raise, awaited: left }) } else { :settled }

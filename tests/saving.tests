@@ -49,3 +49,18 @@ test "a stock that the first release saved still loads, and carries on" {
   order = must_order(edit stock, on_day(27))
   expect order.id == OrderId(2) and order.units == 10
 }
+
+// An earlier release saved this on day 3, just after a request went unmet. Its target is 1,000,
+// 20 expired units are excused, and order 1 is outstanding for 55. Never write it afresh.
+const excused_and_out: [u8] = embed "excused_and_out.json"
+
+test "an order in an old save replaces the expired units in that save, and no later ones" {
+  (unmet, is_raised) = each((7, false), (8, true))
+  var stock = json.decode<Stock>(excused_and_out)
+  stock.withdraw(50, on_day(4))
+  stock.expire(7, on_day(5))
+  stock.receive(OrderId(1), 55, on_day(12))
+  stock.report_unmet(unmet, on_day(12))
+  _ = stock.reorder(on_day(12))
+  expect (stock.target() > 1000) == is_raised
+}
