@@ -1,0 +1,60 @@
+// Withdrawals that are reported after a request went unmet, but were made before it.
+import json
+import reorder { Settings, Stock }
+import ./helpers { day, must_order, on_day, usual }
+
+// On day 10, 5 units are left.
+fn nearly_empty() -> Stock {
+  var stock = Stock(Settings { ..usual, delivery_time: day * 7 }, on_day(0), on_hand: 105)
+  for n in 1..=10 { stock.withdraw(10, on_day(n)) }
+  stock
+}
+
+test "a late withdrawal doesn't turn the wait for an order into low demand" {
+  var stock = nearly_empty()
+  stock.report_unmet(10, on_day(11))
+  order = must_order(edit stock, on_day(11))
+  stock.withdraw(1, each(on_day(9), on_day(11) - 1m))
+  expect stock.on_hand() == 4 and stock.is_out_of_stock()
+  stock.receive(order.id, order.units, on_day(100))
+  expect stock.demand_per(day) >= 10.1
+}
+
+test "a withdrawal at the moment of the unmet request ends the outage" {
+  var stock = nearly_empty()
+  stock.report_unmet(10, on_day(11))
+  _ = must_order(edit stock, on_day(11))
+  stock.withdraw(1, on_day(11))
+  expect not stock.is_out_of_stock()
+}
+
+test "a withdrawal is judged by the latest-dated unmet request, and a delivery isn't" {
+  var stock = nearly_empty()
+  for n in [13, 11] { stock.report_unmet(10, on_day(n)) }
+  stock = json.decode<Stock>(json.encode(stock))
+  stock.withdraw(1, on_day(12))
+  expect stock.is_out_of_stock()
+  stock.receive_unordered(1, on_day(12))
+  expect not stock.is_out_of_stock()
+}
+
+test "any withdrawal ends an outage once the clock is set back to before its unmet request" {
+  (unmet_on, is_still_out) = each((11, true), (12, false), (1000, false))
+  var stock = nearly_empty()
+  stock.report_unmet(10, on_day(unmet_on))
+  stock.withdraw(0, on_day(1000))
+  _ = stock.reorder(on_day(11))
+  expect stock.is_out_of_stock()
+  stock.withdraw(1, on_day(9))
+  expect stock.is_out_of_stock() == is_still_out
+}
+
+test "a request that goes unmet after the clock was set back is judged by its own date" {
+  (made_on, is_still_out) = each((12, true), (13, false))
+  var stock = nearly_empty()
+  stock.report_unmet(10, on_day(1000))
+  _ = stock.reorder(on_day(11))
+  stock.report_unmet(10, on_day(13))
+  stock.withdraw(1, on_day(made_on))
+  expect stock.is_out_of_stock() == is_still_out
+}
