@@ -1,5 +1,5 @@
 // Laws about several calls, each of which rules out a harm. This file is only here for its proofs.
-import ./reorder { OrderId, Stock, Units }
+import ./reorder { OrderId, PositiveUnits, Stock, Units }
 
 // Asking twice never orders twice.
 pub fn asks_twice(edit stock: Stock, now: Moment) -> Bool {
@@ -57,6 +57,28 @@ pub fn catches_up(edit stock: Stock, late: [(Report, Moment)]) {
     invariant stock.surplus_seconds() <= (old stock).surplus_seconds()
 
     make(edit stock, report, date)
+  }
+}
+
+pub data Step { report: Report, date: Moment, then_reorder_at: Moment? }
+
+// While a stock waits for a delivery, no withdrawal from before an unmet request ends its outage,
+// whatever comes between. So by Stock's own claims, none of that wait is taken as low demand.
+pub fn stays_out(edit stock: Stock, count: PositiveUnits, asked_at: Moment, steps: [Step]) {
+  proved require every step in steps {
+    step.report is not :deliver(_, _)
+      and (if step.report is :withdraw(_) { step.date < asked_at })
+      and if step.then_reorder_at is some(now) { now >= asked_at }
+  }
+
+  claim stock.is_out_of_stock()
+
+  stock.report_unmet(count, asked_at)
+  for step in steps {
+    invariant stock.is_out_of_stock()
+
+    make(edit stock, step.report, step.date)
+    if step.then_reorder_at is some(now) { _ = stock.reorder(now) }
   }
 }
 

@@ -58,3 +58,38 @@ test "a request that goes unmet after the clock was set back is judged by its ow
   stock.withdraw(1, on_day(made_on))
   expect stock.is_out_of_stock() == is_still_out
 }
+
+type Few = Int where 1 <= it <= 5
+
+// A sale from before the unmet request, and the wait before it's reported if that's late.
+data Sale { units: Few, minutes_before: Few, hours_until_reported: u8 }
+
+// What's learned from the sales, a silent outage, and a delivery that's drawn on as it comes.
+fn demand_after(sales: [Sale], are_late: Bool) -> F64 {
+  var stock = Stock(usual, on_day(0), on_hand: 1 + sales.sum(sale => sale.units))
+  asked_at = on_day(1)
+  if not are_late {
+    for sale in sales { stock.withdraw(sale.units, asked_at) }
+  }
+
+  stock.report_unmet(10, asked_at)
+  var now = asked_at
+  for sale in sales {
+    now += 1h * sale.hours_until_reported
+    _ = stock.reorder(now)
+    if are_late {
+      stock.withdraw(sale.units, asked_at - 1m * sale.minutes_before)
+    }
+  }
+
+  now += day * 7
+  stock.receive_unordered(100, now)
+  for n in 0..3 { stock.withdraw(10, now + day * n) }
+  stock.demand_per(day)
+}
+
+test "sales teach the same demand when they're only reported during the outage after them" (
+  sales: List<Sale>,
+) {
+  expect (demand_after(sales, are_late: true) - demand_after(sales, are_late: false)).abs() < 1e-9
+}

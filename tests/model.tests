@@ -1,5 +1,6 @@
 // Runs any sequence of calls, at any times, beside a plain account that's kept from the spec's
 // words.
+import json { Json }
 import reorder { OrderId, Settings, Stock, Units }
 import ./helpers { day, on_day, usual }
 
@@ -22,7 +23,7 @@ pub type Sixteenths = Int where 0 <= it <= 16
 pub type Pick = Int where 0 <= it <= 3
 
 pub type Step { call: Call, then_reorder: Bool, time: Time }
-pub type Time = days_later(u8) | jump_to(Moment)
+pub type Time = days_later(u8) | days_earlier(u8) | jump_to(Moment)
 
 pub type Account {
   settings: Settings,
@@ -30,9 +31,10 @@ pub type Account {
   received: Int,
   used: Int = 0,
   expired: Int = 0,
-  lacking: List<Int> = [],        // What each order that was ever placed still lacks.
-  was_turned_away: Bool = false,  // Whether a request went unmet since units last came or went.
-  time_in_stock: Duration = 0s,   // Since the target last moved.
+  lacking: List<Int> = [],         // What each order that was ever placed still lacks.
+  was_turned_away: Bool = false,   // Whether an unmet request has the stock out.
+  unmet_dates: List<Moment> = [],  // Of this outage's requests, unless the clock was set back.
+  time_in_stock: Duration = 0s,    // Since the target last moved.
 }
 
 pub fn Account.new(settings: Settings, on_hand: Units) -> Account {
@@ -47,6 +49,7 @@ pub fn Account.take_step(edit self, edit stock: Stock, step: Step) {
   before = @now
   @now = match step.time {
     :days_later(n) => @now + day * n
+    :days_earlier(n) => @now - day * n
     :jump_to(moment) => moment
   }
 
@@ -56,11 +59,21 @@ pub fn Account.take_step(edit self, edit stock: Stock, step: Step) {
 }
 
 fn Account.check_call(edit self, edit stock: Stock, call: Call) {
-  (was_out, moved) = (@is_out(), @received + @used)
+  (was_out, received, used) = (@is_out(), @received, @used)
   (target, demand, pending) = (stock.target(), stock.demand_per(day), stock.pending_adjustment())
   @make(edit stock, call)
-  if call is :report_unmet(count) and count > 0 { @was_turned_away = true }
-  if @received + @used > moved { @was_turned_away = false }
+  if call is :report_unmet(count) and count > 0 {
+    @was_turned_away = true
+    @unmet_dates.push(@now)
+  }
+
+  is_before_unmet = @unmet_dates.any(date => @now < date)
+  if @received > received or (@used > used and not is_before_unmet) {
+    @was_turned_away = false
+    @unmet_dates.clear()
+  }
+
+  if call is :reorder and is_before_unmet and clock_of(stock) == @now { @unmet_dates.clear() }
 
   expect stock.on_hand() == @on_hand() and stock.on_order() == @lacking.sum()
   expect (Int(stock.received()), Int(stock.used())) == (@received, @used)
@@ -82,6 +95,13 @@ fn Account.check_call(edit self, edit stock: Stock, call: Call) {
 
   if stock.target() != target { @time_in_stock = 0s }
 }
+
+// Only a save shows whether `reorder` has set the clock back. dates.tests checks when it does.
+data Saved { clock: Moment }
+
+Saved is Json
+
+fn clock_of(stock: Stock) -> Moment { json.decode<Saved>(json.encode(stock)).clock }
 
 fn Account.long_surplus(self, stock: Stock) -> Duration {
   horizon = stock.delivery_time() + @settings.review_interval

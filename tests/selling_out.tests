@@ -43,6 +43,23 @@ test "a stock that's hardly ever in stock learns what's asked for" (
   expect 0.95 <= stock.demand_per(day) / F64(wanted) <= 1.1
 }
 
+test "a stock that's hardly ever in stock learns what's asked for, when its sales come late" (
+  wanted: PerDay,
+  minutes: Minutes,
+) {
+  var stock = Stock(Settings { delivery_time: day * 10 }, on_day(0))
+  reported_after = each(1s, 12h)
+  for n in 1..=365 {
+    sold_at = on_day(n) + 1m * minutes
+    stock.receive_unordered(wanted / 2 + 1, on_day(n))
+    stock.report_unmet(wanted - wanted / 2, sold_at + 1s)
+    _ = stock.reorder(sold_at + reported_after)
+    stock.withdraw(wanted / 2, sold_at)
+  }
+
+  expect 0.95 <= stock.demand_per(day) / F64(wanted) <= 1.1
+}
+
 test "a stock that was selling out learns that demand has fallen, once deliveries last" {
   var stock = Stock(usual, on_day(0))
   hand_to_mouth(edit stock, :sold_out, 40, after: 0s)
