@@ -4,7 +4,7 @@
 - May an order mix pack sizes? Here it may. It has less than one smallest pack to spare, but isn't always the closest fit: 12 units from packs of 6 and 10 come as 16.
 - Is an unmet request lost, or does it wait? Here it's lost. One that's served later counts as demand twice, which errs toward more stock.
 - Is a very old date given to `reorder` a mistake, or a clock that was set back? Here it's a clock, until a call returns to the present. So the time between that `reorder` and other calls with old dates is counted again, even if the stock was really out then. After a date far in the future, so is the time from that `reorder` to the present. The alternative is never to go back, and then one date far in the future would stop all learning.
-- Should a late report change how the time since its date was judged? Here it doesn't. If the withdrawal that emptied the shelf is reported after later calls, the time up to them has been taken as in stock. A late withdrawal also ends an outage that began with an unmet request, even if it's dated before that request. The alternative is to keep a history of reports, and replay it.
+- Should a late report change how the time since its date was judged? Here it doesn't. If the withdrawal that emptied the shelf is reported after later calls, the time up to them has been taken as in stock. The alternative is to keep a history of reports, and replay it.
 - Should a date in the future be refused? Here it's believed. The time up to it counts as quiet, and if it's within 12 horizons, the requests until then count without any time. So the learned demand first falls and may then overshoot, and a `reorder` that's given the same wrong date can cut the target. The alternative is a setting for the longest gap between calls.
 - Should a supplier who rations be answered with larger orders? Here each longer wait is learned as delivery time, so the orders grow, and they all come when the rationing ends. Two years of 8 units a day, where 10 are wanted, leave five months of stock. `max_target` is the only limit.
 - What's the demand of a stock that's only in stock for part of each day? Here it's the rate in that part, so 10 units that sell out in 8 hours count as 30 a day, even if no request goes unmet. The alternative is a setting which says that every unmet request is reported.
@@ -17,11 +17,13 @@
 5. My target only rises after stock ran low, and only falls after a long surplus.
 6. One adjustment takes effect before the next one is made.
 7. A shortage that the excused units would have covered doesn't raise my target, unless the forecast calls for it.
+8. A withdrawal that was made before a request went unmet never turns the outage after it into low demand.
 
 ## Other rules
-- A stock is out when nothing is on hand, and also from an unmet request until the next withdrawal or delivery.
+- A stock is out when nothing is on hand, and also from an unmet request until a delivery of any date, or a withdrawal that's dated no earlier than the outage's latest-dated unmet request. An earlier withdrawal is booked as usual, and leaves the stock out.
+- Once `reorder` has set the clock back to before that request, any withdrawal ends the outage, until another request goes unmet. The same goes for an outage in a save from a release that didn't keep the date.
 - Unmet requests raise the learned demand only by what they exceed it by.
-- If a stock is drawn on after an outage and is out again within a sixteenth of that outage (or of a horizon, if that's less), it's selling out. Until a delivery lasts longer, or goes untouched for a sixteenth of a horizon, its withdrawals count as unmet requests do, and its moments in stock don't lower the learned demand.
+- If a stock is drawn on after an outage and is out again within a sixteenth of that outage (or of a horizon, if that's less), it's selling out. Until a delivery lasts longer, or goes untouched for a sixteenth of a horizon, its withdrawals count as unmet requests do, and its moments in stock don't lower the learned demand. A withdrawal that's only reported during the outage after it doesn't count as following that outage.
 - Each report counts as one request, so reporting a day's total at once earns a larger cushion.
 - The opening stock counts as received, and the first filling counts as a pending raise.
 - Expired units that take the stock below its target are *excused* until they're replaced: a shortage is judged as if they were still on hand. Each excuses one unmet unit.

@@ -60,7 +60,7 @@ These hold for every call that returns, on any stock whose save wasn't edited.
 - Stock on hand is what was received, minus what was used or expired. Each report books just its own count. It fails only if too little is on hand, its order isn't outstanding or the total received would pass 10^18, and then it changes nothing.
 - An order is returned exactly when what's on hand and on order is below the target, so asking twice never orders twice. An order stays outstanding until it's delivered or canceled, and its id is never used again. `orders()` lists every such order, and what they lack adds up to `on_order()`.
 - Every order is whole packs of your sizes. It fills the target, and wouldn't with any pack less. A partial delivery doesn't change its packs or its dates.
-- A stock is out exactly when nothing is on hand, or a request has gone unmet since units were last withdrawn or received.
+- A stock is out exactly when nothing is on hand, or a request has gone unmet and no delivery or withdrawal has ended that outage. Any delivery ends it. A withdrawal does unless it's dated before the outage's latest-dated unmet request, and that date is only forgotten if `reorder` sets the clock back to before it.
 - No call that finds the stock out lowers the learned demand or the target, or adds to a surplus. Nor does it leave that time for the next call: if a delivery is the latest report, a `reorder` at that moment finds no lower demand, and makes no cut unless a surplus began before the stock ran out. That holds even if a report with an old date comes between.
 - No run of reports that are dated up to the stock's clock, however old and in whatever order, lowers the learned demand or adds to a surplus. That clock is the latest date that a call was given, unless `reorder` has set it back.
 - Only `reorder` moves the target, and it stays within your limits.
@@ -80,6 +80,7 @@ Where the proofs stop:
 - The estimates of demand and delivery time, including the weight of a partial delivery, that expired units aren't demand, and that a stock whose deliveries sell out at once learns what's asked for.
 - The forecast, the cushion, and the exact size of each adjustment.
 - That a long surplus does lead to a cut, that a report dated in the future doesn't bring one early, and which of the requests that go unmet while a raise is pending earn another.
+- That sales which are only reported during the outage after them teach the same demand as if they'd been reported just before it.
 - That the length of an outage in which nobody asks makes no difference to the year after it, and that learning goes on after the clock is set back.
 - That the result is a good one. Simulated shops check service and stock levels under steady, jumping, rare and lumpy demand, slow and erratic suppliers, outages and expiry.
 - That a saved stock carries on just as it would have, and that those from earlier releases still load.

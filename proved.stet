@@ -62,11 +62,14 @@ pub fn catches_up(edit stock: Stock, late: [(Report, Moment)]) {
 
 pub data Step { report: Report, date: Moment, then_reorder_at: Moment? }
 
-// While a stock waits for a delivery, no withdrawal from before an unmet request ends its outage,
-// whatever comes between. So by Stock's own claims, none of that wait is taken as low demand.
+// While a stock waits for a delivery, no withdrawal from before its latest unmet request ends the
+// outage, whatever comes between, unless a `reorder` is dated before that request too. So by
+// Stock's own claims, none of that wait is taken as low demand.
 pub fn stays_out(edit stock: Stock, count: PositiveUnits, asked_at: Moment, steps: [Step]) {
+  proved require if stock.latest_unmet() is some(date) { date <= asked_at }
   proved require every step in steps {
     step.report is not :deliver(_, _)
+      and (if step.report is :report_unmet(_) { step.date <= asked_at })
       and (if step.report is :withdraw(_) { step.date < asked_at })
       and if step.then_reorder_at is some(now) { now >= asked_at }
   }
@@ -75,7 +78,7 @@ pub fn stays_out(edit stock: Stock, count: PositiveUnits, asked_at: Moment, step
 
   stock.report_unmet(count, asked_at)
   for step in steps {
-    invariant stock.is_out_of_stock()
+    invariant stock.latest_unmet() == asked_at
 
     make(edit stock, step.report, step.date)
     if step.then_reorder_at is some(now) { _ = stock.reorder(now) }

@@ -62,10 +62,15 @@ pub type Stock {
   clock: Moment,  // The time up to which the stock has been watched.
   was_last_request_unmet: Bool = false,
 
+  // The latest date of a request that went unmet in this outage. It's none if the clock was set
+  // back to before it, or a save didn't have it, and then any withdrawal ends the outage.
+  unmet_at: Moment? = none,
+
   // The latest time that was ever given, if `clock` has been set back and is still behind it.
   set_back_from: Moment? = none,
 }
   claim if @set_back_from is some(latest) { @clock < latest }
+  claim if @unmet_at is some(asked_at) { @was_last_request_unmet and asked_at <= @clock }
   claim @on_hand() == @received() - @used() - @expired()
 
   // Time out of stock is never taken as low demand, and only ends with a withdrawal or a delivery.
@@ -86,14 +91,15 @@ pub type Stock {
     if (old self).is_out_of_stock() { @demand.has_same_estimate(old @demand) }
   }
 
-  // A stock with units on hand is only out from an unmet request to the next withdrawal or
-  // delivery.
+  // A stock with units on hand is only out from an unmet request to the next delivery, or the next
+  // withdrawal that isn't from before that request.
   claim every pub method except [report_unmet] {
-    if not (old self).is_out_of_stock()
-        or @received() > (old self).received()
-        or @used() > (old self).used() {
+    if not (old self).is_out_of_stock() or @received() > (old self).received() {
       @is_out_of_stock() == (@on_hand() == 0)
     }
+  }
+  claim every pub method except [report_unmet, reorder] {
+    @unmet_at == if @was_last_request_unmet { old @unmet_at } else { none }
   }
   claim every pub method {
     if (old self).is_out_of_stock() and not @is_out_of_stock() {
@@ -209,6 +215,10 @@ pub fn Stock.withdraw(edit self, count: Units, now: Moment) fails Refusal {
 
   claim identical(@ledger.orders, old @ledger.orders)
 
+  claim if succeeds and count > 0 {
+    @is_out_of_stock() == (@on_hand() == 0 or (old @unmet_at is some(asked_at) and now < asked_at))
+  }
+
   claim if @target.ran_low and not old @target.ran_low { @is_low() }
   claim if succeeds and count > 0 and @is_low() { @target.ran_low or @awaited() > 0 }
 
@@ -219,10 +229,11 @@ pub fn Stock.withdraw(edit self, count: Units, now: Moment) fails Refusal {
   if count > @on_hand() { fail Refusal.not_enough(@on_hand()) }
   @advance(now)
   if count == 0 { return }
+  is_late = @unmet_at is some(asked_at) and now < asked_at
   @ledger.use_up(count)
-  @demand.note_withdrawal(count)
+  @demand.note_withdrawal(count, is_late)
   @target.note_withdrawal(@on_hand())
-  @was_last_request_unmet = false
+  if not is_late { @forget_unmet() }
 }
 
 // Reports units that were asked for and not supplied. Report a request once, however often it's
@@ -230,6 +241,7 @@ pub fn Stock.withdraw(edit self, count: Units, now: Moment) fails Refusal {
 pub fn Stock.report_unmet(edit self, count: Units, now: Moment) {
   claim identical(@ledger, old @ledger) and @has_watched(old self, now)
   claim @is_out_of_stock() == (count > 0 or (old self).is_out_of_stock())
+  claim @unmet_at == if count > 0 { some(max(old @unmet_at else now, now)) } else { old @unmet_at }
   claim if count == 0 { @target.ran_low == old @target.ran_low }
   claim @excused() == max((old self).excused() - count, 0)
   claim if count <= min((old self).excused(), @target()) { @target.ran_low == old @target.ran_low }
@@ -239,9 +251,11 @@ pub fn Stock.report_unmet(edit self, count: Units, now: Moment) {
 
   @advance(now)
   if count == 0 { return }
+  if not @is_out_of_stock() { @demand.note_first_unmet() }
   @demand.note_unmet(count)
   @target.note_unmet(count, @on_hand())
   @was_last_request_unmet = true
+  @unmet_at = max(@unmet_at else now, now)
 }
 
 // Writes off units that expired, or were lost or damaged. They aren't demand.
@@ -406,6 +420,10 @@ pub fn Stock.reorder(edit self, now: Moment) -> Order? {
     @pending_adjustment() != :cut
   }
 
+  // The date of an unmet request is only forgotten if the clock is set back to before it.
+  claim @unmet_at
+    == if old @unmet_at is some(asked_at) and @clock < asked_at { none } else { old @unmet_at }
+
   @advance(now)
   @set_back_if_far_ahead(now)
   long = @long_surplus(now)
@@ -459,7 +477,7 @@ pub fn Stock.delivery_time(self) -> Duration {
 }
 
 // A few units that are too few for what's asked are as good as none. So an unmet request counts as
-// being out of stock, until something is withdrawn or received.
+// being out of stock, until something is received, or is withdrawn no earlier than that request.
 pub fn Stock.is_out_of_stock(self) -> Bool {
   claim if @on_hand() == 0 { result }
 
@@ -484,6 +502,11 @@ fn Stock.forecast(self) -> Forecast { Forecast(@demand, @lead_time, @horizon()) 
 // Call it before the delivery is booked.
 fn Stock.note_delivery(edit self, count: PositiveUnits, expired_since: Int) {
   @target.note_delivery(count, expired_since, on_hand: @on_hand() + count)
+  @forget_unmet()
+}
+
+fn Stock.forget_unmet(edit self) {
+  @unmet_at = none
   @was_last_request_unmet = false
 }
 
@@ -523,6 +546,7 @@ fn Stock.set_back_if_far_ahead(edit self, now: Moment) {
     if @set_back_from is none { @set_back_from = @clock }
     @clock = now
     @target.end_surplus()  // It may have been measured in time that never passed.
+    if @unmet_at is some(asked_at) and now < asked_at { @unmet_at = none }
   }
 }
 
@@ -562,6 +586,8 @@ spec fn Stock.is_long(self, seconds: F64) -> Bool {
 pub spec fn Stock.latest(self) -> Moment { @set_back_from else @clock }
 
 pub spec fn Stock.has_passed(self, date: Moment) -> Bool { date <= @clock }
+
+pub spec fn Stock.latest_unmet(self) -> Moment? { @unmet_at }
 
 pub spec fn Stock.has_same_clock(self, before: Stock) -> Bool {
   @clock == before.clock and @set_back_from == before.set_back_from

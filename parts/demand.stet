@@ -32,6 +32,9 @@ pub type Demand {
 
   shelf: Shelf = :steady,
   to_recover: Amount = 0.0,  // The seconds in stock until it has recovered from its outages.
+
+  // Whether it had yet to recover from an earlier outage when a request last put it out of stock.
+  was_recovering: Bool = false,
 }
 
 pub Demand is Json
@@ -71,7 +74,11 @@ pub fn Demand.wait_out_of_stock(edit self, seconds: Span) {
   if @shelf is :drawn_on { @shelf = :selling_out }
 }
 
-pub fn Demand.note_withdrawal(edit self, units: PositiveUnits) {
+pub fn Demand.note_first_unmet(edit self) { @was_recovering = @to_recover > 0.0 }
+
+// A late withdrawal was made before the present outage, so it can only have followed an earlier
+// one.
+pub fn Demand.note_withdrawal(edit self, units: PositiveUnits, is_late: Bool = false) {
   claim @per_second >= old @per_second
 
   if @shelf is :selling_out {
@@ -79,7 +86,8 @@ pub fn Demand.note_withdrawal(edit self, units: PositiveUnits) {
   } else {
     @note_size(units)
     @per_second += F64(units) / @evidence
-    if @to_recover > 0.0 { @shelf = :drawn_on }
+    follows_outage = if is_late { @was_recovering } else { @to_recover > 0.0 }
+    if follows_outage { @shelf = :drawn_on }
   }
 
   @usual_gap += (@current_gap - @usual_gap) / requests_remembered

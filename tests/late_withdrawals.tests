@@ -41,6 +41,7 @@ test "a withdrawal is judged by the latest-dated unmet request, and a delivery i
 test "any withdrawal ends an outage once the clock is set back to before its unmet request" {
   (unmet_on, is_still_out) = each((11, true), (12, false), (1000, false))
   var stock = nearly_empty()
+  if each(false, true) { stock.report_unmet(10, on_day(10)) }
   stock.report_unmet(10, on_day(unmet_on))
   stock.withdraw(0, on_day(1000))
   _ = stock.reorder(on_day(11))

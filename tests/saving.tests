@@ -64,3 +64,12 @@ test "an order in an old save replaces the expired units in that save, and no la
   _ = stock.reorder(on_day(12))
   expect (stock.target() > 1000) == is_raised
 }
+
+test "any withdrawal ends the outage in an old save, until another request goes unmet" {
+  is_asked_again = each(false, true)
+  var stock = json.decode<Stock>(excused_and_out)
+  expect stock.is_out_of_stock()
+  if is_asked_again { stock.report_unmet(1, on_day(4)) }
+  stock.withdraw(1, on_day(2))
+  expect stock.is_out_of_stock() == is_asked_again
+}
