@@ -1,13 +1,7 @@
 # Notes
 
 ## Open questions about the spec
-- May an order mix pack sizes? Here it may. It has less than one smallest pack to spare, but isn't always the closest fit: 12 units from packs of 6 and 10 come as 16.
-- Is an unmet request lost, or does it wait? Here it's lost. One that's served later counts as demand twice, which errs toward more stock.
-- Is a very old date given to `reorder` a mistake, or a clock that was set back? Here it's a clock, until a call returns to the present. So the time between that `reorder` and other calls with old dates is counted again, even if the stock was really out then. After a date far in the future, so is the time from that `reorder` to the present. The alternative is never to go back, and then one date far in the future would stop all learning.
-- Should a late report change how the time since its date was judged? Here it doesn't. If the withdrawal that emptied the shelf is reported after later calls, the time up to them has been taken as in stock. The alternative is to keep a history of reports, and replay it.
-- Should a date in the future be refused? Here it's believed. The time up to it counts as quiet, and if it's within 12 horizons, the requests until then count without any time. So the learned demand first falls and may then overshoot, and a `reorder` that's given the same wrong date can cut the target. The alternative is a setting for the longest gap between calls.
-- Should a supplier who rations be answered with larger orders? Here each longer wait is learned as delivery time, so the orders grow, and they all come when the rationing ends. Two years of 8 units a day, where 10 are wanted, leave five months of stock. `max_target` is the only limit.
-- What's the demand of a stock that's only in stock for part of each day? Here it's the rate in that part, so 10 units that sell out in 8 hours count as 30 a day, even if no request goes unmet. The alternative is a setting which says that every unmet request is reported.
+None.
 
 ## Rules that must always hold
 1. What I have on hand is what I received, minus what I used and what expired.
@@ -20,6 +14,9 @@
 8. A withdrawal that was made before a request went unmet never turns the outage after it into low demand.
 
 ## Other rules
+- An order may mix pack sizes. It has less than one smallest pack to spare, and needn't be the closest fit.
+- An unmet request is lost. Nothing is held or ordered as owed to it.
+- Demand is the rate while in stock.
 - A stock is out when nothing is on hand, and also from an unmet request until a delivery of any date, or a withdrawal that's dated no earlier than the outage's latest-dated unmet request. An earlier withdrawal is booked as usual, and leaves the stock out.
 - Once `reorder` has set the clock back to before that request, any withdrawal ends the outage, until another request goes unmet. The same goes for an outage in a save from a release that didn't keep the date.
 - Unmet requests raise the learned demand only by what they exceed it by.
@@ -39,9 +36,14 @@
 - Only a request, or a clock that's set back, can end a surplus. Its length is taken up to the `reorder` that judges it, even if a report was dated later. Time out of stock that expiry caused just pauses it, and quiet time counts however few units are on hand.
 - The target is at least 1, since demand can't be seen at an empty shelf.
 - A delivery counts as at most three times as slow as was expected or first guessed, so that one outage isn't learned as normal. A canceled order teaches nothing.
+- A rationing supplier's delays are learned as delivery time, so the orders grow, and `max_target` is the only limit.
 - A partial delivery counts toward the delivery time by its share of the order, so one straggling unit doesn't make a whole order late.
 - A delivery of more than its order lacked is all counted, and closes only that order. A delivery for a closed order is refused.
+- `reorder` must be given the present time, and a very old date sets the clock back.
+- Time that has been counted isn't judged again for a late report.
+- A date in the future is believed. The time up to it counts as quiet, and if it's within 12 horizons, the requests until then count without any time.
 - A report that's dated before the stock's clock lets no time pass, however old it is. Nor does a `reorder` that's up to 12 horizons behind. An earlier `reorder` means that the clock was set back, and time runs on from there. Once a call is nearer to the latest time than to the set-back clock, time runs from the latest again.
 - A count of zero only reports the time.
 - A stock can receive 10^18 units in its life, and refuses more.
 - Settings are fixed when a stock is made.
+- A save that was edited by hand is at its editor's risk.

@@ -55,6 +55,16 @@ The target has to last for a *horizon*: the delivery time and the review interva
 
 NOTES.md has the finer rules.
 
+## Limits
+- An order may mix pack sizes and needn't be the closest fit, so 12 units from packs of 6 and 10 come as 16.
+- An unmet request is taken as lost, so one that you serve later counts as demand twice, which errs toward more stock.
+- `reorder` must be given the present time, since a date more than 12 horizons back sets the clock back, and the time from there can count again even if the stock was really out then.
+- Time that has been counted isn't judged again for a late report, so if you report the withdrawal that emptied the shelf after later calls, the time up to them stays counted as in stock.
+- A date in the future is believed, so the learned demand first falls and may then overshoot, and a `reorder` that's given the same wrong date can cut the target.
+- A rationing supplier's delays are learned as delivery time, so orders grow and all come when the rationing ends, with `max_target` as the only limit.
+- Demand is the rate while in stock, so 10 units that sell out in 8 hours of each day count as 30 a day, even if no request goes unmet.
+- A save that you edit by hand is at your own risk.
+
 ## What's proved
 These hold for every call that returns, on any stock whose save wasn't edited.
 - Stock on hand is what was received, minus what was used or expired. Each report books just its own count. It fails only if too little is on hand, its order isn't outstanding or the total received would pass 10^18, and then it changes nothing.
@@ -74,7 +84,7 @@ These hold for every call that returns, on any stock whose save wasn't edited.
 Where the proofs stop:
 - "Low" and "long" are measured by the cushion, the forecast and the learned delivery time, whose values are only tested.
 - A stock only knows that it's out once you report it, so the time up to its clock isn't judged again for a late report.
-- Time is what your dates say. A `reorder` that's dated more than 12 horizons back can make it count twice, even if the stock was really out then. The top of NOTES.md says when.
+- Time is what your dates say. A `reorder` that's dated more than 12 horizons back can make it count twice, even if the stock was really out then.
 
 ## What's only tested
 - The estimates of demand and delivery time, including the weight of a partial delivery, that expired units aren't demand, and that a stock whose deliveries sell out at once learns what's asked for.
