@@ -1,5 +1,5 @@
-// Has a million orders outstanding, saves them, and receives them all. A call whose time grew with
-// the number of orders would run past the script's time limit.
+// Has a million orders outstanding, half of them for expired units, saves them, and receives them
+// all. A call whose time grew with the number of orders would run past the script's time limit.
 import json
 import reorder { Settings, Stock }
 
@@ -9,9 +9,9 @@ fn main() -> u8 {
   var now = Moment.epoch()
   settings = Settings { delivery_time: 1000h, min_target: count, max_target: count }
   var stock = Stock(settings, now, on_hand: count)
-  for _ in 0..count {
+  for n in 0..count {
     now += 1s
-    stock.withdraw(1, now)
+    if n % 2 == 0 { stock.withdraw(1, now) } else { stock.expire(1, now) }
     _ = stock.reorder(now)
   }
 
