@@ -27,7 +27,7 @@ None.
 - They're replaced, unit for unit, by `receive_unordered` and by deliveries of any order that `reorder` returned after the expiry was reported. An order that was already outstanding doesn't replace them.
 - After any delivery, no more units stay excused than what's on hand lacks of the target.
 - Whatever ends an excuse takes the oldest units first. So if orders arrive out of turn, the newest expired units may wait for one more delivery.
-- A request that's larger than the whole target isn't excused, even if a cut left that many units excused. The forecast always needs more than the largest recent request.
+- A request that's larger than the whole target still counts as running low, even if a cut left that many units excused, since the forecast then needs more than the target.
 - In a save from a release that didn't tell orders apart, any delivery replaces the expired units that it holds.
 - A raise adds the unmet units and half of the cushion, or more if the forecast calls for it.
 - Units that go unmet while a raise is pending cause another only if they exceed that raise, and came within a horizon of it. A request that's larger than the target always does.

@@ -50,7 +50,7 @@ Only `delivery_time` has to be set. reorder.stet describes the other settings: `
 ## How it decides
 The target has to last for a *horizon*: the delivery time and the review interval. It's the demand that's expected in that time, and a cushion. Whenever what's on hand and on order is below the target, `reorder` tops it up.
 - **It's raised after stock runs low.** That's when a request goes unmet, a withdrawal leaves a quarter of the cushion or less, or the learned demand and delivery time say that what's on hand and coming won't last. The raise has taken effect once enough has arrived to fill the new target.
-- **It isn't raised for a shortage that expiry caused,** since more stock would only expire too. Expired units excuse a shortage of as many units, until they're replaced by an order that was placed after you reported them, or by `receive_unordered`. So a batch that expires all at once leaves a gap until then.
+- **It isn't raised for a shortage that expiry caused,** since more stock would only expire too. Expired units excuse a shortage of as many units, until they're replaced by an order that was placed after you reported them, or by `receive_unordered`. So a batch that expires all at once leaves a gap until then. A larger shortage still raises the target, and so does the forecast.
 - **It's cut after a long surplus,** which is 12 horizons in stock without touching the second half of the cushion. The cut has taken effect once the stock has been run down to the new target, or runs low.
 
 NOTES.md has the finer rules.
@@ -74,7 +74,7 @@ These hold for every call that returns, on any stock whose save wasn't edited.
 - No call that finds the stock out lowers the learned demand or the target, or adds to a surplus. Nor does it leave that time for the next call: if a delivery is the latest report, a `reorder` at that moment finds no lower demand, and makes no cut unless a surplus began before the stock ran out. That holds even if a report with an old date comes between.
 - No run of reports that are dated up to the stock's clock, however old and in whatever order, lowers the learned demand or adds to a surplus. That clock is the latest date that a call was given, unless `reorder` has set it back.
 - Only `reorder` moves the target, and it stays within your limits.
-- The target rises only after stock ran low, and then stays put until the stock for that raise has arrived. A low withdrawal, an unmet request or a forecast that the stock won't last always leads to a raise, unless one is pending, the excused units would have covered it or the target is at its limit.
+- The target rises only after stock ran low, and then stays put until the stock for that raise has arrived. A forecast that the stock won't last always leads to a raise, unless one is pending or the target is at its limit. So does a low withdrawal or an unmet request that the excused units wouldn't have covered.
 - A withdrawal or an unmet request that the excused units would have covered doesn't count as running low, unless the request is larger than the target. Only the forecast can then raise the target for it.
 - Expired units are excused up to what's on hand lacks of the target, and each excuses one unmet unit. A delivery replaces them one for one, except those that expired while its order was outstanding, and leaves no more excused than what's on hand then lacks.
 - The target falls only after a long surplus, by half at most, and never while another adjustment is pending. A surplus only grows by time in stock. It ends with an unmet request, or a withdrawal that reaches the second half of the cushion, unless the excused units would have covered it.
