@@ -12,20 +12,32 @@ None.
 6. One adjustment takes effect before the next one is made.
 7. A shortage that the excused units would have covered doesn't raise my target, unless the forecast calls for it.
 8. A withdrawal that was made before a request went unmet never turns the outage after it into low demand.
+9. Units that I owe are never given to a new withdrawal.
+10. A waiting request counts as demand once, however long it waits.
+11. After a reorder, what's on hand and on order covers my target and all that I owe.
 
 ## Other rules
 - An order may mix pack sizes. It has less than one smallest pack to spare, and needn't be the closest fit.
-- An unmet request is lost. Nothing is held or ordered as owed to it.
+- A request that's reported unmet is lost. Nothing is held or ordered for it.
+- A request that's recorded waits, and what it lacks is *owed*, up to 10^18 units in all. The *balance* is what's on hand less what's owed, and the *free* units are the balance, or none if it's negative.
+- Waiting requests are numbered from 1 in each stock. No number is used again, and a refused request takes none.
+- A withdrawal takes only free units. Its refusal says how many are free, and calls them on hand if nothing is owed. Any unit on hand can expire, and what's owed stays owed.
+- An order is due when the balance and what's on order are below the target. `max_target` doesn't limit what's ordered for waiting requests.
+- Recording a request teaches and adjusts as a withdrawal of its free units would, followed by a report of the rest as unmet. The rules below about withdrawals and unmet requests apply to those two parts, each by its own size.
+- Any waiting request can be served, wholly or partly, from any units on hand. Serving only reports the time and moves the books: it isn't demand or running low, and ends no outage or surplus.
+- Giving up on a request leaves what it taught, and the orders. It doesn't end an outage that an unmet request began. After it, neither the units that a raise waits for nor those excused are more than the balance lacks of the target.
+- Promises share out what's on hand, and then what the outstanding orders lack, earliest expected first, to the requests by number. A request is expected on the date of the order that brings its last unit, even if that's past.
+- Running low, surpluses, pending adjustments and excused units go by the balance. So a raise also waits for what was owed when it was made.
 - Demand is the rate while in stock.
-- A stock is out when nothing is on hand, and also from an unmet request until a delivery of any date, or a withdrawal that's dated no earlier than the outage's latest-dated unmet request. An earlier withdrawal is booked as usual, and leaves the stock out.
+- A stock is out when nothing is free, and also from an unmet request until a delivery of any date, or a withdrawal that's dated no earlier than the outage's latest-dated unmet request. An earlier withdrawal is booked as usual, and leaves the stock out.
 - Once `reorder` has set the clock back to before that request, any withdrawal ends the outage, until another request goes unmet. The same goes for an outage in a save from a release that didn't keep the date.
 - Unmet requests raise the learned demand only by what they exceed it by.
 - If a stock is drawn on after an outage and is out again within a sixteenth of that outage (or of a horizon, if that's less), it's selling out. Until a delivery lasts longer, or goes untouched for a sixteenth of a horizon, its withdrawals count as unmet requests do, and its moments in stock don't lower the learned demand. A withdrawal that's only reported during the outage after it doesn't count as following that outage.
 - Each report counts as one request, so reporting a day's total at once earns a larger cushion.
 - The opening stock counts as received, and the first filling counts as a pending raise.
-- Expired units that take the stock below its target are *excused* until they're replaced: a shortage is judged as if they were still on hand. Each excuses one unmet unit.
+- Expired units that take the balance below the target are *excused* until they're replaced: a shortage is judged as if they were still on hand. So they cover a negative balance first, and each of the rest excuses one unmet unit. A lost request uses up those that excuse it, and a waiting one doesn't.
 - They're replaced, unit for unit, by `receive_unordered` and by deliveries of any order that `reorder` returned after the expiry was reported. An order that was already outstanding doesn't replace them.
-- After any delivery, no more units stay excused than what's on hand lacks of the target.
+- After any delivery, no more units stay excused than the balance lacks of the target.
 - Whatever ends an excuse takes the oldest units first. So if orders arrive out of turn, the newest expired units may wait for one more delivery.
 - A request that's larger than the whole target still counts as running low, even if a cut left that many units excused, since the forecast then needs more than the target.
 - In a save from a release that didn't tell orders apart, any delivery replaces the expired units that it holds.
@@ -43,7 +55,7 @@ None.
 - Time that has been counted isn't judged again for a late report.
 - A date in the future is believed. The time up to it counts as quiet, and if it's within 12 horizons, the requests until then count without any time.
 - A report that's dated before the stock's clock lets no time pass, however old it is. Nor does a `reorder` that's up to 12 horizons behind. An earlier `reorder` means that the clock was set back, and time runs on from there. Once a call is nearer to the latest time than to the set-back clock, time runs from the latest again.
-- A count of zero only reports the time.
+- A count of zero only reports the time. A waiting request is for one unit or more.
 - A stock can receive 10^18 units in its life, and refuses more.
 - Settings are fixed when a stock is made.
 - A save that was edited by hand is at its editor's risk.
