@@ -16,6 +16,7 @@ import ./parts/units { Amount, Span, max_units }
 
 pub type Units = units.Units
 pub type PositiveUnits = units.PositiveUnits
+pub type Shortfall = units.Shortfall
 pub type PackSizes = packs.PackSizes
 pub type Packs = packs.Packs
 pub type Order = ledger.Order

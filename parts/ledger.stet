@@ -1,7 +1,7 @@
 // The books of one stock: what's on hand, and what's on its way.
 import json { Json }
 import ./packs { PackSizes, Packs, cover, smallest, units_in }
-import ./units { PositiveUnits, Units, max_units }
+import ./units { Shortfall, Units, max_units }
 
 // Orders are numbered from 1 in each stock.
 pub type OrderId = distinct Int
@@ -100,24 +100,24 @@ pub fn Ledger.cancel(edit self, id: OrderId) {
   _ = @tally_at_order.swap_remove(id)
 }
 
-// Orders what the target lacks, counting what's already on its way.
+// Orders what the stock lacks of a level, counting what's already on its way.
 pub fn Ledger.order_up_to(
   edit self,
-  target: Units,
+  level: Int,
   sizes: PackSizes,
   placed_at: Moment,
   expected_at: Moment,
 ) -> Order? {
-  claim (result is none) == ((old self).position() >= target)
+  claim (result is none) == ((old self).position() >= level)
   claim if result is some(order) {
-    target <= @position() < target + smallest(sizes)
+    level <= @position() < level + smallest(sizes)
       and @on_order == old @on_order + order.units
       and order.units == units_in(order.packs)
       and every packs in order.packs { sizes.has(packs.size) }
   }
 
-  if @position() >= target { return none }
-  packs = cover(PositiveUnits(target - @position()), sizes)
+  if @position() >= level { return none }
+  packs = cover(Shortfall(level - @position()), sizes)
   units = packs.sum(each => each.size * each.count)
   @last_id += 1
   order = Order { id: OrderId(@last_id), packs, units, remaining: units, placed_at, expected_at }

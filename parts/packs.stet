@@ -1,11 +1,11 @@
 // Turns a number of units into whole packs.
-import ./units { PositiveUnits }
+import ./units { PositiveUnits, Shortfall }
 
 // The sizes that a supplier sells, in any order.
 pub type PackSizes = List<PositiveUnits> where not it.is_empty(), "needs at least one size"
 
 // Some packs of one size.
-pub data Packs { size: PositiveUnits, count: PositiveUnits }
+pub data Packs { size: PositiveUnits, count: Shortfall }
 
 pub fn smallest(sizes: PackSizes) -> PositiveUnits {
   claim sizes.has(result) and every size in sizes { result <= size }
@@ -15,7 +15,7 @@ pub fn smallest(sizes: PackSizes) -> PositiveUnits {
 
 // Returns packs that hold at least `needed` units, largest first. A large pack is used wherever it
 // brings no more than the smallest packs would have, so less than one of those is left over.
-pub fn cover(needed: PositiveUnits, sizes: PackSizes) -> List<Packs> {
+pub fn cover(needed: Shortfall, sizes: PackSizes) -> List<Packs> {
   claim every packs in result { sizes.has(packs.size) }
   claim needed <= units_in(result) < needed + smallest(sizes)
 

@@ -1,4 +1,4 @@
-fn sizes_and_counts(needed: PositiveUnits, sizes: PackSizes) -> List<(Int, Int)> {
+fn sizes_and_counts(needed: Shortfall, sizes: PackSizes) -> List<(Int, Int)> {
   cover(needed, sizes).map(packs => (Int(packs.size), Int(packs.count)))
 }
 
@@ -23,5 +23,7 @@ test "the largest need and the largest packs don't overflow" {
   most = 1_000_000_000_000_000_000
   expect sizes_and_counts(most, [1]) == [(1, most)]
   expect sizes_and_counts(most, [most - 1]) == [(most - 1, 2)]
+  expect sizes_and_counts(2 * most, [1]) == [(1, 2 * most)]
+  expect sizes_and_counts(2 * most, [most - 1]) == [(most - 1, 3)]
   expect sizes_and_counts(1, [most]) == [(most, 1)]
 }

@@ -3,13 +3,13 @@
 // Reports only gather evidence. The target itself moves in `adjust`, and nowhere else.
 import json { Json }
 import ./forecast { Forecast }
-import ./units { Amount, PositiveUnits, Span, Units, max_units }
+import ./units { Amount, PositiveUnits, Shortfall, Span, Units, max_units }
 
 // A raise whose extra stock hasn't all arrived.
 pub data Raise {
   // The units that have to arrive first. They can come from any order, so a lost or canceled one
   // doesn't hold adjustments up for good.
-  awaited: PositiveUnits,
+  awaited: Shortfall,
 
   // The unmet units that this raise would have served, had it come sooner.
   spare: Units,
