@@ -6,6 +6,7 @@
 pub module
 
 import json { Json }
+import ./parts/backlog { Backlog }
 import ./parts/demand { Demand }
 import ./parts/forecast { Forecast, horizon_for }
 import ./parts/lead_time { LeadTime }
@@ -21,6 +22,8 @@ pub type PackSizes = packs.PackSizes
 pub type Packs = packs.Packs
 pub type Order = ledger.Order
 pub type OrderId = ledger.OrderId
+pub type Request = backlog.Request
+pub type RequestId = backlog.RequestId
 pub type Refusal = ledger.Refusal
 
 // A horizon is the time that the target has to last for: the delivery time and the review interval.
@@ -48,6 +51,7 @@ pub data Settings {
   long_surplus: Duration? = none,
 
   // The target stays within these. Whole packs can take the stock above it by less than a pack.
+  // What's owed to waiting requests is ordered besides.
   min_target: PositiveUnits = 1,
   max_target: PositiveUnits = max_units,
 } where delivery_time > 0s and review_interval >= 0s and min_target <= max_target
@@ -57,6 +61,7 @@ pub type Stock {
   review_seconds: Amount,
   long_surplus_seconds: F64?,
   ledger: Ledger,
+  backlog: Backlog = Backlog(),
   demand: Demand,
   lead_time: LeadTime,
   target: Target,
@@ -172,7 +177,9 @@ pub type Stock {
   }
 
   // A raise never waits for more than `reorder` would order.
-  claim if @target.phase is :raised(raise) { raise.awaited <= @target.units - @ledger.on_hand }
+  claim if @target.phase is :raised(raise) {
+    raise.awaited <= @target.units - @ledger.on_hand + @backlog.owed
+  }
 
 // A stock can be saved, with its orders and all that it has learned.
 pub Stock is Json { is_saved = true }
@@ -205,7 +212,7 @@ pub fn Stock.new(settings: Settings, now: Moment, on_hand: Units = 0) -> Stock {
   }
 }
 
-// Takes units out of stock. If there aren't that many it takes none, and fails.
+// Takes free units out of stock. If there aren't that many it takes none, and fails.
 pub fn Stock.withdraw(edit self, count: Units, now: Moment) fails Refusal {
   claim fails == (count > (old self).on_hand())
   claim if fails {
@@ -227,18 +234,16 @@ pub fn Stock.withdraw(edit self, count: Units, now: Moment) fails Refusal {
     @surplus_seconds() == 0.0
   }
 
+  if count > @free() and @owed() > 0 { fail Refusal.not_enough_free(@free()) }
   if count > @on_hand() { fail Refusal.not_enough(@on_hand()) }
   @advance(now)
   if count == 0 { return }
-  is_late = @unmet_at is some(asked_at) and now < asked_at
   @ledger.use_up(count)
-  @demand.note_withdrawal(count, is_late)
-  @target.note_withdrawal(@on_hand())
-  if not is_late { @forget_unmet() }
+  @note_withdrawal(count, now)
 }
 
-// Reports units that were asked for and not supplied. Report a request once, however often it's
-// retried.
+// Reports units that were asked for and won't be supplied. Report a request once, however often
+// it's retried.
 pub fn Stock.report_unmet(edit self, count: Units, now: Moment) {
   claim identical(@ledger, old @ledger) and @has_watched(old self, now)
   claim @is_out_of_stock() == (count > 0 or (old self).is_out_of_stock())
@@ -252,11 +257,21 @@ pub fn Stock.report_unmet(edit self, count: Units, now: Moment) {
 
   @advance(now)
   if count == 0 { return }
-  if not @is_out_of_stock() { @demand.note_first_unmet() }
-  @demand.note_unmet(count)
-  @target.note_unmet(count, @on_hand())
-  @was_last_request_unmet = true
-  @unmet_at = max(@unmet_at else now, now)
+  @note_unmet(count, @balance(), now)
+}
+
+// Records a request that will wait until it's served. Its units are owed from now on, so they're
+// ordered, and kept from withdrawals. This is the only time that it counts as demand.
+pub fn Stock.record_request(edit self, count: PositiveUnits, now: Moment) -> RequestId
+    fails Refusal {
+  if not @backlog.has_room_for(count) { fail Refusal.too_many_owed }
+  @advance(now)
+  covered = min(count, @free())
+  left = @balance() - covered
+  id = @backlog.add(count, made_at: now)
+  if covered > 0 { @note_withdrawal(covered, now) }
+  if covered < count { @note_unmet(count - covered, balance: left, now) }
+  id
 }
 
 // Writes off units that expired, or were lost or damaged. They aren't demand.
@@ -274,7 +289,7 @@ pub fn Stock.expire(edit self, count: Units, now: Moment) fails Refusal {
   if count > @on_hand() { fail Refusal.not_enough(@on_hand()) }
   @advance(now)
   @ledger.expire(count)
-  @target.note_expiry(count, @on_hand())
+  @target.note_expiry(count, @balance())
 }
 
 // Reports the delivery of all or part of an order. The order is outstanding until it has all come.
@@ -428,8 +443,9 @@ pub fn Stock.reorder(edit self, now: Moment) -> Order? {
   @advance(now)
   @set_back_if_far_ahead(now)
   long = @long_surplus(now)
-  @target.adjust(@forecast(), @on_hand(), @ledger.position(), @is_out_of_stock(), long)
-  @ledger.order_up_to(@target(), @pack_sizes, placed_at: now, expected_at: now + @delivery_time())
+  @target.adjust(@forecast(), @balance(), @balance() + @on_order(), @is_out_of_stock(), long)
+  level = @target() + @owed()
+  @ledger.order_up_to(level, @pack_sizes, placed_at: now, expected_at: now + @delivery_time())
 }
 
 pub fn Stock.on_hand(self) -> Units { @ledger.on_hand }
@@ -438,7 +454,13 @@ pub fn Stock.received(self) -> Units { @ledger.received }
 pub fn Stock.used(self) -> Units { @ledger.used }
 pub fn Stock.expired(self) -> Units { @ledger.expired }
 
-// What `reorder` tops up the units on hand and on order to.
+// What the waiting requests lack in all.
+pub fn Stock.owed(self) -> Units { @backlog.owed }
+
+// The units on hand that aren't owed, which are all that a withdrawal can take.
+pub fn Stock.free(self) -> Units { max(@balance(), 0) }
+
+// What `reorder` tops up the units on hand and on order to, beyond those that are owed.
 pub fn Stock.target(self) -> Units { @target.units }
 
 // The part of the target that was beyond expected demand when the target was last set.
@@ -467,6 +489,9 @@ pub fn Stock.orders(self) -> List<Order> {
   @ledger.orders.values().sorted_by(order => Int(order.id))
 }
 
+// Finds a request that's still waiting.
+pub fn Stock.request(self, id: RequestId) -> Request? { try @backlog.requests.get(id) }
+
 // The learned demand, as of the last call that was given a time.
 pub fn Stock.demand_per(self, period: Duration) -> F64 {
   @demand.per_second * period.float_seconds()
@@ -480,10 +505,12 @@ pub fn Stock.delivery_time(self) -> Duration {
 // A few units that are too few for what's asked are as good as none. So an unmet request counts as
 // being out of stock, until something is received, or is withdrawn no earlier than that request.
 pub fn Stock.is_out_of_stock(self) -> Bool {
-  claim if @on_hand() == 0 { result }
+  claim if @free() == 0 { result }
 
-  @on_hand() == 0 or @was_last_request_unmet
+  @free() == 0 or @was_last_request_unmet
 }
+
+fn Stock.balance(self) -> Int { @on_hand() - @owed() }
 
 fn Stock.horizon(self) -> Span { horizon_for(@lead_time, @review_seconds) }
 
@@ -500,9 +527,26 @@ fn Stock.long_surplus(self, now: Moment) -> F64 {
 
 fn Stock.forecast(self) -> Forecast { Forecast(@demand, @lead_time, @horizon()) }
 
+// Call it once the units have left the shelf, or are owed.
+fn Stock.note_withdrawal(edit self, count: PositiveUnits, now: Moment) {
+  is_late = @unmet_at is some(asked_at) and now < asked_at
+  @demand.note_withdrawal(count, is_late)
+  @target.note_withdrawal(@free())
+  if not is_late { @forget_unmet() }
+}
+
+// `balance` is the one that these units found, before any of them were owed.
+fn Stock.note_unmet(edit self, count: PositiveUnits, balance: Int, now: Moment) {
+  if not @is_out_of_stock() { @demand.note_first_unmet() }
+  @demand.note_unmet(count)
+  @target.note_unmet(count, balance)
+  @was_last_request_unmet = true
+  @unmet_at = max(@unmet_at else now, now)
+}
+
 // Call it before the delivery is booked.
 fn Stock.note_delivery(edit self, count: PositiveUnits, expired_since: Int) {
-  @target.note_delivery(count, expired_since, on_hand: @on_hand() + count)
+  @target.note_delivery(count, expired_since, balance: @balance() + count)
   @forget_unmet()
 }
 
@@ -511,7 +555,7 @@ fn Stock.forget_unmet(edit self) {
   @was_last_request_unmet = false
 }
 
-// Accounts for the time since the last report. Call it before changing what's on hand.
+// Accounts for the time since the last report. Call it before changing what's on hand or owed.
 fn Stock.advance(edit self, now: Moment) {
   claim @has_watched(old self, now)
 

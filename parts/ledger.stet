@@ -15,14 +15,21 @@ pub data Order {
   expected_at: Moment,
 } where 1 <= remaining <= units
 
-pub type Refusal = not_enough(on_hand: Units) | no_such_order(OrderId) | too_many_received
+pub type Refusal =
+  | not_enough(on_hand: Units)
+  | not_enough_free(free: Units)  // A withdrawal gets this one instead while anything is owed.
+  | no_such_order(OrderId)
+  | too_many_received
+  | too_many_owed
 
 pub Refusal is Shown {
   fn text(self) -> Text {
     match self {
       :not_enough(on_hand) => "not enough stock, with {on_hand} on hand"
+      :not_enough_free(free) => "not enough stock, with {free} free"
       :no_such_order(id) => "order {Int(id)} isn't outstanding"
       :too_many_received => "a stock can't receive more than {max_units} units in all"
+      :too_many_owed => "a stock can't owe more than {max_units} units"
     }
   }
 }

@@ -1,6 +1,7 @@
 // Adjusts the level that a stock is topped up to, one step at a time.
 //
 // Reports only gather evidence. The target itself moves in `adjust`, and nowhere else.
+// Everything here goes by the balance, which is what's on hand less what's owed.
 import json { Json }
 import ./forecast { Forecast }
 import ./units { Amount, PositiveUnits, Shortfall, Span, Units, max_units }
@@ -74,18 +75,18 @@ pub fn Target.wait_in_stock(edit self, seconds: Span) {
 
 pub fn Target.end_surplus(edit self) { @surplus = none }
 
-pub fn Target.note_withdrawal(edit self, left_on_hand: Units) {
-  @note_level(left_on_hand)
+pub fn Target.note_withdrawal(edit self, left_free: Units) {
+  @note_level(left_free)
 
   // A quarter of the cushion is left at this point, so most raises come before anyone goes without.
-  if @phase is not :raised(_) and left_on_hand + @spoiled <= @cushion / 4 { @ran_low = true }
+  if @phase is not :raised(_) and left_free + @spoiled <= @cushion / 4 { @ran_low = true }
 }
 
-pub fn Target.note_unmet(edit self, count: Units, on_hand: Units) {
+pub fn Target.note_unmet(edit self, count: Units, balance: Int) {
   excused = min(count, @spoiled)
   @spoiled -= excused
   var unanswered: Int = count - excused
-  if unanswered > 0 { @surplus = none } else { @note_level(on_hand) }
+  if unanswered > 0 { @surplus = none } else { @note_level(balance) }
   if edit @phase is :raised(raise) {
     answered = min(unanswered, raise.spare)
     raise.spare -= answered
@@ -98,26 +99,27 @@ pub fn Target.note_unmet(edit self, count: Units, on_hand: Units) {
 }
 
 // Only what takes the stock below its target needs replacing.
-pub fn Target.note_expiry(edit self, count: Units, left_on_hand: Units) {
-  @spoiled = min(@spoiled + count, max(@units - left_on_hand, 0))
+pub fn Target.note_expiry(edit self, count: Units, balance: Int) {
+  @spoiled = min(@spoiled + count, max(@units - balance, 0))
 }
 
 // The units that expired since a delivery was ordered aren't replaced by it, as it was meant for
-// others. `on_hand` includes the delivery.
-pub fn Target.note_delivery(edit self, count: Units, expired_since: Int, on_hand: Units) {
+// others. `balance` includes the delivery.
+pub fn Target.note_delivery(edit self, count: Units, expired_since: Int, balance: Int) {
   replaced = min(count, max(@spoiled - expired_since, 0))
-  @spoiled = min(@spoiled - replaced, max(@units - on_hand, 0))
+  @spoiled = min(@spoiled - replaced, max(@units - balance, 0))
   if @phase is :raised(raise) {
     left = raise.awaited - count
     @phase = if left > 0 { :raised(Raise { ..raise, awaited: left }) } else { :settled }
   }
 }
 
-// `position` is what's on hand or on order, and `long` is the seconds that a surplus has to last.
+// `position` is the balance and what's on order, and `long` is the seconds that a surplus has to
+// last.
 pub fn Target.adjust(
   edit self,
   forecast: Forecast,
-  on_hand: Units,
+  balance: Int,
   position: Int,
   is_out_of_stock: Bool,
   long: F64,
@@ -129,14 +131,14 @@ pub fn Target.adjust(
   if @phase is not :settled { return }
 
   if is_low {
-    @raise(forecast, on_hand)
+    @raise(forecast, balance)
   } else if not is_out_of_stock and @surplus is some(surplus) and surplus.seconds >= long {
     @cut(forecast, unused: surplus.lowest)
   }
 }
 
-fn Target.note_level(edit self, on_hand: Units) {
-  level = on_hand + @spoiled
+fn Target.note_level(edit self, balance: Int) {
+  level = balance + @spoiled
   if level <= @cushion / 2 {
     @surplus = none
   } else if edit @surplus is some(surplus) {
@@ -145,13 +147,13 @@ fn Target.note_level(edit self, on_hand: Units) {
 }
 
 // Makes up for what was missed, and adds half to the cushion. The forecast may call for more.
-fn Target.raise(edit self, forecast: Forecast, on_hand: Units) {
+fn Target.raise(edit self, forecast: Forecast, balance: Int) {
   @surplus = none
   raised = min(max(forecast.needed, @units + @missed + max(@cushion / 2, 1)), @most)
   if raised > @units {
     increase = raised - @units
     @move_to(raised, forecast)
-    @await_stock(on_hand, spare: increase, forecast)
+    @await_stock(balance, spare: increase, forecast)
   }
 
   @ran_low = false
@@ -175,11 +177,11 @@ fn Target.move_to(edit self, level: PositiveUnits, forecast: Forecast) {
   @cushion = max(level - forecast.expected, 0)
 }
 
-fn Target.await_stock(edit self, on_hand: Units, spare: Units, forecast: Forecast) {
+fn Target.await_stock(edit self, balance: Int, spare: Units, forecast: Forecast) {
   proved require @surplus is none
 
-  if on_hand < @units {
-    @phase = :raised(Raise { awaited: @units - on_hand, spare, due_in: forecast.horizon })
+  if balance < @units {
+    @phase = :raised(Raise { awaited: @units - balance, spare, due_in: forecast.horizon })
   }
 }
 

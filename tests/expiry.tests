@@ -1,6 +1,8 @@
 import json
 import reorder { OrderId, Settings, Stock }
-import ./helpers { day, full_stock, must_order, on_day, refuse_singly, usual, withdraw_singly }
+import ./helpers {
+  day, full_stock, must_order, on_day, refuse_singly, usual, withdraw_evenly, withdraw_singly,
+}
 import ./world { Conditions, World }
 
 test "expired units are replaced, and the gap that they leave doesn't raise the target" {
@@ -82,12 +84,6 @@ test "a perishable's target still follows its demand when that triples" {
   _ = shop.run(busy, 60)
   outcome = shop.run(busy, 305)
   expect outcome.service() >= 0.98 and outcome.highest_target <= 400
-}
-
-fn withdraw_evenly(edit stock: Stock, count: Int, from_day: Int, to_day: Int) {
-  for n in 1..=count {
-    stock.withdraw(1, on_day(from_day) + day * (to_day - from_day) * n / count)
-  }
 }
 
 // On day 10, order 1 is outstanding for 60 units that were used, and order 2 for 61 that expired.

@@ -1,3 +1,4 @@
+import json
 import reorder { Order, Rate, Settings, Stock }
 
 pub const day = 24h
@@ -24,4 +25,15 @@ pub fn withdraw_singly(edit stock: Stock, count: Int, now: Moment) {
 
 pub fn refuse_singly(edit stock: Stock, count: Int, now: Moment) {
   for _ in 0..count { stock.report_unmet(1, now) }
+}
+
+pub fn withdraw_evenly(edit stock: Stock, count: Int, from_day: Int, to_day: Int) {
+  for n in 1..=count {
+    stock.withdraw(1, on_day(from_day) + day * (to_day - from_day) * n / count)
+  }
+}
+
+// The test runs both ways, since saving and loading between two steps must change nothing.
+pub fn reload_or_not(edit stock: Stock) {
+  if each(false, true) { stock = json.decode<Stock>(json.encode(stock)) }
 }

@@ -1,13 +1,14 @@
 // Runs any sequence of calls, at any times, beside a plain account that's kept from the spec's
 // words.
 import json { Json }
-import reorder { OrderId, Settings, Stock, Units }
+import reorder { OrderId, PositiveUnits, Request, RequestId, Settings, Stock, Units }
 import ./helpers { day, on_day, usual }
 
 pub type Call =
   | withdraw(Units)
   | withdraw_share(Sixteenths)
   | report_unmet(Units)
+  | record(PositiveUnits)
   | expire(Units)
   | expire_share(Sixteenths)
   | receive(Pick, Units)
@@ -31,7 +32,9 @@ pub type Account {
   received: Int,
   used: Int = 0,
   expired: Int = 0,
-  lacking: List<Int> = [],         // What each order that was ever placed still lacks.
+  lacking: List<Int> = [],       // What each order that was ever placed still lacks.
+  requests: List<Request> = [],  // Those that are waiting, by number.
+  recorded: Int = 0,
   was_turned_away: Bool = false,   // Whether an unmet request has the stock out.
   unmet_dates: List<Moment> = [],  // Of this outage's requests, unless the clock was set back.
   time_in_stock: Duration = 0s,    // Since the target last moved.
@@ -43,7 +46,10 @@ pub fn Account.new(settings: Settings, on_hand: Units) -> Account {
 
 fn Account.on_hand(self) -> Int { @received - @used - @expired }
 
-fn Account.is_out(self) -> Bool { @on_hand() == 0 or @was_turned_away }
+fn Account.owed(self) -> Int { @requests.sum(request => request.remaining) }
+fn Account.free(self) -> Int { max(@on_hand() - @owed(), 0) }
+
+fn Account.is_out(self) -> Bool { @free() == 0 or @was_turned_away }
 
 pub fn Account.take_step(edit self, edit stock: Stock, step: Step) {
   before = @now
@@ -59,26 +65,20 @@ pub fn Account.take_step(edit self, edit stock: Stock, step: Step) {
 }
 
 fn Account.check_call(edit self, edit stock: Stock, call: Call) {
-  (was_out, received, used) = (@is_out(), @received, @used)
+  was_out = @is_out()
   (target, demand, pending) = (stock.target(), stock.demand_per(day), stock.pending_adjustment())
   @make(edit stock, call)
-  if call is :report_unmet(count) and count > 0 {
-    @was_turned_away = true
-    @unmet_dates.push(@now)
-  }
-
-  is_before_unmet = @unmet_dates.any(date => @now < date)
-  if @received > received or (@used > used and not is_before_unmet) {
-    @was_turned_away = false
-    @unmet_dates.clear()
-  }
-
-  if call is :reorder and is_before_unmet and clock_of(stock) == @now { @unmet_dates.clear() }
+  if call is :reorder and @is_before_unmet() and clock_of(stock) == @now { @unmet_dates.clear() }
 
   expect stock.on_hand() == @on_hand() and stock.on_order() == @lacking.sum()
   expect (Int(stock.received()), Int(stock.used())) == (@received, @used)
   expect stock.expired() == @expired
   expect stock.orders().map(order => order.remaining) == @lacking.filter(count => count > 0)
+  expect stock.owed() == @owed() and stock.free() == @free()
+  for n in 0..=@recorded + 1 {
+    expect stock.request(RequestId(n)) == @requests.first_where(request => Int(request.id) == n)
+  }
+
   expect @settings.min_target <= stock.target() <= @settings.max_target
   expect stock.demand_per(day).is_finite() and stock.delivery_time() >= 0s
   expect stock.is_out_of_stock() == @is_out()
@@ -96,6 +96,27 @@ fn Account.check_call(edit self, edit stock: Stock, call: Call) {
   if stock.target() != target { @time_in_stock = 0s }
 }
 
+fn Account.is_before_unmet(self) -> Bool { @unmet_dates.any(date => @now < date) }
+
+// Some units were taken from those that were free, and then some went unmet.
+fn Account.note_request(edit self, taken: Int, unmet: Int) {
+  if taken > 0 and not @is_before_unmet() { @end_outage() }
+  if unmet > 0 {
+    @was_turned_away = true
+    @unmet_dates.push(@now)
+  }
+}
+
+fn Account.note_delivery(edit self, count: Int) {
+  @received += count
+  if count > 0 { @end_outage() }
+}
+
+fn Account.end_outage(edit self) {
+  @was_turned_away = false
+  @unmet_dates.clear()
+}
+
 // Only a save shows whether `reorder` has set the clock back. dates.tests checks when it does.
 data Saved { clock: Moment }
 
@@ -110,14 +131,29 @@ fn Account.long_surplus(self, stock: Stock) -> Duration {
 
 fn Account.make(edit self, edit stock: Stock, call: Call) {
   match call {
-    :withdraw(count) => if count > @on_hand() {
+    :withdraw(count) => if count > @free() and @owed() > 0 {
+      expect stock.withdraw(count, @now) fails :not_enough_free(_)
+    } else if count > @free() {
       expect stock.withdraw(count, @now) fails :not_enough(_)
     } else {
       stock.withdraw(count, @now)
       @used += count
+      @note_request(taken: count, unmet: 0)
     }
     :withdraw_share(share) => @make(edit stock, :withdraw(@share_on_hand(share)))
-    :report_unmet(count) => stock.report_unmet(count, @now)
+    :report_unmet(count) => {
+      stock.report_unmet(count, @now)
+      @note_request(taken: 0, unmet: count)
+    }
+    :record(count) => if @owed() + count > most {
+      expect stock.record_request(count, @now) fails :too_many_owed
+    } else {
+      id = stock.record_request(count, @now)
+      @recorded += 1
+      expect id == RequestId(@recorded)
+      @note_request(taken: min(count, @free()), unmet: max(count - @free(), 0))
+      @requests.push(Request { id, made_at: @now, units: count, remaining: count })
+    }
     :expire(count) => if count > @on_hand() {
       expect stock.expire(count, @now) fails :not_enough(_)
     } else {
@@ -131,7 +167,7 @@ fn Account.make(edit self, edit stock: Stock, call: Call) {
       expect stock.receive(@id(pick), count, @now) fails :too_many_received
     } else {
       stock.receive(@id(pick), count, @now)
-      @received += count
+      @note_delivery(count)
       @lacking[@index(pick)] = max(@lacks(pick) - count, 0)
     }
     :receive_rest(pick) => @make(edit stock, :receive(pick, min(@lacks(pick), most)))
@@ -139,7 +175,7 @@ fn Account.make(edit self, edit stock: Stock, call: Call) {
       expect stock.receive_unordered(count, @now) fails :too_many_received
     } else {
       stock.receive_unordered(count, @now)
-      @received += count
+      @note_delivery(count)
     }
     :cancel(pick) => if @lacks(pick) == 0 {
       expect stock.cancel(@id(pick)) fails :no_such_order(_)
@@ -153,7 +189,7 @@ fn Account.make(edit self, edit stock: Stock, call: Call) {
 
 fn Account.reorder(edit self, edit stock: Stock) {
   placed = stock.reorder(@now)
-  gap = stock.target() - @on_hand() - @lacking.sum()
+  gap = stock.target() + @owed() - @on_hand() - @lacking.sum()
   expect (placed is not none) == (gap > 0)
   if placed is some(order) {
     expect order.packs.all(packs => @settings.pack_sizes.has(packs.size))
@@ -228,6 +264,12 @@ test "the longest times and the largest counts are handled" {
     :cancel(0),
   ]
   check_steps(settings, 0, (calls + calls).map(call => Step {
+    call,
+    then_reorder: true,
+    time: :days_later(1),
+  }))
+
+  check_steps(settings, 0, ([Call.record(most)] + calls + calls).map(call => Step {
     call,
     then_reorder: true,
     time: :days_later(1),

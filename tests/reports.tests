@@ -93,5 +93,7 @@ test "a delivery past the most that a stock can receive is refused, and changes 
 test "a refusal says what was wrong" {
   expect "{Refusal.not_enough(5)}" == "not enough stock, with 5 on hand"
   expect "{Refusal.no_such_order(OrderId(7))}" == "order 7 isn't outstanding"
+  expect "{Refusal.not_enough_free(2)}" == "not enough stock, with 2 free"
+  expect "{Refusal.too_many_owed}" == "a stock can't owe more than 1000000000000000000 units"
   expect "{Refusal.too_many_received}".contains("more than 1000000000000000000 units")
 }

@@ -1,0 +1,59 @@
+// The books of a stock that has requests waiting.
+import json
+import reorder { Request, RequestId, Settings, Stock }
+import ./helpers { must_order, on_day, reload_or_not, usual }
+
+const fixed_at_20 = Settings { ..usual, pack_sizes: [6], min_target: 20, max_target: 20 }
+
+// On day 2, 5 are on hand. Requests for 12 and 25 are waiting, and orders for 30 and 24 are
+// expected on days 11 and 12.
+fn two_waiting() -> Stock {
+  var stock = Stock(fixed_at_20, on_day(0), on_hand: 20)
+  stock.withdraw(15, on_day(1))
+  expect stock.record_request(12, on_day(1)) == RequestId(1)
+  reload_or_not(edit stock)
+  expect (stock.on_hand(), stock.owed(), stock.free()) == (5, 12, 0) and stock.is_out_of_stock()
+  expect stock.withdraw(1, on_day(1)) fails :not_enough_free(0)
+  expect must_order(edit stock, on_day(1)).units == 30
+  expect stock.reorder(on_day(1)) is none
+  expect stock.record_request(25, on_day(2)) == RequestId(2)
+  reload_or_not(edit stock)
+  expect must_order(edit stock, on_day(2)).units == 24
+  reload_or_not(edit stock)
+  stock
+}
+
+test "what's owed is kept from withdrawals, and is ordered beyond the target's limit" {
+  stock = two_waiting()
+  second = Request { id: RequestId(2), made_at: on_day(2), units: 25, remaining: 25 }
+  expect stock.request(RequestId(2)) == second and stock.request(RequestId(3)) is none
+}
+
+test "owed units can expire, and stay owed" {
+  var stock = two_waiting()
+  stock.expire(5, on_day(3))
+  reload_or_not(edit stock)
+  expect stock.owed() == 37 and must_order(edit stock, on_day(3)).units == 6
+}
+
+test "a request that the shelf covers is held, and isn't a shortage" {
+  var stock = Stock(usual, on_day(0), on_hand: 121)
+  _ = stock.record_request(3, on_day(1))
+  reload_or_not(edit stock)
+  expect must_order(edit stock, on_day(1)).units == 3
+  expect (stock.on_hand(), stock.free(), stock.target()) == (121, 118, 121)
+  expect not stock.is_out_of_stock()
+  expect stock.withdraw(119, on_day(1)) fails :not_enough_free(118)
+}
+
+test "the most that can be owed is ordered with the target, and no more is recorded" {
+  most = 1_000_000_000_000_000_000
+  var stock = Stock(usual, on_day(0))
+  if each(false, true) { stock.receive_unordered(121, on_day(0)) }
+  _ = stock.record_request(most, on_day(1))
+  expect must_order(edit stock, on_day(1)).units == stock.target() + most - stock.on_hand()
+  reload_or_not(edit stock)
+  before = json.encode(stock)
+  expect stock.record_request(1, on_day(99)) fails :too_many_owed
+  expect json.encode(stock) == before
+}

@@ -1,0 +1,61 @@
+// What a stock learns from requests that wait, and how they move its target.
+import json { Json }
+import reorder { PositiveUnits, Stock }
+import ./helpers { day, must_order, on_day, reload_or_not, usual, withdraw_evenly }
+import ./model { Account, Step }
+
+// 21 are left on day 10.
+fn drawn_down() -> Stock {
+  var stock = Stock(usual, on_day(0), on_hand: 121)
+  withdraw_evenly(edit stock, 100, from_day: 0, to_day: 10)
+  stock
+}
+
+// A request for 40 is waiting, and order 1 is for that and a raise.
+fn raised_for_request() -> Stock {
+  var stock = drawn_down()
+  _ = stock.record_request(40, on_day(11))
+  reload_or_not(edit stock)
+  expect must_order(edit stock, on_day(11)).units == 253
+  reload_or_not(edit stock)
+  stock
+}
+
+test "a waiting request earns the raise that a lost one would, and is ordered besides" {
+  var lost = drawn_down()
+  lost.withdraw(21, on_day(11))
+  lost.report_unmet(19, on_day(11))
+  expect must_order(edit lost, on_day(11)).units == 234
+  for stock in [lost, raised_for_request()] {
+    expect stock.demand_per(day).to_fixed(2) == "11.76" and stock.target() == 234
+  }
+}
+
+// All that a save holds of what was learned, apart from the units that are excused.
+data Lessons {
+  demand: json.RawJson,
+  target: Evidence,
+  was_last_request_unmet: Bool,
+  unmet_at: Moment?,
+}
+
+data Evidence { phase: json.RawJson, ran_low: Bool, missed: Int, surplus: json.RawJson? }
+
+Lessons is Json
+
+fn lessons_of(stock: Stock) -> Text { json.encode(json.decode<Lessons>(json.encode(stock))) }
+
+test "after any calls, recording teaches as a withdrawal and an unmet request would" (
+  steps: List<Step>,
+  count: PositiveUnits,
+  date: u8,
+) {
+  var waiting = Stock(usual, on_day(0), on_hand: 121), account = Account(usual, 121)
+  for step in steps { account.take_step(edit waiting, step) }
+  var lost = copy waiting
+  _ = waiting.record_request(count, on_day(date)) catch :too_many_owed { return }
+  taken = min(count, lost.free())
+  lost.withdraw(taken, on_day(date))
+  lost.report_unmet(count - taken, on_day(date))
+  expect lessons_of(waiting) == lessons_of(lost)
+}
