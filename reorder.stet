@@ -257,7 +257,7 @@ pub fn Stock.report_unmet(edit self, count: Units, now: Moment) {
 
   @advance(now)
   if count == 0 { return }
-  @note_unmet(count, @balance(), now)
+  @note_unmet(count, @balance(), now, is_lost: true)
 }
 
 // Records a request that will wait until it's served. Its units are owed from now on, so they're
@@ -270,7 +270,10 @@ pub fn Stock.record_request(edit self, count: PositiveUnits, now: Moment) -> Req
   left = @balance() - covered
   id = @backlog.add(count, made_at: now)
   if covered > 0 { @note_withdrawal(covered, now) }
-  if covered < count { @note_unmet(count - covered, balance: left, now) }
+  if covered < count {
+    @note_unmet(count - covered, balance: left, now, is_lost: false)
+  }
+
   id
 }
 
@@ -536,10 +539,10 @@ fn Stock.note_withdrawal(edit self, count: PositiveUnits, now: Moment) {
 }
 
 // `balance` is the one that these units found, before any of them were owed.
-fn Stock.note_unmet(edit self, count: PositiveUnits, balance: Int, now: Moment) {
+fn Stock.note_unmet(edit self, count: PositiveUnits, balance: Int, now: Moment, is_lost: Bool) {
   if not @is_out_of_stock() { @demand.note_first_unmet() }
   @demand.note_unmet(count)
-  @target.note_unmet(count, balance)
+  @target.note_unmet(count, balance, is_lost)
   @was_last_request_unmet = true
   @unmet_at = max(@unmet_at else now, now)
 }

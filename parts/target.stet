@@ -82,11 +82,13 @@ pub fn Target.note_withdrawal(edit self, left_free: Units) {
   if @phase is not :raised(_) and left_free + @spoiled <= @cushion / 4 { @ran_low = true }
 }
 
-pub fn Target.note_unmet(edit self, count: Units, balance: Int) {
-  excused = min(count, @spoiled)
-  @spoiled -= excused
+// Excused units cover a negative balance first. A request that waits lowers the balance by its own
+// units, so only a lost one has to use up those that excuse it.
+pub fn Target.note_unmet(edit self, count: Units, balance: Int, is_lost: Bool) {
+  excused = min(count, max(@spoiled + min(balance, 0), 0))
   var unanswered: Int = count - excused
-  if unanswered > 0 { @surplus = none } else { @note_level(balance) }
+  if unanswered > 0 { @surplus = none } else { @note_level(balance - count) }
+  if is_lost { @spoiled -= excused }
   if edit @phase is :raised(raise) {
     answered = min(unanswered, raise.spare)
     raise.spare -= answered

@@ -11,6 +11,7 @@ type Few = Int where 0 <= it <= 20
 
 type Event =
   | withdraw(Few)
+  | record(Few)
   | expire(Few)
   | refuse_excused(Few)
   | receive(Pick, Few)
@@ -31,6 +32,7 @@ fn Shop.make(edit self, event: Event) {
   @now += day
   match event {
     :withdraw(count) => @stock.withdraw(count, @now)
+    :record(count) => if count > 0 { _ = @stock.record_request(count, @now) }
     :expire(count) => {
       @stock.expire(count, @now)
       @excused.grow_by(count, @orders_placed + 1)
@@ -65,7 +67,8 @@ fn Shop.replace(edit self, count: Int, order_number: Int) {
 }
 
 fn Shop.keep_what_target_lacks(edit self) {
-  while @excused.size > max(target - @stock.on_hand(), 0) { _ = @excused.remove(0) }
+  balance = @stock.on_hand() - @stock.owed()
+  while @excused.size > max(target - balance, 0) { _ = @excused.remove(0) }
 }
 
 fn Shop.is_raised_by(self, unmet: Int) -> Bool {

@@ -1,6 +1,6 @@
 // What a stock learns from requests that wait, and how they move its target.
 import json { Json }
-import reorder { PositiveUnits, Stock }
+import reorder { OrderId, PositiveUnits, Stock }
 import ./helpers { day, must_order, on_day, reload_or_not, usual, withdraw_evenly }
 import ./model { Account, Step }
 
@@ -29,6 +29,57 @@ test "a waiting request earns the raise that a lost one would, and is ordered be
   for stock in [lost, raised_for_request()] {
     expect stock.demand_per(day).to_fixed(2) == "11.76" and stock.target() == 234
   }
+}
+
+fn record_evenly(edit stock: Stock, count: Int, from_day: Int, to_day: Int) {
+  for n in 1..=count {
+    _ = stock.record_request(1, on_day(from_day) + day * (to_day - from_day) * n / count)
+  }
+}
+
+fn expect_order(edit stock: Stock, on: Int, units: Int, target: Int) {
+  reload_or_not(edit stock)
+  expect must_order(edit stock, on_day(on)).units == units and stock.target() == target
+}
+
+test "excused units cover what's owed, and waiting requests don't use them up" {
+  var stock = Stock(usual, on_day(0), on_hand: 121)
+  withdraw_evenly(edit stock, 60, from_day: 0, to_day: 6)
+  expect_order(edit stock, on: 6, units: 60, target: 121)
+  stock.expire(61, on_day(6))
+  expect_order(edit stock, on: 6, units: 61, target: 121)
+  record_evenly(edit stock, 61, from_day: 6, to_day: 16)
+  expect_order(edit stock, on: 16, units: 61, target: 121)
+  stock.receive(OrderId(1), 60, on_day(16))
+  record_evenly(edit stock, 60, from_day: 16, to_day: 22)
+  expect_order(edit stock, on: 22, units: 60, target: 121)
+  _ = stock.record_request(1, on_day(22))
+  expect_order(edit stock, on: 22, units: 12, target: 132)
+}
+
+test "each expired unit excuses one unit, whether that waits or is lost" (waits: List<Bool>) {
+  var stock = Stock(usual, on_day(0), on_hand: 121)
+  stock.expire(121, on_day(0))
+  for n in 1..=122 {
+    if waits.get(n % (waits.size + 1)) == true {
+      _ = stock.record_request(1, on_day(n))
+    } else {
+      stock.report_unmet(1, on_day(n))
+    }
+
+    _ = stock.reorder(on_day(n))
+    expect (stock.target() > 121) == (n > 121)
+  }
+}
+
+test "units that expire after they were owed are excused, even beyond the target" {
+  (unmet, is_raised) = each((121, false), (122, true))
+  var stock = Stock(usual, on_day(0), on_hand: 124)
+  _ = stock.record_request(3, on_day(0))
+  stock.expire(124, on_day(0))
+  for n in 1..=unmet { stock.report_unmet(1, on_day(n)) }
+  _ = stock.reorder(on_day(unmet))
+  expect (stock.target() > 121) == is_raised
 }
 
 // All that a save holds of what was learned, apart from the units that are excused.
