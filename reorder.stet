@@ -277,6 +277,16 @@ pub fn Stock.record_request(edit self, count: PositiveUnits, now: Moment) -> Req
   id
 }
 
+// Hands over all or part of what a waiting request lacks. Any request can be served, in any order.
+pub fn Stock.serve(edit self, id: RequestId, count: Units, now: Moment) fails Refusal {
+  request = @request(id) else fail Refusal.no_such_request(id)
+  if count > request.remaining { fail Refusal.more_than_owed(request.remaining) }
+  if count > @on_hand() { fail Refusal.not_enough(@on_hand()) }
+  @advance(now)
+  @ledger.use_up(count)
+  @backlog.release(id, count)
+}
+
 // Writes off units that expired, or were lost or damaged. They aren't demand.
 pub fn Stock.expire(edit self, count: Units, now: Moment) fails Refusal {
   claim fails == (count > (old self).on_hand())

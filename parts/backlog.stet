@@ -35,3 +35,17 @@ pub fn Backlog.add(edit self, units: PositiveUnits, made_at: Moment) -> RequestI
   @owed += units
   id
 }
+
+// These units are no longer owed to a request, which stops waiting once it lacks nothing.
+pub fn Backlog.release(edit self, id: RequestId, units: Units) {
+  require @requests.get(id) is some(waiting) and units <= waiting.remaining
+
+  request = @requests[id]
+  if units < request.remaining {
+    @requests[id] = Request { ..request, remaining: request.remaining - units }
+  } else {
+    _ = @requests.swap_remove(id)
+  }
+
+  @owed -= units
+}

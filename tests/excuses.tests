@@ -1,6 +1,6 @@
 // Runs expiries, orders and deliveries in any order, beside a plain list of the excused units.
 import json
-import reorder { OrderId, Settings, Stock }
+import reorder { OrderId, RequestId, Settings, Stock }
 import ./helpers { day, on_day, usual }
 import ./model { Pick }
 
@@ -12,6 +12,7 @@ type Few = Int where 0 <= it <= 20
 type Event =
   | withdraw(Few)
   | record(Few)
+  | serve(Pick, Few)
   | expire(Few)
   | refuse_excused(Few)
   | receive(Pick, Few)
@@ -23,6 +24,7 @@ type Shop {
   stock: Stock = Stock(Settings { ..usual, min_target: target }, on_day(0), on_hand: target),
   now: Moment = on_day(0),
   orders_placed: Int = 0,
+  last_request: Int = 0,
 
   // For each excused unit, oldest first, the number of the first order that can replace it.
   excused: List<Int> = [],
@@ -32,7 +34,10 @@ fn Shop.make(edit self, event: Event) {
   @now += day
   match event {
     :withdraw(count) => @stock.withdraw(count, @now)
-    :record(count) => if count > 0 { _ = @stock.record_request(count, @now) }
+    :record(count) => if count > 0 { @last_request = Int(@stock.record_request(count, @now)) }
+    :serve(pick, most) => if @stock.request(RequestId(@last_request - pick)) is some(request) {
+      @stock.serve(request.id, min(most, request.remaining), @now)
+    }
     :expire(count) => {
       @stock.expire(count, @now)
       @excused.grow_by(count, @orders_placed + 1)

@@ -9,6 +9,8 @@ pub type Call =
   | withdraw_share(Sixteenths)
   | report_unmet(Units)
   | record(PositiveUnits)
+  | serve(Pick, Units)
+  | serve_most(Pick)
   | expire(Units)
   | expire_share(Sixteenths)
   | receive(Pick, Units)
@@ -20,7 +22,7 @@ pub type Call =
 // A share of what's on hand, which makes a call that succeeds at any scale.
 pub type Sixteenths = Int where 0 <= it <= 16
 
-// Counts back from the latest order, which may be closed or may never have existed.
+// Counts back from the latest order or request, which may be closed or may never have existed.
 pub type Pick = Int where 0 <= it <= 3
 
 pub type Step { call: Call, then_reorder: Bool, time: Time }
@@ -154,6 +156,11 @@ fn Account.make(edit self, edit stock: Stock, call: Call) {
       @note_request(taken: min(count, @free()), unmet: max(count - @free(), 0))
       @requests.push(Request { id, made_at: @now, units: count, remaining: count })
     }
+    :serve(pick, count) => @serve(edit stock, @request_id(pick), count)
+    :serve_most(pick) => {
+      id = @request_id(pick)
+      @serve(edit stock, id, min(stock.request(id)?.remaining else 0, stock.on_hand()))
+    }
     :expire(count) => if count > @on_hand() {
       expect stock.expire(count, @now) fails :not_enough(_)
     } else {
@@ -187,6 +194,24 @@ fn Account.make(edit self, edit stock: Stock, call: Call) {
   }
 }
 
+fn Account.serve(edit self, edit stock: Stock, id: RequestId, count: Units) {
+  at = @requests.find_where(request => request.id == id) else {
+    expect stock.serve(id, count, @now) fails :no_such_request(_)
+    return
+  }
+
+  lacks = @requests[at].remaining
+  if count > lacks {
+    expect stock.serve(id, count, @now) fails :more_than_owed(_)
+  } else if count > @on_hand() {
+    expect stock.serve(id, count, @now) fails :not_enough(_)
+  } else {
+    stock.serve(id, count, @now)
+    @used += count
+    if count == lacks { _ = @requests.remove(at) } else { @requests[at].remaining = lacks - count }
+  }
+}
+
 fn Account.reorder(edit self, edit stock: Stock) {
   placed = stock.reorder(@now)
   gap = stock.target() + @owed() - @on_hand() - @lacking.sum()
@@ -210,6 +235,7 @@ fn Account.share_on_hand(self, share: Sixteenths) -> Units {
 
 fn Account.index(self, pick: Pick) -> Int { @lacking.size - 1 - pick }
 fn Account.id(self, pick: Pick) -> OrderId { OrderId(@index(pick) + 1) }
+fn Account.request_id(self, pick: Pick) -> RequestId { RequestId(@recorded - pick) }
 fn Account.lacks(self, pick: Pick) -> Int { @lacking.get(@index(pick)) else 0 }
 
 fn check_steps(settings: Settings, on_hand: Units, steps: [Step]) {
@@ -230,13 +256,29 @@ test "any calls keep the rules, with everyday settings" (on_hand: u8, steps: Lis
 }
 
 // Counts that are near the target let a run go through cuts and raises in turn.
-type SmallCall = withdraw(u8) | report_unmet(u8) | expire(u8) | fill(Pick) | cancel(Pick) | wait
+pub type SmallCall =
+  | withdraw(u8)
+  | report_unmet(u8)
+  | record(u8)
+  | serve(Pick, u8)
+  | serve_most(Pick)
+  | expire(u8)
+  | fill(Pick)
+  | cancel(Pick)
+  | wait
 
 test "any calls keep the rules, with everyday counts" (calls: List<(SmallCall, u8)>) {
-  check_steps(usual, 121, calls.map(((call, days)) => Step {
+  check_steps(usual, 121, everyday_steps(calls))
+}
+
+pub fn everyday_steps(calls: [(SmallCall, u8)]) -> List<Step> {
+  calls.map(((call, days)) => Step {
     call: match call {
       :withdraw(count) => :withdraw(count)
       :report_unmet(count) => :report_unmet(count)
+      :record(count) => :record(Int(count) + 1)
+      :serve(pick, count) => :serve(pick, count)
+      :serve_most(pick) => :serve_most(pick)
       :expire(count) => :expire(count)
       :fill(pick) => :receive_rest(pick)
       :cancel(pick) => :cancel(pick)
@@ -244,7 +286,7 @@ test "any calls keep the rules, with everyday counts" (calls: List<(SmallCall, u
     },
     then_reorder: true,
     time: :days_later(days),
-  }))
+  })
 }
 
 test "the longest times and the largest counts are handled" {
@@ -269,7 +311,8 @@ test "the longest times and the largest counts are handled" {
     time: :days_later(1),
   }))
 
-  check_steps(settings, 0, ([Call.record(most)] + calls + calls).map(call => Step {
+  waiting: List<Call> = [:record(most), :receive_rest(0), :serve_most(0), :record(most)]
+  check_steps(settings, 0, (waiting + calls).map(call => Step {
     call,
     then_reorder: true,
     time: :days_later(1),

@@ -1,5 +1,5 @@
 import json
-import reorder { Order, OrderId, Packs, Refusal, Settings, Stock }
+import reorder { Order, OrderId, Packs, Refusal, RequestId, Settings, Stock }
 import ./helpers { day, must_order, on_day, usual }
 
 test "the first order fills the first target, in whole packs" {
@@ -94,6 +94,8 @@ test "a refusal says what was wrong" {
   expect "{Refusal.not_enough(5)}" == "not enough stock, with 5 on hand"
   expect "{Refusal.no_such_order(OrderId(7))}" == "order 7 isn't outstanding"
   expect "{Refusal.not_enough_free(2)}" == "not enough stock, with 2 free"
+  expect "{Refusal.no_such_request(RequestId(7))}" == "request 7 isn't waiting"
+  expect "{Refusal.more_than_owed(12)}" == "the request only lacks 12"
   expect "{Refusal.too_many_owed}" == "a stock can't owe more than 1000000000000000000 units"
   expect "{Refusal.too_many_received}".contains("more than 1000000000000000000 units")
 }

@@ -1,6 +1,6 @@
 // The books of a stock that has requests waiting.
 import json
-import reorder { Request, RequestId, Settings, Stock }
+import reorder { OrderId, Request, RequestId, Settings, Stock }
 import ./helpers { must_order, on_day, reload_or_not, usual }
 
 const fixed_at_20 = Settings { ..usual, pack_sizes: [6], min_target: 20, max_target: 20 }
@@ -27,6 +27,35 @@ test "what's owed is kept from withdrawals, and is ordered beyond the target's l
   stock = two_waiting()
   second = Request { id: RequestId(2), made_at: on_day(2), units: 25, remaining: 25 }
   expect stock.request(RequestId(2)) == second and stock.request(RequestId(3)) is none
+}
+
+// On day 11, 10 are on hand, and only request 1 and order 2 are left.
+fn second_served_first() -> Stock {
+  var stock = two_waiting()
+  stock.receive(OrderId(1), 30, on_day(11))
+  expect (stock.on_hand(), stock.owed()) == (35, 37) and stock.is_out_of_stock()
+  expect stock.serve(RequestId(1), 13, on_day(11)) fails :more_than_owed(12)
+  stock.serve(RequestId(2), 25, on_day(11))
+  reload_or_not(edit stock)
+  expect (stock.on_hand(), stock.used()) == (10, 40)
+  stock
+}
+
+test "a request can't be served more than is on hand, or once it lacks nothing" {
+  var stock = second_served_first()
+  before = json.encode(stock)
+  expect stock.serve(RequestId(1), 11, on_day(99)) fails :not_enough(10)
+  expect stock.serve(RequestId(1), 13, on_day(99)) fails :more_than_owed(12)
+  expect stock.serve(RequestId(2), each(0, 1), on_day(99)) fails :no_such_request(_)
+  expect json.encode(stock) == before and stock.reorder(on_day(11)) is none
+}
+
+test "a request that's partly served keeps its date and its units, and waits for the rest" {
+  var stock = two_waiting()
+  stock.serve(RequestId(1), 5, on_day(3))
+  reload_or_not(edit stock)
+  first = Request { id: RequestId(1), made_at: on_day(1), units: 12, remaining: 7 }
+  expect stock.request(RequestId(1)) == first and (stock.on_hand(), stock.owed()) == (0, 32)
 }
 
 test "owed units can expire, and stay owed" {

@@ -1,8 +1,8 @@
 // What a stock learns from requests that wait, and how they move its target.
 import json { Json }
-import reorder { OrderId, PositiveUnits, Stock }
+import reorder { OrderId, PositiveUnits, RequestId, Stock }
 import ./helpers { day, must_order, on_day, reload_or_not, usual, withdraw_evenly }
-import ./model { Account, Step }
+import ./model { Account, SmallCall, Step, everyday_steps }
 
 // 21 are left on day 10.
 fn drawn_down() -> Stock {
@@ -29,6 +29,26 @@ test "a waiting request earns the raise that a lost one would, and is ordered be
   for stock in [lost, raised_for_request()] {
     expect stock.demand_per(day).to_fixed(2) == "11.76" and stock.target() == 234
   }
+}
+
+test "serving isn't demand, and a raise also waits for what was owed" {
+  var stock = raised_for_request()
+  stock.receive(OrderId(1), 234, on_day(21))
+  stock.serve(RequestId(1), 40, on_day(21))
+  reload_or_not(edit stock)
+  expect stock.demand_per(day).to_fixed(2) == "11.76"
+  stock.receive(OrderId(1), 18, on_day(21))
+  expect stock.pending_adjustment() == :raise
+  stock.receive(OrderId(1), 1, on_day(21))
+  expect stock.pending_adjustment() is none
+}
+
+test "serving doesn't end an outage" {
+  var stock = Stock(usual, on_day(0), on_hand: 121)
+  id = stock.record_request(3, on_day(1))
+  stock.report_unmet(200, on_day(2))
+  stock.serve(id, 3, on_day(3))
+  expect stock.free() == 118 and stock.is_out_of_stock()
 }
 
 fn record_evenly(edit stock: Stock, count: Int, from_day: Int, to_day: Int) {
@@ -96,13 +116,30 @@ Lessons is Json
 
 fn lessons_of(stock: Stock) -> Text { json.encode(json.decode<Lessons>(json.encode(stock))) }
 
+fn stock_after(steps: [Step]) -> Stock {
+  var stock = Stock(usual, on_day(0), on_hand: 121), account = Account(usual, 121)
+  for step in steps { account.take_step(edit stock, step) }
+  stock
+}
+
+test "after any calls, serving teaches only the time" (calls: List<(SmallCall, u8)>, date: Moment) {
+  stock = stock_after(everyday_steps(calls))
+  var waited = copy stock
+  waited.withdraw(0, date)
+  for n in 1..=calls.size {
+    request = stock.request(RequestId(n)) else continue
+    var served = copy stock
+    served.serve(request.id, min(request.remaining, stock.on_hand()), date)
+    expect lessons_of(served) == lessons_of(waited)
+  }
+}
+
 test "after any calls, recording teaches as a withdrawal and an unmet request would" (
   steps: List<Step>,
   count: PositiveUnits,
   date: u8,
 ) {
-  var waiting = Stock(usual, on_day(0), on_hand: 121), account = Account(usual, 121)
-  for step in steps { account.take_step(edit waiting, step) }
+  var waiting = stock_after(steps)
   var lost = copy waiting
   _ = waiting.record_request(count, on_day(date)) catch :too_many_owed { return }
   taken = min(count, lost.free())
