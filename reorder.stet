@@ -287,6 +287,14 @@ pub fn Stock.serve(edit self, id: RequestId, count: Units, now: Moment) fails Re
   @backlog.release(id, count)
 }
 
+// Stops owing what a waiting request lacks. What it taught stays learned, and no order is canceled.
+pub fn Stock.give_up(edit self, id: RequestId, now: Moment) fails Refusal {
+  lacks = @request(id)?.remaining else fail Refusal.no_such_request(id)
+  @advance(now)
+  @target.note_given_up(balance: @balance() + lacks)
+  @backlog.release(id, lacks)
+}
+
 // Writes off units that expired, or were lost or damaged. They aren't demand.
 pub fn Stock.expire(edit self, count: Units, now: Moment) fails Refusal {
   claim fails == (count > (old self).on_hand())

@@ -116,6 +116,16 @@ pub fn Target.note_delivery(edit self, count: Units, expired_since: Int, balance
   }
 }
 
+// Less is owed now, so some of the units that were awaited or excused may never be ordered.
+pub fn Target.note_given_up(edit self, balance: Int) {
+  lacking = max(@units - balance, 0)
+  @spoiled = min(@spoiled, lacking)
+  if @phase is :raised(raise) {
+    left = min(raise.awaited, lacking)
+    @phase = if left > 0 { :raised(Raise { ..raise, awaited: left }) } else { :settled }
+  }
+}
+
 // `position` is the balance and what's on order, and `long` is the seconds that a surplus has to
 // last.
 pub fn Target.adjust(

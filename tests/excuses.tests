@@ -13,6 +13,7 @@ type Event =
   | withdraw(Few)
   | record(Few)
   | serve(Pick, Few)
+  | give_up(Pick)
   | expire(Few)
   | refuse_excused(Few)
   | receive(Pick, Few)
@@ -37,6 +38,10 @@ fn Shop.make(edit self, event: Event) {
     :record(count) => if count > 0 { @last_request = Int(@stock.record_request(count, @now)) }
     :serve(pick, most) => if @stock.request(RequestId(@last_request - pick)) is some(request) {
       @stock.serve(request.id, min(most, request.remaining), @now)
+    }
+    :give_up(pick) => if @stock.request(RequestId(@last_request - pick)) is some(request) {
+      @stock.give_up(request.id, @now)
+      @keep_what_target_lacks()
     }
     :expire(count) => {
       @stock.expire(count, @now)

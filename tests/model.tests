@@ -11,6 +11,7 @@ pub type Call =
   | record(PositiveUnits)
   | serve(Pick, Units)
   | serve_most(Pick)
+  | give_up(Pick)
   | expire(Units)
   | expire_share(Sixteenths)
   | receive(Pick, Units)
@@ -161,6 +162,12 @@ fn Account.make(edit self, edit stock: Stock, call: Call) {
       id = @request_id(pick)
       @serve(edit stock, id, min(stock.request(id)?.remaining else 0, stock.on_hand()))
     }
+    :give_up(pick) => if @find_request(@request_id(pick)) is some(at) {
+      stock.give_up(@request_id(pick), @now)
+      _ = @requests.remove(at)
+    } else {
+      expect stock.give_up(@request_id(pick), @now) fails :no_such_request(_)
+    }
     :expire(count) => if count > @on_hand() {
       expect stock.expire(count, @now) fails :not_enough(_)
     } else {
@@ -194,8 +201,12 @@ fn Account.make(edit self, edit stock: Stock, call: Call) {
   }
 }
 
+fn Account.find_request(self, id: RequestId) -> Int? {
+  @requests.find_where(request => request.id == id)
+}
+
 fn Account.serve(edit self, edit stock: Stock, id: RequestId, count: Units) {
-  at = @requests.find_where(request => request.id == id) else {
+  at = @find_request(id) else {
     expect stock.serve(id, count, @now) fails :no_such_request(_)
     return
   }
@@ -262,6 +273,7 @@ pub type SmallCall =
   | record(u8)
   | serve(Pick, u8)
   | serve_most(Pick)
+  | give_up(Pick)
   | expire(u8)
   | fill(Pick)
   | cancel(Pick)
@@ -279,6 +291,7 @@ pub fn everyday_steps(calls: [(SmallCall, u8)]) -> List<Step> {
       :record(count) => :record(Int(count) + 1)
       :serve(pick, count) => :serve(pick, count)
       :serve_most(pick) => :serve_most(pick)
+      :give_up(pick) => :give_up(pick)
       :expire(count) => :expire(count)
       :fill(pick) => :receive_rest(pick)
       :cancel(pick) => :cancel(pick)
@@ -311,7 +324,13 @@ test "the longest times and the largest counts are handled" {
     time: :days_later(1),
   }))
 
-  waiting: List<Call> = [:record(most), :receive_rest(0), :serve_most(0), :record(most)]
+  waiting: List<Call> = [
+    :record(most),
+    :receive_rest(0),
+    :serve_most(0),
+    :give_up(0),
+    :record(most),
+  ]
   check_steps(settings, 0, (waiting + calls).map(call => Step {
     call,
     then_reorder: true,

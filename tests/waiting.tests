@@ -41,13 +41,23 @@ fn second_served_first() -> Stock {
   stock
 }
 
-test "a request can't be served more than is on hand, or once it lacks nothing" {
+test "only a request that's waiting can be served or given up, and only from what's on hand" {
   var stock = second_served_first()
   before = json.encode(stock)
   expect stock.serve(RequestId(1), 11, on_day(99)) fails :not_enough(10)
   expect stock.serve(RequestId(1), 13, on_day(99)) fails :more_than_owed(12)
   expect stock.serve(RequestId(2), each(0, 1), on_day(99)) fails :no_such_request(_)
+  expect stock.give_up(RequestId(each(0, 2, 3)), on_day(99)) fails :no_such_request(_)
   expect json.encode(stock) == before and stock.reorder(on_day(11)) is none
+}
+
+test "giving up frees the units, leaves the orders, and doesn't free the number" {
+  var stock = second_served_first()
+  stock.give_up(RequestId(1), on_day(12))
+  reload_or_not(edit stock)
+  expect (stock.owed(), stock.free()) == (0, 10) and not stock.is_out_of_stock()
+  expect stock.orders().map(order => order.id) == [OrderId(2)]
+  expect stock.record_request(1, on_day(12)) == RequestId(3)
 }
 
 test "a request that's partly served keeps its date and its units, and waits for the rest" {

@@ -1,6 +1,6 @@
 // What a stock learns from requests that wait, and how they move its target.
 import json { Json }
-import reorder { OrderId, PositiveUnits, RequestId, Stock }
+import reorder { Adjustment, OrderId, PositiveUnits, RequestId, Stock }
 import ./helpers { day, must_order, on_day, reload_or_not, usual, withdraw_evenly }
 import ./model { Account, SmallCall, Step, everyday_steps }
 
@@ -41,6 +41,36 @@ test "serving isn't demand, and a raise also waits for what was owed" {
   expect stock.pending_adjustment() == :raise
   stock.receive(OrderId(1), 1, on_day(21))
   expect stock.pending_adjustment() is none
+}
+
+test "after giving up, a raise only waits for what the balance lacks of the target" {
+  (received, free, pending) =
+    each((234, 255, none), (213, 234, none), (212, 233, some(Adjustment.raise)))
+  var stock = raised_for_request()
+  stock.receive(OrderId(1), received, on_day(21))
+  stock.give_up(RequestId(1), on_day(21))
+  reload_or_not(edit stock)
+  expect stock.free() == free and stock.pending_adjustment() == pending
+  expect stock.demand_per(day).to_fixed(2) == "11.76" and stock.target() == 234
+  stock.receive(OrderId(1), 1, on_day(21))
+  expect stock.pending_adjustment() is none
+}
+
+test "giving up doesn't end the outage that the request began" {
+  var stock = raised_for_request()
+  stock.give_up(RequestId(1), on_day(12))
+  _ = stock.reorder(on_day(365))
+  expect stock.free() == 21 and stock.is_out_of_stock()
+  expect stock.demand_per(day).to_fixed(2) == "11.76"
+}
+
+test "the time that all on hand was owed isn't low demand, once the request is given up" {
+  var stock = Stock(usual, on_day(0), on_hand: 5)
+  id = stock.record_request(5, on_day(0))
+  before = stock.demand_per(day)
+  stock.give_up(id, on_day(365))
+  _ = stock.reorder(on_day(365))
+  expect not stock.is_out_of_stock() and stock.demand_per(day) == before
 }
 
 test "serving doesn't end an outage" {
