@@ -12,6 +12,7 @@ import ./parts/forecast { Forecast, horizon_for }
 import ./parts/lead_time { LeadTime }
 import ./parts/ledger { Ledger }
 import ./parts/packs
+import ./parts/promises { share_out }
 import ./parts/target { Target }
 import ./parts/units { Amount, Span, max_units }
 
@@ -24,6 +25,8 @@ pub type Order = ledger.Order
 pub type OrderId = ledger.OrderId
 pub type Request = backlog.Request
 pub type RequestId = backlog.RequestId
+pub type Promise = promises.Promise
+pub type Promised = promises.Promised
 pub type Refusal = ledger.Refusal
 
 // A horizon is the time that the target has to last for: the delivery time and the review interval.
@@ -512,6 +515,12 @@ pub fn Stock.orders(self) -> List<Order> {
 
 // Finds a request that's still waiting.
 pub fn Stock.request(self, id: RequestId) -> Request? { try @backlog.requests.get(id) }
+
+// The waiting requests by number, each with what to promise if they're served in that order.
+pub fn Stock.requests(self) -> List<Promised> {
+  by_number = @backlog.requests.values().sorted_by(request => Int(request.id))
+  share_out(by_number, @on_hand(), @ledger.orders.values())
+}
 
 // The learned demand, as of the last call that was given a time.
 pub fn Stock.demand_per(self, period: Duration) -> F64 {

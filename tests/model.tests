@@ -1,7 +1,9 @@
 // Runs any sequence of calls, at any times, beside a plain account that's kept from the spec's
 // words.
 import json { Json }
-import reorder { OrderId, PositiveUnits, Request, RequestId, Settings, Stock, Units }
+import reorder {
+  Order, OrderId, PositiveUnits, Promise, Request, RequestId, Settings, Stock, Units,
+}
 import ./helpers { day, on_day, usual }
 
 pub type Call =
@@ -82,6 +84,7 @@ fn Account.check_call(edit self, edit stock: Stock, call: Call) {
     expect stock.request(RequestId(n)) == @requests.first_where(request => Int(request.id) == n)
   }
 
+  expect stock.requests().map(listed => listed.request) == @requests
   expect @settings.min_target <= stock.target() <= @settings.max_target
   expect stock.demand_per(day).is_finite() and stock.delivery_time() >= 0s
   expect stock.is_out_of_stock() == @is_out()
@@ -97,6 +100,26 @@ fn Account.check_call(edit self, edit stock: Stock, call: Call) {
   }
 
   if stock.target() != target { @time_in_stock = 0s }
+}
+
+// A request can be served on the first date by which there's enough for it and all before it.
+fn Account.promises(self, orders: [Order]) -> List<Promise> {
+  coming_by = orders.map(order => {
+    due = orders.sum(other => if other.expected_at <= order.expected_at {
+      other.remaining
+    } else {
+      0
+    })
+
+    (order.expected_at, due)
+  })
+
+  List.filled_by(@requests.size, at => {
+    short = @requests[..=at].sum(request => request.remaining) - @on_hand()
+    if short <= 0 { return :ready }
+    dates = coming_by.filter(((_, due)) => due >= short).map(((date, _)) => date)
+    if dates.min() is some(date) { :expected(date) } else { :not_yet_ordered }
+  })
 }
 
 fn Account.is_before_unmet(self) -> Bool { @unmet_dates.any(date => @now < date) }
@@ -235,6 +258,7 @@ fn Account.reorder(edit self, edit stock: Stock) {
     expect order.id == @id(0)
   }
 
+  expect stock.requests().all(listed => listed.promise != :not_yet_ordered)
   expect stock.reorder(@now) is none
 }
 
@@ -252,6 +276,7 @@ fn Account.lacks(self, pick: Pick) -> Int { @lacking.get(@index(pick)) else 0 }
 fn check_steps(settings: Settings, on_hand: Units, steps: [Step]) {
   var stock = Stock(settings, on_day(0), on_hand), account = Account(settings, on_hand)
   for step in steps { account.take_step(edit stock, step) }
+  expect stock.requests().map(listed => listed.promise) == account.promises(stock.orders())
 }
 
 test "any calls keep the rules, with any settings" (

@@ -1,9 +1,11 @@
 // The books of a stock that has requests waiting.
 import json
-import reorder { OrderId, Request, RequestId, Settings, Stock }
+import reorder { OrderId, Promise, Request, RequestId, Settings, Stock }
 import ./helpers { must_order, on_day, reload_or_not, usual }
 
 const fixed_at_20 = Settings { ..usual, pack_sizes: [6], min_target: 20, max_target: 20 }
+
+fn promises(stock: Stock) -> List<Promise> { stock.requests().map(listed => listed.promise) }
 
 // On day 2, 5 are on hand. Requests for 12 and 25 are waiting, and orders for 30 and 24 are
 // expected on days 11 and 12.
@@ -18,8 +20,10 @@ fn two_waiting() -> Stock {
   expect stock.reorder(on_day(1)) is none
   expect stock.record_request(25, on_day(2)) == RequestId(2)
   reload_or_not(edit stock)
+  expect promises(stock) == [:expected(on_day(11)), :not_yet_ordered]
   expect must_order(edit stock, on_day(2)).units == 24
   reload_or_not(edit stock)
+  expect promises(stock) == [:expected(on_day(11)), :expected(on_day(12))]
   stock
 }
 
@@ -34,10 +38,11 @@ fn second_served_first() -> Stock {
   var stock = two_waiting()
   stock.receive(OrderId(1), 30, on_day(11))
   expect (stock.on_hand(), stock.owed()) == (35, 37) and stock.is_out_of_stock()
+  expect promises(stock) == [:ready, :expected(on_day(12))]
   expect stock.serve(RequestId(1), 13, on_day(11)) fails :more_than_owed(12)
   stock.serve(RequestId(2), 25, on_day(11))
   reload_or_not(edit stock)
-  expect (stock.on_hand(), stock.used()) == (10, 40)
+  expect (stock.on_hand(), stock.used()) == (10, 40) and promises(stock) == [:expected(on_day(12))]
   stock
 }
 
@@ -68,11 +73,22 @@ test "a request that's partly served keeps its date and its units, and waits for
   expect stock.request(RequestId(1)) == first and (stock.on_hand(), stock.owed()) == (0, 32)
 }
 
-test "owed units can expire, and stay owed" {
+test "what's owed is ordered again if it expires, or its order is canceled" {
   var stock = two_waiting()
   stock.expire(5, on_day(3))
   reload_or_not(edit stock)
   expect stock.owed() == 37 and must_order(edit stock, on_day(3)).units == 6
+  stock.cancel(OrderId(1))
+  reload_or_not(edit stock)
+  expect promises(stock) == [:expected(on_day(12)), :not_yet_ordered]
+  expect must_order(edit stock, on_day(3)).units == 30
+  expect promises(stock) == [:expected(on_day(12)), :expected(on_day(13))]
+}
+
+test "an overdue order is still promised for its date" {
+  var stock = two_waiting()
+  _ = stock.reorder(on_day(50))
+  expect promises(stock) == [:expected(on_day(11)), :expected(on_day(12))]
 }
 
 test "a request that the shelf covers is held, and isn't a shortage" {
@@ -81,7 +97,7 @@ test "a request that the shelf covers is held, and isn't a shortage" {
   reload_or_not(edit stock)
   expect must_order(edit stock, on_day(1)).units == 3
   expect (stock.on_hand(), stock.free(), stock.target()) == (121, 118, 121)
-  expect not stock.is_out_of_stock()
+  expect not stock.is_out_of_stock() and promises(stock) == [:ready]
   expect stock.withdraw(119, on_day(1)) fails :not_enough_free(118)
 }
 
