@@ -1,5 +1,5 @@
 import json
-import reorder { OrderId, Settings, Stock, Units }
+import reorder { OrderId, RequestId, Settings, Stock, Units }
 import ./helpers { day, must_order, on_day, usual }
 import ./model { Account, Step }
 
@@ -30,6 +30,20 @@ test "a saved stock whose books don't add up is refused" {
     (`"least":1,`, `"least":122,`),
     (`"awaited":100`, `"awaited":101`),
     (`"pack_sizes":[1]`, `"pack_sizes":[]`),
+  )
+  expect saved.contains(right)
+  expect json.decode<Stock>(saved.replace(right, wrong)) fails json.Error { .. }
+}
+
+test "a saved stock whose waiting requests don't add up is refused" {
+  var stock = Stock(usual, on_day(0))
+  _ = stock.record_request(7, on_day(0))
+  saved = json.encode(stock)
+  (right, wrong) = each(
+    (`"owed":7`, `"owed":8`),
+    (`"units":7`, `"units":6`),
+    (`"id":1`, `"id":2`),
+    (`"last_id":1`, `"last_id":0`),
   )
   expect saved.contains(right)
   expect json.decode<Stock>(saved.replace(right, wrong)) fails json.Error { .. }
@@ -72,4 +86,10 @@ test "any withdrawal ends the outage in an old save, until another request goes 
   if is_asked_again { stock.report_unmet(1, on_day(4)) }
   stock.withdraw(1, on_day(2))
   expect stock.is_out_of_stock() == is_asked_again
+}
+
+test "an old save owes nothing, and numbers its requests from 1" {
+  var stock = json.decode<Stock>(each(first_release, excused_and_out))
+  expect stock.owed() == 0 and stock.free() == stock.on_hand() and stock.requests().is_empty()
+  expect stock.record_request(1, on_day(30)) == RequestId(1)
 }
