@@ -92,7 +92,7 @@ pub fn raises_once(edit stock: Stock, count: Units, now: Moment, later: Moment) 
   before = stock.target()
   _ = stock.reorder(now)
   raised = stock.target()
-  if raised <= before or raised <= stock.on_hand() { return true }
+  if raised <= before or raised <= stock.free() { return true }
   stock.report_unmet(count, later)
   stock.reorder(later) is none and stock.target() == raised
 }

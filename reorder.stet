@@ -82,8 +82,9 @@ pub type Stock {
   claim if @unmet_at is some(asked_at) { @was_last_request_unmet and asked_at <= @clock }
   claim @on_hand() == @received() - @used() - @expired()
 
-  // Time out of stock is never taken as low demand, and only ends with a withdrawal or a delivery.
-  claim every pub method except [withdraw, receive, receive_unordered] {
+  // Time out of stock is never taken as low demand, and only ends with a delivery, a request that
+  // finds free units, or giving up on one. Serving doesn't end it.
+  claim every pub method except [withdraw, record_request, give_up, receive, receive_unordered] {
     if (old self).is_out_of_stock() { @is_out_of_stock() }
   }
   claim every pub method {
@@ -96,21 +97,21 @@ pub type Stock {
   claim every pub method {
     if (old self).is_out_of_stock() { @surplus_seconds() <= (old self).surplus_seconds() }
   }
-  claim every pub method except [withdraw, report_unmet] {
+  claim every pub method except [withdraw, report_unmet, record_request] {
     if (old self).is_out_of_stock() { @demand.has_same_estimate(old @demand) }
   }
 
-  // A stock with units on hand is only out from an unmet request to the next delivery, or the next
+  // A stock with free units is only out from an unmet request to the next delivery, or the next
   // withdrawal that isn't from before that request.
-  claim every pub method except [report_unmet] {
+  claim every pub method except [report_unmet, record_request] {
     if not (old self).is_out_of_stock() or @received() > (old self).received() {
-      @is_out_of_stock() == (@on_hand() == 0)
+      @is_out_of_stock() == (@free() == 0)
     }
   }
-  claim every pub method except [report_unmet, reorder] {
+  claim every pub method except [report_unmet, record_request, reorder] {
     @unmet_at == if @was_last_request_unmet { old @unmet_at } else { none }
   }
-  claim every pub method {
+  claim every pub method except [record_request, give_up] {
     if (old self).is_out_of_stock() and not @is_out_of_stock() {
       @received() > (old self).received() or @used() > (old self).used()
     }
@@ -143,12 +144,12 @@ pub type Stock {
   claim every pub method except [reorder] {
     if old @target.ran_low { @target.ran_low }
   }
-  claim every pub method except [withdraw, report_unmet] {
+  claim every pub method except [withdraw, report_unmet, record_request] {
     if @target.ran_low { old @target.ran_low }
   }
 
-  // The target stays put until the stock for a raise has arrived.
-  claim every pub method {
+  // The target stays put until the stock for a raise has arrived, or is no longer needed.
+  claim every pub method except [give_up] {
     if (old self).awaited() > 0 {
       @target() == (old self).target()
         and @awaited() == max((old self).awaited() - (@received() - (old self).received()), 0)
@@ -160,8 +161,8 @@ pub type Stock {
     if @awaited() > (old self).awaited() { @target() > (old self).target() }
   }
 
-  // Expired units stay excused until they're replaced, or have excused an unmet request.
-  claim every pub method except [expire, report_unmet, receive, receive_unordered] {
+  // Expired units stay excused until they're replaced, or have excused a lost request.
+  claim every pub method except [expire, report_unmet, give_up, receive, receive_unordered] {
     @excused() == (old self).excused()
   }
 
@@ -217,7 +218,7 @@ pub fn Stock.new(settings: Settings, now: Moment, on_hand: Units = 0) -> Stock {
 
 // Takes free units out of stock. If there aren't that many it takes none, and fails.
 pub fn Stock.withdraw(edit self, count: Units, now: Moment) fails Refusal {
-  claim fails == (count > (old self).on_hand())
+  claim fails == (count > (old self).free())
   claim if fails {
     identical(self, old self)
   } else {
@@ -227,13 +228,13 @@ pub fn Stock.withdraw(edit self, count: Units, now: Moment) fails Refusal {
   claim identical(@ledger.orders, old @ledger.orders)
 
   claim if succeeds and count > 0 {
-    @is_out_of_stock() == (@on_hand() == 0 or (old @unmet_at is some(asked_at) and now < asked_at))
+    @is_out_of_stock() == (@free() == 0 or (old @unmet_at is some(asked_at) and now < asked_at))
   }
 
   claim if @target.ran_low and not old @target.ran_low { @is_low() }
   claim if succeeds and count > 0 and @is_low() { @target.ran_low or @awaited() > 0 }
 
-  claim if succeeds and count > 0 and @on_hand() + @excused() <= @cushion() / 2 {
+  claim if succeeds and count > 0 and @free() + @excused() <= @cushion() / 2 {
     @surplus_seconds() == 0.0
   }
 
@@ -252,9 +253,12 @@ pub fn Stock.report_unmet(edit self, count: Units, now: Moment) {
   claim @is_out_of_stock() == (count > 0 or (old self).is_out_of_stock())
   claim @unmet_at == if count > 0 { some(max(old @unmet_at else now, now)) } else { old @unmet_at }
   claim if count == 0 { @target.ran_low == old @target.ran_low }
-  claim @excused() == max((old self).excused() - count, 0)
-  claim if count <= min((old self).excused(), @target()) { @target.ran_low == old @target.ran_low }
-  claim if count > (old self).excused() {
+  claim @excused() == (old self).excused() - min(count, (old self).spare_excused())
+  claim if count <= min((old self).spare_excused(), @target()) {
+    @target.ran_low == old @target.ran_low
+  }
+
+  claim if count > (old self).spare_excused() {
     @surplus_seconds() == 0.0 and (@target.ran_low or @awaited() > 0)
   }
 
@@ -405,7 +409,7 @@ pub fn Stock.cancel(edit self, id: OrderId) fails Refusal {
 //
 // `now` has to be the present, even after a report that was dated earlier.
 pub fn Stock.reorder(edit self, now: Moment) -> Order? {
-  spec counted = (old self).on_hand() + (old self).on_order()
+  spec counted = (old self).on_hand() - (old self).owed() + (old self).on_order()
   spec once_topped_up = max(counted, (old self).target())
 
   claim (result is not none) == (counted < @target())
@@ -432,7 +436,7 @@ pub fn Stock.reorder(edit self, now: Moment) -> Order? {
   claim if @target() > (old self).target() {
     (old @target.ran_low or @forecast().is_too_little(once_topped_up))
       and @target() >= min(@forecast().needed, @max_target())
-      and @awaited() == max(@target() - @on_hand(), 0)
+      and @awaited() == @lacking()
       and not @target.ran_low
   }
 
@@ -482,7 +486,11 @@ pub fn Stock.expired(self) -> Units { @ledger.expired }
 pub fn Stock.owed(self) -> Units { @backlog.owed }
 
 // The units on hand that aren't owed, which are all that a withdrawal can take.
-pub fn Stock.free(self) -> Units { max(@balance(), 0) }
+pub fn Stock.free(self) -> Units {
+  claim result == max(@on_hand() - @owed(), 0)
+
+  max(@balance(), 0)
+}
 
 // What `reorder` tops up the units on hand and on order to, beyond those that are owed.
 pub fn Stock.target(self) -> Units { @target.units }
@@ -567,6 +575,8 @@ fn Stock.note_withdrawal(edit self, count: PositiveUnits, now: Moment) {
 
 // `balance` is the one that these units found, before any of them were owed.
 fn Stock.note_unmet(edit self, count: PositiveUnits, balance: Int, now: Moment, is_lost: Bool) {
+  proved require now <= @clock
+
   if not @is_out_of_stock() { @demand.note_first_unmet() }
   @demand.note_unmet(count)
   @target.note_unmet(count, balance, is_lost)
@@ -679,11 +689,14 @@ spec fn Stock.awaited(self) -> Int {
 // The expired units that still excuse a shortage.
 spec fn Stock.excused(self) -> Int { @target.spoiled }
 
-// What's on hand lacks this many units of the target.
-spec fn Stock.lacking(self) -> Int { max(@target() - @on_hand(), 0) }
+// Those that are left once they've covered a negative balance.
+spec fn Stock.spare_excused(self) -> Int { max(@excused() - max(@owed() - @on_hand(), 0), 0) }
+
+// The balance lacks this many units of the target.
+spec fn Stock.lacking(self) -> Int { max(@target() + @owed() - @on_hand(), 0) }
 
 // Even with the excused units, only a quarter of the cushion would be left.
-spec fn Stock.is_low(self) -> Bool { @on_hand() + @excused() <= @cushion() / 4 }
+spec fn Stock.is_low(self) -> Bool { @free() + @excused() <= @cushion() / 4 }
 
 pub spec fn Stock.max_target(self) -> Int { @target.most }
 
