@@ -1,5 +1,5 @@
 // Laws about several calls, each of which rules out a harm. This file is only here for its proofs.
-import ./reorder { OrderId, PositiveUnits, Stock, Units }
+import ./reorder { OrderId, PositiveUnits, RequestId, Stock, Units }
 
 // Asking twice never orders twice.
 pub fn asks_twice(edit stock: Stock, now: Moment) -> Bool {
@@ -13,18 +13,39 @@ pub fn asks_twice(edit stock: Stock, now: Moment) -> Bool {
 // for it, unless a raise is pending or the limit is in the way.
 pub fn provides_for(edit stock: Stock, count: Units, now: Moment, later: Moment) {
   require stock.pending_adjustment() != :raise
-  claim stock.on_hand() + stock.on_order() >= min(count, stock.max_target())
+  claim stock.on_hand() + stock.on_order() - stock.owed() >= min(count, stock.max_target())
 
   stock.report_unmet(count, now)
   _ = stock.reorder(later)
 }
 
-pub type Report = withdraw(Units) | report_unmet(Units) | expire(Units) | deliver(OrderId?, Units)
+pub type Report =
+  | withdraw(Units)
+  | report_unmet(Units)
+  | record_request(PositiveUnits)
+  | serve(RequestId, Units)
+  | give_up(RequestId)
+  | expire(Units)
+  | deliver(OrderId?, Units)
 
 fn make(edit stock: Stock, report: Report, now: Moment) {
+  claim stock.target() == (old stock).target()
+  claim if succeeds {
+    stock.has_passed(now) and stock.latest() == max((old stock).latest(), now)
+  }
+
+  claim if (old stock).has_passed(now) { stock.has_same_clock(old stock) }
+  claim if (old stock).has_passed(now) or (old stock).is_out_of_stock() {
+    stock.demand_per_second() >= (old stock).demand_per_second()
+      and stock.surplus_seconds() <= (old stock).surplus_seconds()
+  }
+
   match report {
     :withdraw(count) => stock.withdraw(count, now)
     :report_unmet(count) => stock.report_unmet(count, now)
+    :record_request(count) => _ = stock.record_request(count, now)
+    :serve(id, count) => stock.serve(id, count, now)
+    :give_up(id) => stock.give_up(id, now)
     :expire(count) => stock.expire(count, now)
     :deliver(some(id), count) => stock.receive(id, count, now)
     :deliver(none, count) => stock.receive_unordered(count, now)
@@ -70,7 +91,7 @@ pub fn stays_out(edit stock: Stock, count: PositiveUnits, asked_at: Moment, step
   proved require every step in steps {
     step.report is not :deliver(_, _)
       and (if step.report is :report_unmet(_) { step.date <= asked_at })
-      and (if step.report is :withdraw(_) { step.date < asked_at })
+      and (if step.report is :withdraw(_) | :record_request(_) { step.date < asked_at })
       and if step.then_reorder_at is some(now) { now >= asked_at }
   }
 
@@ -95,4 +116,45 @@ pub fn raises_once(edit stock: Stock, count: Units, now: Moment, later: Moment) 
   if raised <= before or raised <= stock.free() { return true }
   stock.report_unmet(count, later)
   stock.reorder(later) is none and stock.target() == raised
+}
+
+// A waiting request counts as demand once. Recording it teaches what it would have if it had taken
+// the free units and lost the rest.
+pub fn counts_when_recorded(
+  edit waiting: Stock,
+  edit lost: Stock,
+  count: PositiveUnits,
+  now: Moment,
+) {
+  proved require identical(waiting, lost)
+  claim if succeeds { waiting.has_learned_as(lost) }
+
+  _ = waiting.record_request(count, now)
+  taken = min(count, lost.free())
+  lost.withdraw(taken, now)
+  lost.report_unmet(count - taken, now)
+}
+
+// Serving it, however much later, teaches no more than a report of the time does.
+pub fn not_when_served(
+  edit served: Stock,
+  edit idle: Stock,
+  id: RequestId,
+  count: Units,
+  now: Moment,
+) {
+  proved require identical(served, idle)
+  claim if succeeds { served.has_learned_as(idle) }
+
+  served.serve(id, count, now)
+  idle.withdraw(0, now)
+}
+
+// Nor does giving up on it add to the learned demand, or take anything back.
+pub fn nor_when_given_up(edit given_up: Stock, edit idle: Stock, id: RequestId, now: Moment) {
+  proved require identical(given_up, idle)
+  claim if succeeds { given_up.demand_per_second() == idle.demand_per_second() }
+
+  given_up.give_up(id, now)
+  idle.withdraw(0, now)
 }

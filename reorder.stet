@@ -12,7 +12,7 @@ import ./parts/forecast { Forecast, horizon_for }
 import ./parts/lead_time { LeadTime }
 import ./parts/ledger { Ledger }
 import ./parts/packs
-import ./parts/promises { share_out }
+import ./parts/promises { is_fair, share_out }
 import ./parts/target { Target }
 import ./parts/units { Amount, Span, max_units }
 
@@ -134,6 +134,15 @@ pub type Stock {
     }
   }
 
+  // Owed units leave the shelf only to serve a waiting request, or because they expired.
+  claim every pub method except [serve, expire] { @on_hand() >= min((old self).on_hand(), @owed()) }
+
+  // A request waits until it's served or given up, and its number is never used again.
+  claim every pub method except [record_request, serve, give_up] {
+    identical(@backlog, old @backlog)
+  }
+  claim every pub method except [record_request] { @backlog.last_id == old @backlog.last_id }
+
   // Only the delivery of an order teaches anything about the supplier.
   claim every pub method except [receive] { identical(@lead_time, old @lead_time) }
 
@@ -191,6 +200,7 @@ pub Stock is Json { is_saved = true }
 // What's on hand at the start counts as received.
 pub fn Stock.new(settings: Settings, now: Moment, on_hand: Units = 0) -> Stock {
   claim result.received() == on_hand and result.on_hand() == on_hand and result.on_order() == 0
+  claim result.owed() == 0 and result.backlog.last_id == 0
   claim result.is_out_of_stock() == (on_hand == 0)
   claim result.pack_sizes == settings.pack_sizes
   claim result.target.least == settings.min_target and result.target.most == settings.max_target
@@ -271,6 +281,28 @@ pub fn Stock.report_unmet(edit self, count: Units, now: Moment) {
 // ordered, and kept from withdrawals. This is the only time that it counts as demand.
 pub fn Stock.record_request(edit self, count: PositiveUnits, now: Moment) -> RequestId
     fails Refusal {
+  claim fails == ((old self).owed() + count > max_units)
+  claim if fails {
+    identical(self, old self)
+  } else {
+    Int(result) == old @backlog.last_id + 1
+      and Int(result) == @backlog.last_id
+      and @request(result) == Request { id: result, made_at: now, units: count, remaining: count }
+      and @has_same_requests(old self, except: result)
+      and @owed() == (old self).owed() + count
+      and @has_watched(old self, now)
+  }
+
+  claim identical(@ledger, old @ledger)
+
+  claim if succeeds and count > (old self).free() + (old self).spare_excused() {
+    @surplus_seconds() == 0.0 and (@target.ran_low or @awaited() > 0)
+  }
+
+  claim if (old self).free() == 0 and count <= min((old self).spare_excused(), @target()) {
+    @target.ran_low == old @target.ran_low
+  }
+
   if not @backlog.has_room_for(count) { fail Refusal.too_many_owed }
   @advance(now)
   covered = min(count, @free())
@@ -286,6 +318,25 @@ pub fn Stock.record_request(edit self, count: PositiveUnits, now: Moment) -> Req
 
 // Hands over all or part of what a waiting request lacks. Any request can be served, in any order.
 pub fn Stock.serve(edit self, id: RequestId, count: Units, now: Moment) fails Refusal {
+  spec lacked = (old self).owed_to(id)
+
+  claim fails == (lacked == 0 or count > lacked or count > (old self).on_hand())
+  claim if fails {
+    identical(self, old self)
+  } else {
+    @has_booked(old self, received: 0, used: count, expired: 0)
+      and @owed_to(id) == lacked - count
+      and @owed() == (old self).owed() - count
+      and @has_watched(old self, now)
+  }
+
+  claim identical(@ledger.orders, old @ledger.orders) and @has_same_requests(old self, except: id)
+
+  // A partly served request keeps its date and its units.
+  claim if @request(id) is some(after) and (old self).request(id) is some(before) {
+    after == Request { ..before, remaining: after.remaining }
+  }
+
   request = @request(id) else fail Refusal.no_such_request(id)
   if count > request.remaining { fail Refusal.more_than_owed(request.remaining) }
   if count > @on_hand() { fail Refusal.not_enough(@on_hand()) }
@@ -296,6 +347,20 @@ pub fn Stock.serve(edit self, id: RequestId, count: Units, now: Moment) fails Re
 
 // Stops owing what a waiting request lacks. What it taught stays learned, and no order is canceled.
 pub fn Stock.give_up(edit self, id: RequestId, now: Moment) fails Refusal {
+  claim fails == ((old self).request(id) is none)
+  claim if fails {
+    identical(self, old self)
+  } else {
+    @owed() == (old self).owed() - (old self).owed_to(id)
+      and @awaited() == min((old self).awaited(), @lacking())
+      and @excused() == min((old self).excused(), @lacking())
+      and @has_watched(old self, now)
+  }
+
+  claim @request(id) is none and @has_same_requests(old self, except: id)
+  claim identical(@ledger, old @ledger)
+  claim @is_out_of_stock() == (@free() == 0 or old @was_last_request_unmet)
+
   lacks = @request(id)?.remaining else fail Refusal.no_such_request(id)
   @advance(now)
   @target.note_given_up(balance: @balance() + lacks)
@@ -413,6 +478,7 @@ pub fn Stock.reorder(edit self, now: Moment) -> Order? {
   spec once_topped_up = max(counted, (old self).target())
 
   claim (result is not none) == (counted < @target())
+  claim @on_hand() + @on_order() >= @target() + @owed()
   claim @has_booked(old self, received: 0, used: 0, expired: 0) and @has_watched(old self, now)
   claim if result is some(order) {
     (old self).order(order.id) is none
@@ -526,6 +592,19 @@ pub fn Stock.request(self, id: RequestId) -> Request? { try @backlog.requests.ge
 
 // The waiting requests by number, each with what to promise if they're served in that order.
 pub fn Stock.requests(self) -> List<Promised> {
+  claim every listed in result { @request(listed.request.id) == listed.request }
+  claim every _, request in @backlog.requests { result.any(listed => listed.request == request) }
+  claim every at in 1..result.size { Int(result[at - 1].request.id) <= Int(result[at].request.id) }
+  claim result.sum(listed => listed.request.remaining) == @owed()
+  claim every at, listed in result {
+    is_fair(
+      listed.promise,
+      result[..at + 1].sum(each => each.request.remaining),
+      @on_hand(),
+      @ledger.orders.values(),
+    )
+  }
+
   by_number = @backlog.requests.values().sorted_by(request => Int(request.id))
   share_out(by_number, @on_hand(), @ledger.orders.values())
 }
@@ -704,6 +783,22 @@ spec fn Stock.remaining(self, id: OrderId) -> Int { @order(id)?.remaining else 0
 
 spec fn Stock.has_same_orders(self, before: Stock, except: OrderId) -> Bool {
   every id: OrderId { id == except or @order(id) == before.order(id) }
+}
+
+spec fn Stock.owed_to(self, id: RequestId) -> Int { @request(id)?.remaining else 0 }
+
+spec fn Stock.has_same_requests(self, before: Stock, except: RequestId) -> Bool {
+  every id: RequestId { id == except or @request(id) == before.request(id) }
+}
+
+// The two differ only in their books, and in how many units are excused.
+pub spec fn Stock.has_learned_as(self, other: Stock) -> Bool {
+  identical(@demand, other.demand)
+    and identical(@lead_time, other.lead_time)
+    and @has_same_clock(other)
+    and @was_last_request_unmet == other.was_last_request_unmet
+    and @unmet_at == other.unmet_at
+    and @target.has_learned_as(other.target)
 }
 
 proof fn time_only_adds(seconds: F64, since: Moment, now: Moment) {

@@ -199,3 +199,7 @@ fn Target.await_stock(edit self, balance: Int, spare: Units, forecast: Forecast)
 
 // How long the current surplus has lasted.
 pub spec fn Target.surplus_seconds(self) -> F64 { @surplus?.seconds else 0.0 }
+
+pub spec fn Target.has_learned_as(self, other: Target) -> Bool {
+  identical(self, Target { ..other, spoiled: @spoiled })
+}
