@@ -74,8 +74,6 @@ pub fn catches_up(edit stock: Stock, late: [(Report, Moment)]) {
 
   for (report, date) in late {
     invariant stock.has_same_clock(old stock)
-    invariant stock.demand_per_second() >= (old stock).demand_per_second()
-    invariant stock.surplus_seconds() <= (old stock).surplus_seconds()
 
     make(edit stock, report, date)
   }

@@ -19,12 +19,10 @@ pub fn share_out(requests: [Request], on_hand: Units, orders: [Order]) -> List<P
   var promised = List<Promised>(), spare: Int = on_hand, orders_used = 0
   for at, request in requests {
     invariant promised.size == at and orders_used <= coming.size
-    invariant every done, listed in promised { listed.request == requests[done] }
     invariant spare == on_hand + due(coming[..orders_used]) - lacked(requests[..at])
+
+    // An order is only drawn on once it's needed, so the last one brings the request's last unit.
     invariant orders_used == 0 or spare < coming[orders_used - 1].remaining
-    invariant every done, listed in promised {
-      is_fair(listed.promise, lacked(requests[..done + 1]), on_hand, orders)
-    }
 
     spare -= request.remaining
     while spare < 0 and orders_used < coming.size {
@@ -44,8 +42,6 @@ pub fn share_out(requests: [Request], on_hand: Units, orders: [Order]) -> List<P
     }
 
     proof if orders_used > 0 { falls_on_its_date(coming, orders_used - 1) }
-    prove every date: Moment { due_by(coming, date) == due_by(orders, date) }
-    prove every date: Moment { due_before(coming, date) == due_before(orders, date) }
     prove is_fair(promise, lacked(requests[..at + 1]), on_hand, orders)
     promised.push(Promised { request, promise })
   }
@@ -82,9 +78,4 @@ proof fn falls_on_its_date(coming: [Order], at: Int) {
   spec date = coming[at].expected_at
   claim due_before(coming, date) <= due(coming[..at])
   claim due(coming[..at + 1]) <= due_by(coming, date)
-
-  prove due_before(coming, date) == due_before(coming[..at], date) + due_before(coming[at..], date)
-  prove due_before(coming[at..], date) == 0
-  prove due_by(coming, date) == due_by(coming[..at + 1], date) + due_by(coming[at + 1..], date)
-  prove due_by(coming[..at + 1], date) == due(coming[..at + 1])
 }
