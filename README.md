@@ -35,21 +35,42 @@ This prints `order 3 x 12` and `36 on hand`. demo/main.stet runs a workshop for 
 
 | Call | What it does |
 |-|-|
-| `withdraw(count, now)` | Takes units out, or fails if there are too few. |
-| `report_unmet(count, now)` | Reports units that were wanted and not supplied. Report a request once, however often it's retried. |
+| `withdraw(count, now)` | Takes units out, or fails if too few are free. |
+| `report_unmet(count, now)` | Reports units that were wanted and won't be supplied. Report a request once, however often it's retried. |
+| `record_request(count, now)` | Records a request that will wait, for one unit or more, and returns its number. |
+| `serve(id, count, now)` | Hands over all or part of what a waiting request lacks. |
+| `give_up(id, now)` | Stops owing what a waiting request lacks. |
 | `expire(count, now)` | Writes off units, which don't count as demand. |
 | `reorder(now)` | Adjusts the target if that's due, and returns an order if one is needed. Call it after each report, or once in each `review_interval`. Always give it the present time, even after a report that was dated earlier. |
 | `receive(id, count, now)` | Takes in all or part of an order. |
 | `receive_unordered(count, now)` | Takes in units that no outstanding order covers. |
 | `cancel(id)` | Gives up on the rest of an order. **A lost order counts toward the target until you cancel it,** so watch the `expected_at` of `orders()`. |
 | `on_hand`, `on_order`, `received`, `used`, `expired`, `order(id)`, `orders`, `is_out_of_stock` | Read the books. |
+| `owed`, `free`, `request(id)`, `requests` | Read what's waiting, and what to promise. |
 | `target`, `cushion`, `pending_adjustment`, `demand_per(period)`, `delivery_time` | Read what it has learned. |
 
-Only `delivery_time` has to be set. reorder.stet describes the other settings: `review_interval`, `long_surplus`, `min_target` and `max_target`. A count is 0 to 10^18, so check one from outside with `Units.of(n)`. A Stock is a plain value, which `json.encode` saves and `json.decode<Stock>` loads.
+Only `delivery_time` has to be set. reorder.stet describes the other settings: `review_interval`, `long_surplus`, `min_target` and `max_target`. A count is 0 to 10^18, so check one from outside with `Units.of(n)`, or `PositiveUnits.of(n)` for a waiting request. A Stock is a plain value, which `json.encode` saves and `json.decode<Stock>` loads.
+
+## Requests that wait
+If someone will wait for what you're out of, record the whole request in place of `withdraw` and `report_unmet`. Its units are then *owed*: they're ordered on top of the target, and withdrawals can only take the *free* units that are left. It counts as demand when it's recorded, and not again when it's served.
+
+```stet
+_ = bolts.record_request(40, now)
+_ = bolts.reorder(now)  // Place this order as you would any other.
+
+for listed in bolts.requests() {
+  match listed.promise {
+    :ready => bolts.serve(listed.request.id, listed.request.remaining, now)
+    :expected(date) => Console.print("request {Int(listed.request.id)} is expected on {date}")
+    :not_yet_ordered => Console.print("request {Int(listed.request.id)} needs an order")
+  }
+}
+```
+`requests()` shares out what's on hand, and then the outstanding orders, earliest expected first, to the requests by number. You can serve them in any order, and the promises then change. While anything is owed, a withdrawal is refused with `not_enough_free` and not `not_enough`.
 
 ## How it decides
-The target has to last for a *horizon*: the delivery time and the review interval. It's the demand that's expected in that time, and a cushion. Whenever what's on hand and on order is below the target, `reorder` tops it up.
-- **It's raised after stock runs low.** That's when a request goes unmet, a withdrawal leaves a quarter of the cushion or less, or the learned demand and delivery time say that what's on hand and coming won't last. The raise has taken effect once enough has arrived to fill the new target.
+The target has to last for a *horizon*: the delivery time and the review interval. It's the demand that's expected in that time, and a cushion. The *balance* is what's on hand less what's owed. Whenever the balance and what's on order are below the target, `reorder` tops them up.
+- **It's raised after stock runs low.** That's when a request goes unmet, a withdrawal leaves a quarter of the cushion or less, or the learned demand and delivery time say that what's on hand and coming won't last. The raise has taken effect once enough has arrived to fill the new target, and what was owed when it was made.
 - **It isn't raised for a shortage that expiry caused,** since more stock would only expire too. Expired units excuse a shortage of as many units, until they're replaced by an order that was placed after you reported them, or by `receive_unordered`. So a batch that expires all at once leaves a gap until then. A larger shortage still raises the target, and so does the forecast.
 - **It's cut after a long surplus,** which is 12 horizons in stock without touching the second half of the cushion. The cut has taken effect once the stock has been run down to the new target, or runs low.
 
@@ -57,7 +78,10 @@ NOTES.md has the finer rules.
 
 ## Limits
 - An order may mix pack sizes and needn't be the closest fit, so 12 units from packs of 6 and 10 come as 16.
-- An unmet request is taken as lost, so one that you serve later counts as demand twice, which errs toward more stock.
+- An unmet request is taken as lost, so one that you withdraw for later counts as demand twice. Record it as waiting instead.
+- A promise is only its order's `expected_at`, which may be past.
+- A stock can owe 10^18 units, so an order can be for more than the 10^18 that it can receive in its life.
+- An earlier release doesn't keep the waiting requests in a save.
 - `reorder` must be given the present time, since a date more than 12 horizons back sets the clock back, and the time from there can count again even if the stock was really out then.
 - Time that has been counted isn't judged again for a late report, so if you report the withdrawal that emptied the shelf after later calls, the time up to them stays counted as in stock.
 - A date in the future is believed, so the learned demand first falls and may then overshoot, and a `reorder` that's given the same wrong date can cut the target.
@@ -67,18 +91,23 @@ NOTES.md has the finer rules.
 
 ## What's proved
 These hold for every call that returns, on any stock whose save wasn't edited.
-- Stock on hand is what was received, minus what was used or expired. Each report books just its own count. It fails only if too little is on hand, its order isn't outstanding or the total received would pass 10^18, and then it changes nothing.
-- An order is returned exactly when what's on hand and on order is below the target, so asking twice never orders twice. An order stays outstanding until it's delivered or canceled, and its id is never used again. `orders()` lists every such order, and what they lack adds up to `on_order()`.
-- Every order is whole packs of your sizes. It fills the target, and wouldn't with any pack less. A partial delivery doesn't change its packs or its dates.
-- A stock is out exactly when nothing is on hand, or a request has gone unmet and no delivery or withdrawal has ended that outage. Any delivery ends it. A withdrawal does unless it's dated before the outage's latest-dated unmet request, and that date is only forgotten if `reorder` sets the clock back to before it.
+- Stock on hand is what was received, minus what was used or expired. Each report books just its own count. It fails only if too little is on hand (or free, for a withdrawal), its order isn't outstanding, its request isn't waiting or lacks less, or the total received or owed would pass 10^18, and then it changes nothing.
+- Units that are owed are never given to a withdrawal. They only leave the shelf if they're served or expire.
+- A request waits until it's served in full or given up, and keeps its date and its units. Requests are numbered from 1, and no number is used again. `requests()` lists them all by number, and what they lack adds up to `owed()`.
+- A request is promised as ready if what's on hand covers it and all before it. Otherwise it's expected on the first date by which the outstanding orders would, or is not yet ordered if they never would.
+- A waiting request counts as demand once. Recording it teaches just what withdrawing its free units and reporting the rest unmet would, except that it uses up no excused units. So what's said below of withdrawals and unmet requests holds for those two parts. Serving it teaches only the time, and giving up on it changes the learned demand only as that time does.
+- After `reorder`, what's on hand and on order covers the target and all that's owed.
+- An order is returned exactly when the balance and what's on order are below the target, so asking twice never orders twice. An order stays outstanding until it's delivered or canceled, and its id is never used again. `orders()` lists every such order, and what they lack adds up to `on_order()`.
+- Every order is whole packs of your sizes. It fills the target and what's owed, and wouldn't with any pack less. A partial delivery doesn't change its packs or its dates.
+- A stock is out exactly when nothing is free, or a request has gone unmet and no delivery or withdrawal has ended that outage. Any delivery ends it, and serving or giving up doesn't. A withdrawal does unless it's dated before the outage's latest-dated unmet request, and that date is only forgotten if `reorder` sets the clock back to before it.
 - No call that finds the stock out lowers the learned demand or the target, or adds to a surplus. Nor does it leave that time for the next call: if a delivery is the latest report, a `reorder` at that moment finds no lower demand, and makes no cut unless a surplus began before the stock ran out. That holds even if a report with an old date comes between.
 - No run of reports that are dated up to the stock's clock, however old and in whatever order, lowers the learned demand or adds to a surplus. That clock is the latest date that a call was given, unless `reorder` has set it back.
 - Only `reorder` moves the target, and it stays within your limits.
-- The target rises only after stock ran low, and then stays put until the stock for that raise has arrived. A forecast that the stock won't last always leads to a raise, unless one is pending or the target is at its limit. So does a low withdrawal or an unmet request that the excused units wouldn't have covered.
+- The target rises only after stock ran low, and then stays put until the stock for that raise has arrived, including what was owed when it was made. Giving up on a request cuts that wait to what the balance lacks of the target, if that's less. A forecast that the stock won't last always leads to a raise, unless one is pending or the target is at its limit. So does a low withdrawal or an unmet request that the excused units wouldn't have covered.
 - A withdrawal or an unmet request that the excused units would have covered doesn't count as running low, unless the request is larger than the target. Only the forecast can then raise the target for it.
-- Expired units are excused up to what's on hand lacks of the target, and each excuses one unmet unit. A delivery replaces them one for one, except those that expired while its order was outstanding, and leaves no more excused than what's on hand then lacks.
+- Expired units are excused up to what the balance lacks of the target. They cover a negative balance first, and each of the rest excuses one unmet unit. A delivery replaces them one for one, except those that expired while its order was outstanding. Neither a delivery nor giving up leaves more excused than the balance then lacks.
 - The target falls only after a long surplus, by half at most, and never while another adjustment is pending. A surplus only grows by time in stock. It ends with an unmet request, or a withdrawal that reaches the second half of the cushion, unless the excused units would have covered it.
-- After a request goes unmet, the next `reorder` has that many units on hand or on order, unless a raise is pending or `max_target` is lower.
+- After a request goes unmet, the next `reorder` has that many units on hand or on order beyond what's owed, unless a raise is pending or `max_target` is lower.
 - Only `receive` changes the learned delivery time.
 
 Where the proofs stop:
@@ -92,10 +121,10 @@ Where the proofs stop:
 - That a long surplus does lead to a cut, that a report dated in the future doesn't bring one early, and which of the requests that go unmet while a raise is pending earn another.
 - That sales which are only reported during the outage after them teach the same demand as if they'd been reported just before it.
 - That the length of an outage in which nobody asks makes no difference to the year after it, and that learning goes on after the clock is set back.
-- That the result is a good one. Simulated shops check service and stock levels under steady, jumping, rare and lumpy demand, slow and erratic suppliers, outages and expiry.
+- That the result is a good one. Simulated shops check service and stock levels under steady, jumping, rare and lumpy demand, slow and erratic suppliers, outages and expiry, and with customers who wait through an outage.
 - That a saved stock carries on just as it would have, and that those from earlier releases still load.
-- That no call panics. It's tested with the largest counts and times, and a million outstanding orders.
+- That no call panics. It's tested with the largest counts and times, a million outstanding orders, and a million waiting requests.
 
 ## What's checked at run time
 - The arithmetic, which panics if it overflows or an estimate goes out of range.
-- A stock's books, limits and pending raise, each time that it's loaded. Its estimates and its orders' packs are mostly taken on trust, so a save that was edited by hand can make a later call panic, or list packs that don't add up to their order.
+- A stock's books, waiting requests, limits and pending raise, each time that it's loaded. Its estimates and its orders' packs are mostly taken on trust, so a save that was edited by hand can make a later call panic, or list packs that don't add up to their order.
