@@ -1,13 +1,13 @@
 # Notes
 
 ## Open questions about the spec
-None.
+- **What should new limits do if they leave out the present target?** Say that it's 121, and you ask for an upper limit of 80 or a lower limit of 200. You want the target to keep within the new limits, but moving it there would break rule 5, and rule 6 if an adjustment is pending. So for now that change is refused whole, and the refusal gives the target. A limit can be set as far as the target itself. If you'd like a new limit to move the target, rules 5 and 6 need an exception. Or the limit could be accepted, and the target stay outside it until ordinary raises or cuts bring it in, which may be never.
 
 ## Rules that must always hold
 1. What I have on hand is what I received, minus what I used and what expired.
 2. What's already on order counts toward my target, so I never order it again.
 3. Time that I spend out of stock is never taken as low demand.
-4. Every order is a whole number of packs, in sizes that I permit.
+4. Every order is a whole number of packs, in sizes that I permit when it's placed.
 5. My target only rises after stock ran low, and only falls after a long surplus.
 6. One adjustment takes effect before the next one is made.
 7. A shortage that the excused units would have covered doesn't raise my target, unless the forecast calls for it.
@@ -15,6 +15,8 @@ None.
 9. Units that I owe are never given to a new withdrawal.
 10. A waiting request counts as demand once, however long it waits.
 11. After a reorder, what's on hand and on order covers my target and all that I owe.
+12. Changing settings never changes my books, my outstanding orders, my waiting requests, or the learned demand and delivery time.
+13. Changing settings to what they already are changes nothing.
 
 ## Other rules
 - An order may mix pack sizes. It has less than one smallest pack to spare, and needn't be the closest fit.
@@ -45,7 +47,7 @@ None.
 - Units that go unmet while a raise is pending cause another only if they exceed that raise, and came within a horizon of it. A request that's larger than the target always does.
 - A cut takes half of what was neither touched nor called for by the forecast. A stock that nobody uses is therefore cut once, and then waits to be run down.
 - A surplus has to last for at least one horizon, whatever `long_surplus` says.
-- Only a request, or a clock that's set back, can end a surplus. Its length is taken up to the `reorder` that judges it, even if a report was dated later. Time out of stock that expiry caused just pauses it, and quiet time counts however few units are on hand.
+- Until it's long, only a request, or a clock that's set back, can end a surplus. Its length is taken up to the `reorder` that judges it, even if a report was dated later. Time out of stock that expiry caused just pauses it, and quiet time counts however few units are on hand.
 - The target is at least 1, since demand can't be seen at an empty shelf.
 - A delivery counts as at most three times as slow as was expected or first guessed, so that one outage isn't learned as normal. A canceled order teaches nothing.
 - A rationing supplier's delays are learned as delivery time, so the orders grow, and `max_target` is the only limit.
@@ -57,5 +59,11 @@ None.
 - A report that's dated before the stock's clock lets no time pass, however old it is. Nor does a `reorder` that's up to 12 horizons behind. An earlier `reorder` means that the clock was set back, and time runs on from there. Once a call is nearer to the latest time than to the set-back clock, time runs from the latest again.
 - A count of zero only reports the time. A waiting request is for one unit or more.
 - A stock can receive 10^18 units in its life, and refuses more.
-- Settings are fixed when a stock is made.
+- The pack sizes, the review interval, the long surplus and the two limits can be read and changed. The first guesses can't.
+- A change of settings is refused whole if a new stock wouldn't accept its values, or if its limits leave out the present target.
+- A change has no date. It lets no time pass, teaches nothing and orders nothing, and the next call goes by the new settings for all the time since the last one.
+- A change leaves the target, its cushion and any pending adjustment as they are. A pending raise keeps the horizon that it was made with.
+- A surplus that's under way keeps the time that it has lasted, and is judged by the new length.
+- Wider limits don't bring back what a `reorder` has already judged. A shortage that found the target at its upper limit earns no raise later, and a long surplus that left nothing to cut is counted again from that `reorder`.
+- A review interval or a long surplus of more than 70 years reads back to within a millisecond, and a shorter one exactly.
 - A save that was edited by hand is at its editor's risk.
