@@ -59,6 +59,16 @@ pub data Settings {
   max_target: PositiveUnits = max_units,
 } where delivery_time > 0s and review_interval >= 0s and min_target <= max_target
 
+// The Settings that a stock goes on using, which are all but the first guesses. None has a default
+// here, so a change can't reset one by leaving it out.
+pub data CurrentSettings {
+  pack_sizes: PackSizes,
+  review_interval: Duration,
+  long_surplus: Duration?,  // It's none for the default.
+  min_target: PositiveUnits,
+  max_target: PositiveUnits,
+}
+
 pub type Stock {
   pack_sizes: PackSizes,
   review_seconds: Amount,
@@ -542,6 +552,17 @@ pub fn Stock.reorder(edit self, now: Moment) -> Order? {
   @ledger.order_up_to(level, @pack_sizes, placed_at: now, expected_at: now + @delivery_time())
 }
 
+// A time of more than 70 years may be rounded, by less than a millisecond.
+pub fn Stock.settings(self) -> CurrentSettings {
+  CurrentSettings {
+    pack_sizes: @pack_sizes,
+    review_interval: duration_of(@review_seconds),
+    long_surplus: @long_surplus_seconds.map(seconds => duration_of(seconds)),
+    min_target: @target.least,
+    max_target: @target.most,
+  }
+}
+
 pub fn Stock.on_hand(self) -> Units { @ledger.on_hand }
 pub fn Stock.on_order(self) -> Int { @ledger.on_order }
 pub fn Stock.received(self) -> Units { @ledger.received }
@@ -625,6 +646,10 @@ pub fn Stock.is_out_of_stock(self) -> Bool {
   claim if @free() == 0 { result }
 
   @free() == 0 or @was_last_request_unmet
+}
+
+fn duration_of(seconds: F64) -> Duration {
+  Duration.from_float_seconds(seconds) else panic("a setting's seconds came from a Duration")
 }
 
 fn Stock.balance(self) -> Int { @on_hand() - @owed() }

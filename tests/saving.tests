@@ -1,5 +1,5 @@
 import json
-import reorder { OrderId, RequestId, Settings, Stock, Units }
+import reorder { CurrentSettings, OrderId, RequestId, Settings, Stock, Units }
 import ./helpers { day, must_order, on_day, usual }
 import ./model { Account, Step }
 
@@ -92,4 +92,15 @@ test "an old save owes nothing, and numbers its requests from 1" {
   var stock = json.decode<Stock>(each(first_release, excused_and_out))
   expect stock.owed() == 0 and stock.free() == stock.on_hand() and stock.requests().is_empty()
   expect stock.record_request(1, on_day(30)) == RequestId(1)
+}
+
+test "an old save's settings can be read" {
+  stock = json.decode<Stock>(first_release)
+  expect stock.settings() == CurrentSettings {
+    pack_sizes: [10, 50],
+    review_interval: 0s,
+    long_surplus: none,
+    min_target: 1,
+    max_target: 1_000_000_000_000_000_000,
+  }
 }
