@@ -69,6 +69,21 @@ pub data CurrentSettings {
   max_target: PositiveUnits,
 }
 
+pub type SettingsRefusal =
+  | negative_review_interval
+  | limits_crossed
+  | target_outside_limits(target: Units)
+
+pub SettingsRefusal is Shown {
+  fn text(self) -> Text {
+    match self {
+      :negative_review_interval => "the review interval can't be negative"
+      :limits_crossed => "the lower limit can't be above the upper limit"
+      :target_outside_limits(target) => "the limits have to allow the present target of {target}"
+    }
+  }
+}
+
 pub type Stock {
   pack_sizes: PackSizes,
   review_seconds: Amount,
@@ -127,7 +142,7 @@ pub type Stock {
     }
   }
 
-  claim every pub method {
+  claim every pub method except [change_settings] {
     @pack_sizes == old @pack_sizes
       and identical(@review_seconds, old @review_seconds)
       and identical(@long_surplus_seconds, old @long_surplus_seconds)
@@ -550,6 +565,29 @@ pub fn Stock.reorder(edit self, now: Moment) -> Order? {
   @target.adjust(@forecast(), @balance(), @balance() + @on_order(), @is_out_of_stock(), long)
   level = @target() + @owed()
   @ledger.order_up_to(level, @pack_sizes, placed_at: now, expected_at: now + @delivery_time())
+}
+
+// Goes by these settings from now on. Start from `settings()` to change only some of them. The
+// target only moves in `reorder`, so limits that leave it out are refused.
+pub fn Stock.change_settings(edit self, wanted: CurrentSettings) fails SettingsRefusal {
+  if wanted.review_interval < 0s { fail :negative_review_interval }
+  if wanted.min_target > wanted.max_target { fail :limits_crossed }
+  if not (wanted.min_target <= @target() <= wanted.max_target) {
+    fail :target_outside_limits(@target())
+  }
+
+  // A very long time is rounded as it's read, so storing it again could change it.
+  current = @settings()
+  if wanted.review_interval != current.review_interval {
+    @review_seconds = wanted.review_interval.float_seconds()
+  }
+
+  if wanted.long_surplus != current.long_surplus {
+    @long_surplus_seconds = wanted.long_surplus.map(long => long.float_seconds())
+  }
+
+  @pack_sizes = wanted.pack_sizes
+  @target.set_limits(wanted.min_target, wanted.max_target)
 }
 
 // A time of more than 70 years may be rounded, by less than a millisecond.

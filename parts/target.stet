@@ -61,6 +61,13 @@ pub fn Target.new(
   target
 }
 
+pub fn Target.set_limits(edit self, least: PositiveUnits, most: PositiveUnits) {
+  proved require least <= @units <= most
+
+  @least = least
+  @most = most
+}
+
 pub fn Target.wait(edit self, seconds: F64) {
   if edit @phase is :raised(raise) { raise.due_in -= seconds }
 }

@@ -1,6 +1,7 @@
 // Reading and changing the settings of a stock that's in use.
-import reorder { CurrentSettings, Settings, Stock }
-import ./helpers { day, on_day, reload_or_not, usual }
+import json
+import reorder { CurrentSettings, OrderId, PackSizes, Packs, Settings, SettingsRefusal, Stock }
+import ./helpers { day, full_stock, must_order, on_day, reload_or_not, usual, withdraw_evenly }
 
 const defaults = CurrentSettings {
   pack_sizes: [1],
@@ -47,4 +48,167 @@ test "a time reads back exactly up to 70 years, and to within a millisecond beyo
   allowed = if time.abs() <= day * 366 * 70 { 0s } else { 999us }
   expect (found.review_interval - time.abs()).abs() <= allowed
   expect found.long_surplus is some(long) and (long - time).abs() <= allowed
+}
+
+fn change(edit stock: Stock, wanted: CurrentSettings) {
+  reload_or_not(edit stock)
+  stock.change_settings(wanted)
+  reload_or_not(edit stock)
+}
+
+// It's day 11, with 113 on hand and a target of 121.
+fn moved_to_packs_of_25() -> Stock {
+  var stock = Stock(Settings { ..usual, pack_sizes: [6] }, on_day(0), on_hand: 121)
+  withdraw_evenly(edit stock, 10, from_day: 0, to_day: 1)
+  first = must_order(edit stock, on_day(1))
+  expect first.packs == [Packs { size: 6, count: 2 }] and first.expected_at == on_day(11)
+  change(edit stock, CurrentSettings { ..stock.settings(), pack_sizes: [25] })
+  expect stock.order(OrderId(1)) == first and stock.reorder(on_day(1)) is none
+  withdraw_evenly(edit stock, 10, from_day: 1, to_day: 2)
+  second = must_order(edit stock, on_day(2))
+  expect second.id == OrderId(2) and second.packs == [Packs { size: 25, count: 1 }]
+  reload_or_not(edit stock)
+  stock.receive(OrderId(1), 12, on_day(11))
+  stock
+}
+
+test "new orders come in the new packs, and outstanding ones keep theirs" {
+  stock = moved_to_packs_of_25()
+  expect (stock.on_hand(), stock.on_order()) == (113, 25)
+}
+
+test "a higher upper limit lets the next reorder raise the target" {
+  (limit, target, ordered) = each((500, 121, 71), (80, 80, 30))
+  var stock = Stock(Settings { ..usual, max_target: 50 }, on_day(0), on_hand: 50)
+  expect stock.reorder(on_day(0)) is none
+  change(edit stock, CurrentSettings { ..stock.settings(), max_target: limit })
+  expect stock.target() == 50
+  expect must_order(edit stock, on_day(0)).units == ordered and stock.target() == target
+}
+
+test "the next forecast uses the new review interval" {
+  var stock = Stock(usual, on_day(0), on_hand: 121)
+  change(edit stock, CurrentSettings { ..stock.settings(), review_interval: day * 10 })
+  expect stock.target() == 121
+  expect must_order(edit stock, on_day(0)).units == 109 and stock.target() == 230
+}
+
+fn idle_for_60_days() -> Stock {
+  var stock = Stock(Settings { ..usual, min_target: 300 }, on_day(0), on_hand: 300)
+  expect stock.reorder(on_day(60)) is none and stock.target() == 300
+  stock
+}
+
+test "a surplus keeps its time, and is judged by the new length and the new lower limit" {
+  (limit, target) = each((1, 156), (250, 275))
+  var stock = idle_for_60_days()
+  change(edit stock, CurrentSettings {
+    ..stock.settings(),
+    min_target: limit,
+    long_surplus: day * 50,
+  })
+
+  expect stock.reorder(on_day(60)) is none
+  expect stock.target() == target and stock.pending_adjustment() == :cut
+}
+
+test "the long surplus can be put back to its default" {
+  var stock = idle_for_60_days()
+  change(edit stock, CurrentSettings { ..stock.settings(), min_target: 1, long_surplus: day * 50 })
+  change(edit stock, CurrentSettings { ..stock.settings(), long_surplus: none })
+  expect stock.reorder(on_day(60)) is none and stock.target() == 300
+  expect stock.reorder(on_day(119)) is none and stock.target() == 300
+  expect stock.reorder(on_day(120)) is none and stock.target() < 300
+}
+
+test "waiting requests keep their promises, and the rest is ordered in the new packs" {
+  settings = Settings { ..usual, pack_sizes: [6], min_target: 20, max_target: 20 }
+  var stock = Stock(settings, on_day(0), on_hand: 20)
+  stock.withdraw(15, on_day(1))
+  _ = stock.record_request(12, on_day(1))
+  expect must_order(edit stock, on_day(1)).units == 30
+  _ = stock.record_request(25, on_day(2))
+  change(edit stock, CurrentSettings { ..stock.settings(), pack_sizes: [10, 4] })
+  expect (stock.on_hand(), stock.owed()) == (5, 37) and stock.is_out_of_stock()
+  expect stock.demand_per(day).to_fixed(2) == "12.84"
+  expect stock.requests().map(listed => listed.promise) == [:expected(on_day(11)), :not_yet_ordered]
+  order = must_order(edit stock, on_day(2))
+  expect order.id == OrderId(2)
+  expect order.packs == [Packs { size: 10, count: 2 }, Packs { size: 4, count: 1 }]
+}
+
+test "changing settings to what they are leaves the save as it was" {
+  var stock = moved_to_packs_of_25()
+  before = json.encode(stock)
+  same = CurrentSettings { ..defaults, pack_sizes: [25] }
+  expect stock.settings() == same
+  stock.change_settings(same)
+  expect json.encode(stock) == before
+}
+
+test "a time that reads back rounded isn't changed by giving it again" {
+  // This is about 140 years, where a float's seconds are nearly a microsecond apart.
+  time = (4_400_000_000_000_000 + each(0..50)) * 1us
+  var stock = Stock(Settings { ..usual, review_interval: time, long_surplus: time }, on_day(0))
+  before = json.encode(stock)
+  stock.change_settings(stock.settings())
+  expect json.encode(stock) == before
+  stock.change_settings(CurrentSettings { ..defaults, review_interval: time, long_surplus: time })
+  expect json.encode(stock) == before
+}
+
+fn expect_refused(edit stock: Stock, wanted: CurrentSettings, why: SettingsRefusal) {
+  before = json.encode(stock)
+  stock.change_settings(wanted) catch refusal {
+    expect refusal == why and json.encode(stock) == before
+    return
+  }
+
+  panic("the test expects a refusal")
+}
+
+test "values that a new stock wouldn't accept are refused whole" {
+  var stock = moved_to_packs_of_25()
+  sevens = CurrentSettings { ..stock.settings(), pack_sizes: [7] }
+  expect PackSizes.of([]) is none
+  expect_refused(
+    edit stock,
+    CurrentSettings { ..sevens, review_interval: -1us },
+    :negative_review_interval,
+  )
+  expect_refused(
+    edit stock,
+    CurrentSettings { ..sevens, min_target: 200, max_target: 100 },
+    :limits_crossed,
+  )
+  expect stock.settings().pack_sizes == [25]
+}
+
+test "limits that leave out the target are refused whole" {
+  (min_target, max_target) = each((1, 120), (122, 500))
+  var stock = full_stock()
+  wanted = CurrentSettings {
+    pack_sizes: [7],
+    review_interval: day,
+    long_surplus: day,
+    min_target,
+    max_target,
+  }
+
+  expect_refused(edit stock, wanted, :target_outside_limits(121))
+}
+
+test "limits can close in on the target, and then hold it" {
+  var stock = full_stock()
+  change(edit stock, CurrentSettings { ..stock.settings(), min_target: 121, max_target: 121 })
+  expect stock.reorder(on_day(500)) is none and stock.target() == 121
+  stock.report_unmet(1000, on_day(501))
+  expect stock.reorder(on_day(501)) is none and stock.target() == 121
+}
+
+test "a refused change says why" {
+  expect "{SettingsRefusal.negative_review_interval}" == "the review interval can't be negative"
+  expect "{SettingsRefusal.limits_crossed}" == "the lower limit can't be above the upper limit"
+  expect "{SettingsRefusal.target_outside_limits(121)}"
+    == "the limits have to allow the present target of 121"
 }
