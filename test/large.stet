@@ -1,7 +1,8 @@
-// Has a million orders outstanding, half of them for expired units, saves them, and receives them
-// all. A call whose time grew with the number of orders would run past the script's time limit.
+// Has a million orders outstanding, half of them for expired units, and changes a setting after
+// each. Then it saves them, and receives them all. A call whose time grew with the number of orders
+// would run past the script's time limit.
 import json
-import reorder { Settings, Stock }
+import reorder { CurrentSettings, Settings, Stock }
 
 const count = 1_000_000
 
@@ -13,6 +14,7 @@ fn main() -> u8 {
     now += 1s
     if n % 2 == 0 { stock.withdraw(1, now) } else { stock.expire(1, now) }
     _ = stock.reorder(now)
+    stock.change_settings(CurrentSettings { ..stock.settings(), pack_sizes: [1, n + 2] })
   }
 
   stock = json.decode<Stock>(json.encode(stock))

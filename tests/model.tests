@@ -2,7 +2,8 @@
 // words.
 import json { Json }
 import reorder {
-  Order, OrderId, PositiveUnits, Promise, Request, RequestId, Settings, Stock, Units,
+  CurrentSettings, Order, OrderId, PositiveUnits, Promise, Request, RequestId, Settings, Stock,
+  Units,
 }
 import ./helpers { day, on_day, usual }
 
@@ -20,7 +21,20 @@ pub type Call =
   | receive_rest(Pick)
   | receive_unordered(Units)
   | cancel(Pick)
+  | change(CurrentSettings)
+  | change_near_target(Nearby)
   | reorder
+
+// Settings with everyday times, and limits that are this far from the target, or at their widest.
+pub data Nearby {
+  pack_size: Int where 1 <= it <= 50,
+  review_days: Int where -1 <= it <= 30,
+  surplus_days: u8?,
+  room_below: Room?,
+  room_above: Room?,
+}
+
+pub type Room = Int where -2 <= it <= 50
 
 // A share of what's on hand, which makes a call that succeeds at any scale.
 pub type Sixteenths = Int where 0 <= it <= 16
@@ -220,7 +234,46 @@ fn Account.make(edit self, edit stock: Stock, call: Call) {
       stock.cancel(@id(pick))
       @lacking[@index(pick)] = 0
     }
+    :change(wanted) => @change(edit stock, wanted)
+    :change_near_target(nearby) => @change(edit stock, nearby.settings(stock.target()))
     :reorder => @reorder(edit stock)
+  }
+}
+
+fn Nearby.settings(self, target: Int) -> CurrentSettings {
+  CurrentSettings {
+    pack_sizes: [@pack_size],
+    review_interval: day * @review_days,
+    long_surplus: @surplus_days.map(days => day * days),
+    min_target: (target - (@room_below else most)).clamp(1, most),
+    max_target: (target + (@room_above else most)).clamp(1, most),
+  }
+}
+
+fn Account.change(edit self, edit stock: Stock, wanted: CurrentSettings) {
+  saved = json.encode(stock)
+  stock.change_settings(stock.settings())
+  expect json.encode(stock) == saved
+
+  if wanted.review_interval < 0s or not (wanted.min_target <= stock.target() <= wanted.max_target) {
+    expect stock.change_settings(wanted) fails _
+    expect json.encode(stock) == saved
+    return
+  }
+
+  before = copy stock
+  stock.change_settings(wanted)
+  expect stock.orders() == before.orders() and stock.requests() == before.requests()
+  expect stock.demand_per(day) == before.demand_per(day)
+  expect stock.delivery_time() == before.delivery_time()
+  expect stock.pending_adjustment() == before.pending_adjustment()
+  @settings = Settings {
+    ..@settings,
+    pack_sizes: wanted.pack_sizes,
+    review_interval: wanted.review_interval,
+    long_surplus: wanted.long_surplus,
+    min_target: wanted.min_target,
+    max_target: wanted.max_target,
   }
 }
 
@@ -302,6 +355,7 @@ pub type SmallCall =
   | expire(u8)
   | fill(Pick)
   | cancel(Pick)
+  | change(Nearby)
   | wait
 
 test "any calls keep the rules, with everyday counts" (calls: List<(SmallCall, u8)>) {
@@ -320,6 +374,7 @@ pub fn everyday_steps(calls: [(SmallCall, u8)]) -> List<Step> {
       :expire(count) => :expire(count)
       :fill(pick) => :receive_rest(pick)
       :cancel(pick) => :cancel(pick)
+      :change(nearby) => :change_near_target(nearby)
       :wait => :withdraw(0)
     },
     then_reorder: true,

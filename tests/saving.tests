@@ -94,8 +94,8 @@ test "an old save owes nothing, and numbers its requests from 1" {
   expect stock.record_request(1, on_day(30)) == RequestId(1)
 }
 
-test "an old save's settings can be read" {
-  stock = json.decode<Stock>(first_release)
+test "an old save's settings can be read and changed, and the next save keeps them" {
+  var stock = json.decode<Stock>(first_release)
   expect stock.settings() == CurrentSettings {
     pack_sizes: [10, 50],
     review_interval: 0s,
@@ -103,4 +103,15 @@ test "an old save's settings can be read" {
     min_target: 1,
     max_target: 1_000_000_000_000_000_000,
   }
+
+  wanted = CurrentSettings {
+    pack_sizes: [25],
+    review_interval: day,
+    long_surplus: day * 50,
+    min_target: 400,
+    max_target: 500,
+  }
+
+  stock.change_settings(wanted)
+  expect json.decode<Stock>(json.encode(stock)).settings() == wanted
 }

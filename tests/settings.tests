@@ -212,3 +212,51 @@ test "a refused change says why" {
   expect "{SettingsRefusal.target_outside_limits(121)}"
     == "the limits have to allow the present target of 121"
 }
+
+test "a pending raise still has to arrive before wider limits earn another" {
+  var stock = Stock(Settings { ..usual, max_target: 50 }, on_day(0))
+  first = must_order(edit stock, on_day(0))
+  change(edit stock, CurrentSettings { ..stock.settings(), max_target: 500 })
+  expect stock.reorder(on_day(1)) is none and stock.target() == 50
+  stock.receive(first.id, 50, on_day(10))
+  expect must_order(edit stock, on_day(10)).units == 71
+}
+
+test "a pending cut still has to take effect before a shorter surplus earns another" {
+  var stock = full_stock()
+  expect stock.reorder(on_day(120)) is none and stock.target() == 63
+  change(edit stock, CurrentSettings { ..stock.settings(), long_surplus: day })
+  expect stock.reorder(on_day(500)) is none and stock.target() == 63
+}
+
+test "a shortage that was judged at the old upper limit earns no raise under the new one" {
+  was_judged = each(false, true)
+  var stock = full_stock(Settings { ..usual, max_target: 121 })
+  stock.report_unmet(1, on_day(1))
+  if was_judged { expect stock.reorder(on_day(1)) is none }
+  change(edit stock, CurrentSettings { ..stock.settings(), max_target: 500 })
+  expect (stock.reorder(on_day(1)) is none) == was_judged
+}
+
+test "a long surplus that the old lower limit left nothing to cut from is counted again" {
+  var stock = idle_for_60_days()
+  expect stock.reorder(on_day(120)) is none
+  change(edit stock, CurrentSettings { ..stock.settings(), min_target: 1 })
+  expect stock.reorder(on_day(239)) is none and stock.target() == 300
+  expect stock.reorder(on_day(240)) is none and stock.target() < 300
+}
+
+test "a shorter review interval only lowers the target after a long surplus" {
+  var stock = full_stock(Settings { ..usual, review_interval: day * 10 })
+  change(edit stock, CurrentSettings { ..stock.settings(), review_interval: 0s })
+  expect stock.reorder(on_day(119)) is none and stock.target() == 230
+  expect stock.reorder(on_day(120)) is none and stock.target() < 230
+}
+
+test "an order in the old packs can be canceled, and is ordered again in the new ones" {
+  var stock = Stock(Settings { ..usual, pack_sizes: [6] }, on_day(0), on_hand: 111)
+  first = must_order(edit stock, on_day(0))
+  change(edit stock, CurrentSettings { ..stock.settings(), pack_sizes: [25] })
+  stock.cancel(first.id)
+  expect must_order(edit stock, on_day(0)).packs == [Packs { size: 25, count: 1 }]
+}
