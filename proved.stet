@@ -1,5 +1,5 @@
 // Laws about several calls, each of which rules out a harm. This file is only here for its proofs.
-import ./reorder { OrderId, PositiveUnits, RequestId, Stock, Units }
+import ./reorder { CurrentSettings, Order, OrderId, PositiveUnits, RequestId, Stock, Units }
 
 // Asking twice never orders twice.
 pub fn asks_twice(edit stock: Stock, now: Moment) -> Bool {
@@ -155,4 +155,37 @@ pub fn nor_when_given_up(edit given_up: Stock, edit idle: Stock, id: RequestId, 
 
   given_up.give_up(id, now)
   idle.withdraw(0, now)
+}
+
+// The settings that a stock has are always accepted, and change nothing.
+pub fn keeps_own_settings(edit stock: Stock) {
+  claim succeeds and identical(stock, old stock)
+
+  stock.change_settings(stock.settings())
+}
+
+// No change of settings loses a unit, an order or a waiting request, or anything that was learned.
+pub fn loses_nothing(edit stock: Stock, wanted: CurrentSettings) {
+  spec before = old stock
+
+  claim stock.on_hand() == before.on_hand() and stock.received() == before.received()
+  claim stock.used() == before.used() and stock.expired() == before.expired()
+  claim every id: OrderId { stock.order(id) == before.order(id) }
+  claim every id: RequestId { stock.request(id) == before.request(id) }
+  claim identical(stock.demand_per_second(), before.demand_per_second())
+  claim stock.delivery_time() == before.delivery_time()
+  claim identical(stock.surplus_seconds(), before.surplus_seconds())
+
+  stock.change_settings(wanted)
+}
+
+// After a change, nothing is ordered in a size that's no longer sold, or up to an old limit.
+pub fn goes_by(edit stock: Stock, wanted: CurrentSettings, now: Moment) -> Order? {
+  claim if succeeds { wanted.min_target <= stock.target() <= wanted.max_target }
+  claim if succeeds and result is some(order) {
+    every packs in order.packs { wanted.pack_sizes.has(packs.size) }
+  }
+
+  stock.change_settings(wanted)
+  stock.reorder(now)
 }

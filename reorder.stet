@@ -570,6 +570,40 @@ pub fn Stock.reorder(edit self, now: Moment) -> Order? {
 // Goes by these settings from now on. Start from `settings()` to change only some of them. The
 // target only moves in `reorder`, so limits that leave it out are refused.
 pub fn Stock.change_settings(edit self, wanted: CurrentSettings) fails SettingsRefusal {
+  spec before = (old self).settings()
+
+  claim succeeds
+    == (wanted.review_interval >= 0s and wanted.min_target <= @target() <= wanted.max_target)
+  claim if fails or wanted == before { identical(self, old self) }
+  claim if succeeds {
+    @pack_sizes == wanted.pack_sizes
+      and @target.least == wanted.min_target
+      and @target.most == wanted.max_target
+  }
+
+  // A time is either stored as it's given, or already read that way and is left alone.
+  claim if succeeds and wanted.review_interval != before.review_interval {
+    identical(@review_seconds, wanted.review_interval.float_seconds())
+  } else {
+    identical(@review_seconds, old @review_seconds)
+  }
+
+  claim if succeeds and wanted.long_surplus != before.long_surplus {
+    identical(@long_surplus_seconds, wanted.long_surplus?.float_seconds())
+  } else {
+    identical(@long_surplus_seconds, old @long_surplus_seconds)
+  }
+
+  // Nothing but the settings changes.
+  claim @target.differs_only_in_limits(old @target)
+  claim identical(self, Stock {
+    ..old self,
+    pack_sizes: @pack_sizes,
+    review_seconds: @review_seconds,
+    long_surplus_seconds: @long_surplus_seconds,
+    target: @target,
+  })
+
   if wanted.review_interval < 0s { fail :negative_review_interval }
   if wanted.min_target > wanted.max_target { fail :limits_crossed }
   if not (wanted.min_target <= @target() <= wanted.max_target) {
@@ -592,6 +626,15 @@ pub fn Stock.change_settings(edit self, wanted: CurrentSettings) fails SettingsR
 
 // A time of more than 70 years may be rounded, by less than a millisecond.
 pub fn Stock.settings(self) -> CurrentSettings {
+  claim result.pack_sizes == @pack_sizes
+  claim result.min_target == @target.least and result.max_target == @target.most
+  claim result.review_interval == Duration.from_float_seconds(@review_seconds)
+  claim if @long_surplus_seconds is some(seconds) {
+    result.long_surplus == Duration.from_float_seconds(seconds)
+  } else {
+    result.long_surplus is none
+  }
+
   CurrentSettings {
     pack_sizes: @pack_sizes,
     review_interval: duration_of(@review_seconds),

@@ -210,3 +210,7 @@ pub spec fn Target.surplus_seconds(self) -> F64 { @surplus?.seconds else 0.0 }
 pub spec fn Target.has_learned_as(self, other: Target) -> Bool {
   identical(self, Target { ..other, spoiled: @spoiled })
 }
+
+pub spec fn Target.differs_only_in_limits(self, other: Target) -> Bool {
+  identical(self, Target { ..other, least: @least, most: @most })
+}
