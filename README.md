@@ -45,6 +45,7 @@ This prints `order 3 x 12` and `36 on hand`. demo/main.stet runs a workshop for 
 | `receive(id, count, now)` | Takes in all or part of an order. |
 | `receive_unordered(count, now)` | Takes in units that no outstanding order covers. |
 | `cancel(id)` | Gives up on the rest of an order. **A lost order counts toward the target until you cancel it,** so watch the `expected_at` of `orders()`. |
+| `settings`, `change_settings(wanted)` | Read and change all the settings but the first guesses. |
 | `on_hand`, `on_order`, `received`, `used`, `expired`, `order(id)`, `orders`, `is_out_of_stock` | Read the books. |
 | `owed`, `free`, `request(id)`, `requests` | Read what's waiting, and what to promise. |
 | `target`, `cushion`, `pending_adjustment`, `demand_per(period)`, `delivery_time` | Read what it has learned. |
@@ -68,6 +69,17 @@ for listed in bolts.requests() {
 ```
 `requests()` shares out what's on hand, and then the outstanding orders, earliest expected first, to the requests by number. You can serve them in any order, and the promises then change. While anything is owed, a withdrawal is refused with `not_enough_free` and not `not_enough`.
 
+## Changing settings
+You can change the pack sizes, the review interval, the long surplus and the two limits of a stock that's in use. Start from `settings()`, and name those that are to change. A `long_surplus` of `none` is the default.
+
+```stet
+wanted = CurrentSettings { ..bolts.settings(), pack_sizes: [25], long_surplus: none }
+bolts.change_settings(wanted) catch refusal { Log.line("nothing was changed: {refusal}") }
+```
+A change has no date, and leaves the books, the orders, the waiting requests, the target and all that was learned as they are. The next `reorder` goes by the new settings.
+
+It's refused whole, with a `SettingsRefusal`, if the review interval is negative, the lower limit is above the upper one, or **the limits leave out the present target,** which only moves after stock ran low or after a long surplus. An empty list isn't a `PackSizes`, so check one from outside with `PackSizes.of(sizes)`.
+
 ## How it decides
 The target has to last for a *horizon*: the delivery time and the review interval. It's the demand that's expected in that time, and a cushion. The *balance* is what's on hand less what's owed. Whenever the balance and what's on order are below the target, `reorder` tops them up.
 - **It's raised after stock runs low.** That's when a request goes unmet, a withdrawal leaves a quarter of the cushion or less, or the learned demand and delivery time say that what's on hand and coming won't last. The raise has taken effect once enough has arrived to fill the new target, and what was owed when it was made.
@@ -81,6 +93,8 @@ NOTES.md has the finer rules.
 - An unmet request is taken as lost, so one that you withdraw for later counts as demand twice. Record it as waiting instead.
 - A promise is only its order's `expected_at`, which may be past.
 - A stock can owe 10^18 units, so an order can be for more than the 10^18 that it can receive in its life.
+- A new limit can't move the target. To stop a target from growing or shrinking, set the limit to `target()`.
+- A review interval or a long surplus of more than 70 years may read back rounded, by less than a millisecond.
 - An earlier release doesn't keep the waiting requests in a save.
 - `reorder` must be given the present time, since a date more than 12 horizons back sets the clock back, and the time from there can count again even if the stock was really out then.
 - Time that has been counted isn't judged again for a late report, so if you report the withdrawal that emptied the shelf after later calls, the time up to them stays counted as in stock.
@@ -98,7 +112,7 @@ These hold for every call that returns, on any stock whose save wasn't edited.
 - A waiting request counts as demand once. Recording it teaches just what withdrawing its free units and reporting the rest unmet would, except that it uses up no excused units. So what's said below of withdrawals and unmet requests holds for those two parts. Serving it teaches only the time, and giving up on it changes the learned demand only as that time does.
 - After `reorder`, what's on hand and on order covers the target and all that's owed.
 - An order is returned exactly when the balance and what's on order are below the target, so asking twice never orders twice. An order stays outstanding until it's delivered or canceled, and its id is never used again. `orders()` lists every such order, and what they lack adds up to `on_order()`.
-- Every order is whole packs of your sizes. It fills the target and what's owed, and wouldn't with any pack less. A partial delivery doesn't change its packs or its dates.
+- Every order is whole packs of the sizes that you had set when it was placed. It fills the target and what's owed, and wouldn't with any pack less. A partial delivery doesn't change its packs or its dates.
 - A stock is out exactly when nothing is free, or a request has gone unmet and no delivery or withdrawal has ended that outage. Any delivery ends it, and serving or giving up doesn't. A withdrawal does unless it's dated before the outage's latest-dated unmet request, and that date is only forgotten if `reorder` sets the clock back to before it.
 - No call that finds the stock out lowers the learned demand or the target, or adds to a surplus. Nor does it leave that time for the next call: if a delivery is the latest report, a `reorder` at that moment finds no lower demand, and makes no cut unless a surplus began before the stock ran out. That holds even if a report with an old date comes between.
 - No run of reports that are dated up to the stock's clock, however old and in whatever order, lowers the learned demand or adds to a surplus. That clock is the latest date that a call was given, unless `reorder` has set it back.
@@ -109,6 +123,8 @@ These hold for every call that returns, on any stock whose save wasn't edited.
 - The target falls only after a long surplus, by half at most, and never while another adjustment is pending. A surplus only grows by time in stock. It ends with an unmet request, or a withdrawal that reaches the second half of the cushion, unless the excused units would have covered it.
 - After a request goes unmet, the next `reorder` has that many units on hand or on order beyond what's owed, unless a raise is pending or `max_target` is lower.
 - Only `receive` changes the learned delivery time.
+- Only `change_settings` changes the settings, and it changes nothing else, so your books, orders, waiting requests, target, surplus and learned demand and delivery time stay as they were. Changing them to what `settings()` reads is always accepted, and changes nothing.
+- A change is refused exactly when its review interval is negative or its limits leave out the target, and then it changes nothing. Otherwise the stock has the new settings, and the next `reorder` keeps to the new pack sizes and limits.
 
 Where the proofs stop:
 - "Low" and "long" are measured by the cushion, the forecast and the learned delivery time, whose values are only tested.
@@ -122,6 +138,7 @@ Where the proofs stop:
 - That sales which are only reported during the outage after them teach the same demand as if they'd been reported just before it.
 - That the length of an outage in which nobody asks makes no difference to the year after it, and that learning goes on after the clock is set back.
 - That the result is a good one. Simulated shops check service and stock levels under steady, jumping, rare and lumpy demand, slow and erratic suppliers, outages and expiry, and with customers who wait through an outage.
+- That the review interval and the long surplus read back as you gave them, since they're kept as floats.
 - That a saved stock carries on just as it would have, and that those from earlier releases still load.
 - That no call panics. It's tested with the largest counts and times, a million outstanding orders, and a million waiting requests.
 
