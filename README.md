@@ -105,35 +105,55 @@ NOTES.md has the finer rules.
 
 ## What's proved
 These hold for every call that returns, on any stock whose save wasn't edited.
-- Stock on hand is what was received, minus what was used or expired. Each report books just its own count. It fails only if too little is on hand (or free, for a withdrawal), its order isn't outstanding, its request isn't waiting or lacks less, or the total received or owed would pass 10^18, and then it changes nothing.
+
+**The books and the orders**
+- Stock on hand is what was received, minus what was used or expired. Each report books just its own count.
+- A refused report changes nothing. It's only refused if too little is on hand (or free, for a withdrawal), its order isn't outstanding, its request isn't waiting or lacks fewer units than are served, or the total received or owed would pass 10^18.
+- After `reorder`, what's on hand and on order covers the target and all that's owed. It only orders if they fall short, so asking twice at the same moment never orders twice.
+- Every order is whole packs of the sizes that you had set when it was placed. It fills the target and what's owed, and wouldn't with any pack less. A partial delivery doesn't change its packs or its dates.
+- An order stays outstanding until it's delivered or canceled, and its id is never used again. `orders()` lists every such order, and what they lack adds up to `on_order()`.
+- Only `receive` changes the learned delivery time.
+
+**Waiting requests**
 - Units that are owed are never given to a withdrawal. They only leave the shelf if they're served or expire.
 - A request waits until it's served in full or given up, and keeps its date and its units. Requests are numbered from 1, and no number is used again. `requests()` lists them all by number, and what they lack adds up to `owed()`.
-- A request is promised as ready if what's on hand covers it and all before it. Otherwise it's expected on the first date by which the outstanding orders would, or is not yet ordered if they never would.
-- A waiting request counts as demand once. Recording it teaches just what withdrawing its free units and reporting the rest unmet would, except that it uses up no excused units. So what's said below of withdrawals and unmet requests holds for those two parts. Serving it teaches only the time, and giving up on it changes the learned demand only as that time does.
-- After `reorder`, what's on hand and on order covers the target and all that's owed.
-- An order is returned exactly when the balance and what's on order are below the target, so asking twice never orders twice. An order stays outstanding until it's delivered or canceled, and its id is never used again. `orders()` lists every such order, and what they lack adds up to `on_order()`.
-- Every order is whole packs of the sizes that you had set when it was placed. It fills the target and what's owed, and wouldn't with any pack less. A partial delivery doesn't change its packs or its dates.
-- A stock is out exactly when nothing is free, or a request has gone unmet and no delivery or withdrawal has ended that outage. Any delivery ends it, and serving or giving up doesn't. A withdrawal does unless it's dated before the outage's latest-dated unmet request, and that date is only forgotten if `reorder` sets the clock back to before it.
-- No call that finds the stock out lowers the learned demand or the target, or adds to a surplus. Nor does it leave that time for the next call: if a delivery is the latest report, a `reorder` at that moment finds no lower demand, and makes no cut unless a surplus began before the stock ran out. That holds even if a report with an old date comes between.
-- No run of reports that are dated up to the stock's clock, however old and in whatever order, lowers the learned demand or adds to a surplus. That clock is the latest date that a call was given, unless `reorder` has set it back.
+- A request is promised as ready if what's on hand covers it and all before it. Otherwise it's promised for the first `expected_at` by which the outstanding orders would cover them, or is not yet ordered if they never would.
+- A waiting request counts as demand once. Recording it teaches the same as withdrawing the free units and reporting the rest as unmet, except that it uses up no excused units. So the rules below apply to those two parts. Serving it or giving up on it does no more to the learned demand than the passing time does.
+
+**Time out of stock**
+- A stock is out exactly when nothing is free, or an unmet request has begun an outage that hasn't ended.
+- Any delivery ends that outage, and serving or giving up doesn't. A withdrawal ends it too, unless it's dated before one of the outage's unmet requests. The latest of those dates is only forgotten if `reorder` sets the clock back to before it, or a save from an earlier release doesn't have it.
+- No call that finds the stock out lowers the learned demand or the target, or adds to a surplus.
+- Nor does a `reorder` at the moment of the delivery that ends an outage lower the learned demand, even if a report with an old date comes between. It only cuts the target if a surplus began before the stock ran out. That the outage lowers nothing after that `reorder` is only tested.
+- Late reports never lower the learned demand or add to a surplus, however old they are and in whatever order. A report is late if it's dated no later than the stock's clock, which is the latest date that a call was given, unless `reorder` has set it back.
+
+**The target**
 - Only `reorder` moves the target, and it stays within your limits.
-- The target rises only after stock ran low, and then stays put until the stock for that raise has arrived, including what was owed when it was made. Giving up on a request cuts that wait to what the balance lacks of the target, if that's less. A forecast that the stock won't last always leads to a raise, unless one is pending or the target is at its limit. So does a low withdrawal or an unmet request that the excused units wouldn't have covered.
-- A withdrawal or an unmet request that the excused units would have covered doesn't count as running low, unless the request is larger than the target. Only the forecast can then raise the target for it.
-- Expired units are excused up to what the balance lacks of the target. They cover a negative balance first, and each of the rest excuses one unmet unit. A delivery replaces them one for one, except those that expired while its order was outstanding. Neither a delivery nor giving up leaves more excused than the balance then lacks.
-- The target falls only after a long surplus, by half at most, and never while another adjustment is pending. A surplus only grows by time in stock. It ends with an unmet request, or a withdrawal that reaches the second half of the cushion, unless the excused units would have covered it.
-- After a request goes unmet, the next `reorder` has that many units on hand or on order beyond what's owed, unless a raise is pending or `max_target` is lower.
-- Only `receive` changes the learned delivery time.
-- Only `change_settings` changes the settings, and it changes nothing else, so your books, orders, waiting requests, target, surplus and learned demand and delivery time stay as they were. Changing them to what `settings()` reads is always accepted, and changes nothing.
+- It only rises after a request left the stock low or went unmet, or when the forecast says that the stock won't last. Any of those does lead to a raise, unless one is pending, the target is at its limit, or the shortage is excused.
+- After a raise, it stays put until enough has arrived to fill it and what was owed then. Giving up on a request shortens that wait to what the balance lacks of the target, if that's less.
+- If you report a request as unmet and call `reorder` next, that many units are then on hand or on order beyond what's owed, unless a raise was pending or `max_target` is lower.
+- The target falls only after a long surplus, by half at most, and never while another adjustment is pending.
+- A surplus only grows by time in stock. It ends with an unmet request that isn't excused, or a withdrawal that leaves half of the cushion or less.
+
+**Expired units**
+- Expired units are *excused*, up to what the balance lacks of the target. The rules above count them as still on hand when they judge what a withdrawal leaves.
+- Excused units first cover what's owed and isn't on hand, and each of the rest excuses one unmet unit. An excused request doesn't count as running low, unless it's larger than the target. The forecast can still raise the target.
+- A delivery replaces excused units one for one, except those that expired while its order was outstanding. After a delivery or giving up on a request, no more are excused than the balance lacks of the target.
+
+**Settings**
+- Only `change_settings` changes the settings, and it changes nothing else. Your books, orders, waiting requests, target, surplus and learned demand and delivery time stay as they were.
+- Changing them to what `settings()` reads is always accepted, and changes nothing.
 - A change is refused exactly when its review interval is negative or its limits leave out the target, and then it changes nothing. Otherwise the stock has the new settings, and the next `reorder` keeps to the new pack sizes and limits.
 
-Where the proofs stop:
-- "Low" and "long" are measured by the cushion, the forecast and the learned delivery time, whose values are only tested.
+**Where the proofs stop**
+- The values of the cushion, the forecast and the learned delivery time are only tested. "Low" and "long" are measured by them, so the proofs don't say that the target is large enough, or that a cut is wise.
+- Each order's `expected_at` is only tested too, so they don't say that a promised date is realistic.
 - A stock only knows that it's out once you report it, so the time up to its clock isn't judged again for a late report.
 - Time is what your dates say. A `reorder` that's dated more than 12 horizons back can make it count twice, even if the stock was really out then.
 
 ## What's only tested
 - The estimates of demand and delivery time, including the weight of a partial delivery, that expired units aren't demand, and that a stock whose deliveries sell out at once learns what's asked for.
-- The forecast, the cushion, and the exact size of each adjustment.
+- The forecast, including that it goes by a new review interval, the cushion, and the exact size of each adjustment.
 - That a long surplus does lead to a cut, that a report dated in the future doesn't bring one early, and which of the requests that go unmet while a raise is pending earn another.
 - That sales which are only reported during the outage after them teach the same demand as if they'd been reported just before it.
 - That the length of an outage in which nobody asks makes no difference to the year after it, and that learning goes on after the clock is set back.
