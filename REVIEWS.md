@@ -53,3 +53,54 @@ README.md or NOTES.md names each of these, so they aren't counted as bugs. Unles
 7. **An earlier release drops waiting requests without a word.** The one at b2fe87a loads a save that owes 200 units, and saves it again with none owed.
 
 README.md's first example gives `min(wanted, bolts.on_hand())` to `withdraw`. That's right there, but it's refused if it's copied into a program that owes those units, which needs `free()`.
+
+## 2027-01-07, at 9eff535
+The code hasn't changed since the review above, so its bug and its list still stand. I read the code and its claims, and tried what that review didn't, from a separate project that imports the package:
+- Demand that comes in daily bursts or in opening hours, with suppliers who take from no time to two hours, and first guesses that are far too long.
+- A longer review interval after such demand, and one early or late delivery among punctual ones.
+- 600,000 random calls with dates to the microsecond, some of them late or in the future, with a save and a load after each. The loaded stock never differed, nor did one whose estimates had faded to almost zero.
+- Shelf lives of 2 to 14 days, under steady demand. After the first year nothing expired or went unmet.
+- The gaps under "Also for the owner to decide".
+
+### Bug 1: a quick supplier and a daily job lead to orders for millions
+**Input.** A job takes 500 identifiers once a day, singly, and gives each call the time of its run. They're reserved in blocks of 25, which come at once. The first guess at the delivery time is a cautious day.
+
+```stet
+const day = 24h
+
+start = Moment.epoch()
+settings = Settings { delivery_time: day, demand: Rate { units: 500, per: day }, pack_sizes: [25] }
+var stock = Stock(settings, start, on_hand: 500)
+for n in 1..=60 {
+  now = start + day * n
+  for _ in 0..500 {
+    stock.withdraw(1, now)
+    if stock.reorder(now) is some(order) { stock.receive(order.id, order.units, now) }
+  }
+}
+```
+
+**The right answer.** Orders of a few hundred at most. Demand is the same every day, no delivery is late, and there are never fewer than 368 on hand. SPEC.md raises the target after stock runs low, and a first guess should give way to what's learned. With a `review_interval` of a day, the same calls never order more than 575.
+
+**What it did.** The largest order is 2,075 on day 4, 64,500 on day 7 and **8,589,550** on day 11. On day 60 there are 17,108,825 on hand, which is 94 years' use. `demand_per(day)` reads 1.08 × 10^13.
+- It doesn't need equal dates. With requests 1 ms apart, deliveries that take 5 ms and packs of 10, it orders 33,140 on day 3.
+- One slow delivery is worse. With packs of 1, the code above never orders more than 47. But if the last order of day 30 is received at the start of day 31's run, it orders **32,508,282,187** that day. With a `review_interval` of a day, the largest order is 566.
+
+### Bug 2: a longer review interval can order 260 days' use for one day
+**Input.** A job takes 100 units once a day, singly and a second apart, with `reorder` after each. The first guesses are right: a minute's delivery, and 100 a day. `min_target` is 200, and 200 are on hand. Every order comes when it's expected, and no request goes unmet. When day 60's job ends, change `review_interval` from nothing to a day, and call `reorder`.
+
+**The right answer.** No order, since the target of 200 covers a day and a minute. A stock that had that interval from the start, and got the same calls, keeps a target of 200 and orders nothing. The ticket has the forecast use the new interval, but 60 days of reports all show 100 a day.
+
+**What it did.** It raised the target to 26,605, and ordered **26,405**. `demand_per(day)` reads 26,261. The answer depends on when the change is made: five minutes later it orders 7,504, and an hour later nothing. The raise can't be undone, as item 1 above says.
+
+An ordinary shop sees it too. With 100 sales over 8 hours of each day and an hour's delivery, a change to a weekly review at closing time gives a target of 1,917. With that interval from the start, it's 759.
+
+### Also for the owner to decide
+These go on from the list above, and use the same stock unless they say otherwise.
+
+8. **One early delivery raises the target by 45%.** 1,000 a day are used, every order takes 10 days, and the target stays at 10,201. If one order for a single unit comes in a day, the target goes to 14,833, although the stock never dipped into its cushion and the learned time fell to 8.9 days. An erratic supplier is meant to earn a larger cushion, but this one was never late.
+9. **With a quick supplier, every night is a long surplus.** A shop sells 800 over 8 hours of each day, with an hour's delivery and `reorder` after each report. In a year the target is cut 364 times, and 3,080 of 292,000 requests go unmet. With a `long_surplus` of 3 days, none do. README.md gives the default, but doesn't warn of closing hours.
+10. **One unit can turn an outage into low demand.** Withdraw 118 on day 10, report 20 unmet on day 11, and reorder daily to day 200 while nothing comes and nobody asks. The learned demand rightly stays at 12.3 a day. If one of the 3 leftovers is withdrawn on day 12, it falls to 0.0. So it does if a return of one unit is reported late, dated day 5, which is before the outage began.
+11. **A first guess that's too short takes many orders to correct.** With a guess of a day, and orders that come one at a time and take 30, the fifth is expected in 7 days, the tenth in 18 and the twentieth in 27. Waiting requests are promised those dates.
+12. **Selling out in a few hours multiplies the demand.** If 10 units come each day and sell in 2 hours, it learns 100 a day, and the target is 1,067. If they sell in 1 hour, it learns 12, and the target is 142.
+13. **Mixed packs can miss an exact fit by a lot.** 1,200 units from packs of 600 and 1,000 come as 1,600.
