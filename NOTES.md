@@ -1,7 +1,7 @@
 # Notes
 
 ## Open questions about the spec
-- **What should new limits do if they leave out the present target?** Say that it's 121, and you ask for an upper limit of 80 or a lower limit of 200. You want the target to keep within the new limits, but moving it there would break rule 5, and rule 6 if an adjustment is pending. So for now that change is refused whole, and the refusal gives the target. A limit can be set as far as the target itself. If you'd like a new limit to move the target, rules 5 and 6 need an exception. Or the limit could be accepted, and the target stay outside it until ordinary raises or cuts bring it in, which may be never.
+None.
 
 ## Rules that must always hold
 1. What I have on hand is what I received, minus what I used and what expired.
@@ -60,7 +60,7 @@
 - A count of zero only reports the time. A waiting request is for one unit or more.
 - A stock can receive 10^18 units in its life, and refuses more.
 - The pack sizes, the review interval, the long surplus and the two limits can be read and changed. The first guesses can't.
-- A change of settings is refused whole if a new stock wouldn't accept its values, or if its limits leave out the present target.
+- A change of settings is refused whole if a new stock wouldn't accept its values, or if its limits leave out the present target. A limit can be set as far as the target itself.
 - A change has no date. It lets no time pass, teaches nothing and orders nothing, and the next call goes by the new settings for all the time since the last one.
 - A change leaves the target, its cushion and any pending adjustment as they are. A pending raise keeps the horizon that it was made with.
 - A surplus that's under way keeps the time that it has lasted, and is judged by the new length.
