@@ -52,3 +52,84 @@ test "a lasting rise is still followed, when the supplier takes a minute" {
   counter.ask_often(36_000, from: on_day(0) + 2h + 100ms, apart: 100ms)
   expect counter.unmet <= 1200
 }
+
+// The same day over and over: a job, and perhaps some requests around the clock. Times are powers
+// of ten in microseconds, so that every scale is tried.
+data Routine {
+  job_size: Int where 20 <= it <= 200,
+  job_spacing: Int where -1 <= it <= 7,  // -1 stands for no time at all.
+  has_hourly_requests: Bool,
+  delivery: Int where -1 <= it <= 9,
+  delivery_guess: Int where 0 <= it <= 11,
+  has_demand_guess: Bool,
+  pack_size: Int where 1 <= it <= 50,
+}
+
+fn time_of(power: Int) -> Duration {
+  if power < 0 { 0s } else { 1us * 10.pow(power) }
+}
+
+fn Routine.daily_use(self) -> Int {
+  @job_size + if @has_hourly_requests { 23 } else { 0 }
+}
+
+fn Routine.start(self) -> Counter {
+  settings = Settings {
+    delivery_time: time_of(@delivery_guess),
+    demand: Rate { units: if @has_demand_guess { @daily_use() } else { 0 }, per: day },
+    pack_sizes: [@pack_size],
+  }
+
+  Counter(settings, on_hand: @daily_use(), delivery_takes: time_of(@delivery))
+}
+
+// Runs up to the end of day n's job, and returns that time.
+fn Routine.run_day(self, edit counter: Counter, n: Int) -> Moment {
+  if @has_hourly_requests { counter.ask_often(23, from: on_day(n - 1) + 1h, apart: 1h) }
+  counter.ask_often(@job_size, from: on_day(n), apart: time_of(@job_spacing))
+  on_day(n) + time_of(@job_spacing) * (@job_size - 1)
+}
+
+type DayOfFortnight = Int where 1 <= it <= 14
+type Days = Int where 1 <= it <= 90
+
+test "any daily routine is learned as its daily use, and never has much more ordered" (
+  routine: Routine,
+  late_on: DayOfFortnight,
+) {
+  var counter = routine.start()
+  for n in 1..=14 {
+    now = routine.run_day(edit counter, n)
+    if n >= 10 {
+      expect 0.8 <= counter.stock.demand_per(day) / F64(routine.daily_use()) <= 1.25
+    }
+
+    if n == late_on {
+      // One more request, whose order is slow to come.
+      counter.delivery_takes = 30m
+      counter.ask(now)
+      counter.delivery_takes = time_of(routine.delivery)
+    }
+  }
+
+  expect counter.largest_order <= 3 * routine.daily_use() + routine.pack_size
+}
+
+test "after any daily routine, a longer review interval aims for about the use in that time" (
+  routine: Routine,
+  days: Days,
+) {
+  var counter = routine.start(), now = on_day(0)
+  for n in 1..=10 { now = routine.run_day(edit counter, n) }
+
+  // The job's orders have come by then, so no raise is pending to hold up the next.
+  now += counter.delivery_takes
+  counter.change_review_interval(day * days, now)
+  expect counter.stock.pending_adjustment() != :raise
+  _ = counter.stock.reorder(now)
+  use = F64(routine.daily_use())
+  expect F64(counter.stock.target()) <= 1.25 * use * F64(days + 3)
+
+  // The target isn't raised while a pack's leftovers are enough.
+  expect F64(counter.stock.on_hand() + counter.stock.on_order()) >= 0.8 * use * F64(days)
+}
