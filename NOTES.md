@@ -30,7 +30,8 @@ None.
 - Giving up on a request leaves what it taught, and the orders. It doesn't end an outage that an unmet request began. After it, neither the units that a raise waits for nor those excused are more than the balance lacks of the target.
 - Promises share out what's on hand, and then what the outstanding orders lack, earliest expected first, to the requests by number. A request is expected on the date of the order that brings its last unit, even if that's past.
 - Running low, surpluses, pending adjustments and excused units go by the balance. So a raise also waits for what was owed when it was made.
-- Demand is the rate while in stock.
+- Demand is the rate while in stock. It's averaged over four horizons, four days or 16 requests, whichever is longest. A younger stock averages over its time in stock so far, with the first guess as one horizon of it.
+- A save from a release that had a shorter memory is as young as that memory was.
 - A stock is out when nothing is free, and also from an unmet request until a delivery of any date, or a withdrawal that's dated no earlier than the outage's latest-dated unmet request. An earlier withdrawal is booked as usual, and leaves the stock out.
 - Once `reorder` has set the clock back to before that request, any withdrawal ends the outage, until another request goes unmet. The same goes for an outage in a save from a release that didn't keep the date.
 - Unmet requests raise the learned demand only by what they exceed it by.

@@ -7,6 +7,10 @@ import ./units { Amount, PositiveUnits, Span }
 const horizons_remembered = 4.0
 const requests_remembered = 16.0
 
+// A shorter horizon is remembered as if it were a day. Otherwise a daily job's pace would be taken
+// for the demand around the clock, and be ordered for as soon as the horizon grew.
+const shortest_horizon = 86_400.0
+
 // A stock has recovered once it's been in stock for this share of the time that it was out, or of a
 // horizon if that's less.
 const share_to_recover = 1.0 / 16.0
@@ -57,7 +61,8 @@ pub fn Demand.wait_in_stock(edit self, seconds: Span, horizon: Span) {
 
 // This is the only way for the estimate to fall.
 fn Demand.measure(edit self, seconds: Span, horizon: Span) {
-  memory = max(horizons_remembered * horizon, requests_remembered * @usual_gap)
+  by_horizons = horizons_remembered * max(horizon, shortest_horizon)
+  memory = max(by_horizons, requests_remembered * @usual_gap)
   kept = min(@evidence, memory) * (-seconds / memory).exp()
   gained = -memory * (-seconds / memory).expm1()
   @evidence = kept + gained

@@ -133,3 +133,23 @@ test "after any daily routine, a longer review interval aims for about the use i
   // The target isn't raised while a pack's leftovers are enough.
   expect F64(counter.stock.on_hand() + counter.stock.on_order()) >= 0.8 * use * F64(days)
 }
+
+// These are the limits that README.md gives.
+test "a stock that has seen nothing but one burst takes it for a lasting rise" {
+  settings = Settings { delivery_time: 1m, demand: hundred_a_day, min_target: 200 }
+  var job = Counter(settings, on_hand: 200, delivery_takes: 1m)
+  job.ask_often(100, from: on_day(0), apart: 1s)
+  expect 50_000.0 < job.stock.demand_per(day) < 55_000.0
+
+  // A day later, the burst is spread over that day, and has begun to fade.
+  _ = job.stock.reorder(on_day(1))
+  expect job.stock.demand_per(day).to_fixed(0) == "88"
+}
+
+test "after a job, the daily demand reads too high by a quarter of the job at most" {
+  days = each(1, 7, 30)
+  settings = Settings { delivery_time: 1m, demand: Rate { units: 100, per: day * days } }
+  var job = Counter(settings, on_hand: 100, delivery_takes: 0s)
+  for n in 1..=10 { job.ask_often(100, from: on_day(n * days), apart: 1s) }
+  expect job.stock.demand_per(day) <= 100.0 / F64(days) + 25.0
+}
