@@ -1,7 +1,9 @@
 // A supplier whose truck brings every outstanding order at once.
-import reorder { Rate, Settings, Stock }
+import json
+import random
+import reorder { OrderId, Rate, Settings, Stock }
 import ./counter { Counter }
-import ./helpers { day, on_day }
+import ./helpers { day, must_order, on_day }
 
 const weekly = Settings { delivery_time: day * 7, demand: Rate { units: 100, per: day } }
 
@@ -66,4 +68,77 @@ test "a supplier who gets twice as slow is still followed, with hundreds of orde
   counter.ask_often(20_001, from: on_day(100), apart: 864s)
   expect counter.unmet <= 1400 and counter.highest_target < 2200
   expect day * 13 <= counter.stock.delivery_time() <= day * 15
+}
+
+// An order, the hours from it to the next order or the truck, and the parts that it comes in. What
+// they leave of it stays outstanding.
+data Load { units: Int where 1 <= it <= 20, hours: Int where 1 <= it <= 200, parts: List<u8> }
+
+data Delivery { id: OrderId, units: Int }
+
+// Places the orders from `now` on, and moves `now` to when their truck comes.
+fn load_truck(edit stock: Stock, edit now: Moment, loads: [Load]) -> List<Delivery> {
+  var deliveries = List<Delivery>()
+  for load in loads {
+    stock.withdraw(load.units, now)
+    id = must_order(edit stock, now).id
+    var left: Int = load.units
+    for part in load.parts {
+      units = min(Int(part), left)
+      if units > 0 { deliveries.push(Delivery { id, units }) }
+      left -= units
+    }
+
+    if load.parts.is_empty() { deliveries.push(Delivery { id, units: left }) }
+    now += 1h * load.hours
+  }
+
+  deliveries
+}
+
+fn large_stock() -> Stock {
+  size = 1_000_000
+  Stock(Settings { ..weekly, min_target: size, max_target: size }, on_day(0), on_hand: size)
+}
+
+test "any trucks teach the same in any order, whatever else is done as they're reported" (
+  trucks: List<List<Load>>,
+  seed: u16,
+) {
+  var in_order = large_stock(), shuffled = large_stock(), rng = random.new(seed), now = on_day(0)
+  for loads in trucks {
+    var same_start = now
+    _ = load_truck(edit shuffled, edit same_start, loads)
+    var deliveries = load_truck(edit in_order, edit now, loads)
+    for each in deliveries { in_order.receive(each.id, each.units, now) }
+    rng.shuffle(edit deliveries)
+    for n, each in deliveries {
+      shuffled.receive(each.id, each.units, now)
+      _ = shuffled.reorder(now + 1m * n)
+      if rng.below(4) == 0 { shuffled = json.decode<Stock>(json.encode(shuffled)) }
+    }
+
+    expect (in_order.delivery_time() - shuffled.delivery_time()).abs() <= 10us
+  }
+}
+
+type Minutes = Int where 1 <= it <= 15
+
+test "the minutes that any truck takes to book in add no more than that to what it teaches" (
+  trucks: List<List<Load>>,
+  minutes: Minutes,
+  seed: u16,
+) {
+  var stock = large_stock(), rng = random.new(seed), now = on_day(0)
+  for loads in trucks {
+    var deliveries = load_truck(edit stock, edit now, loads), at_once = copy stock
+    for each in deliveries { at_once.receive(each.id, each.units, now) }
+    rng.shuffle(edit deliveries)
+    for n, each in deliveries {
+      stock.receive(each.id, each.units, now + 1m * minutes * n / deliveries.size)
+    }
+
+    expect -1us <= stock.delivery_time() - at_once.delivery_time() <= 1m * minutes
+    now += 1m * minutes
+  }
 }
