@@ -17,6 +17,7 @@ None.
 11. After a reorder, what's on hand and on order covers my target and all that I owe.
 12. Changing settings never changes my books, my outstanding orders, my waiting requests, or the learned demand and delivery time.
 13. Changing settings to what they already are changes nothing.
+14. The order in which I report one truck's deliveries, all with one date, changes the learned delivery time only by rounding.
 
 ## Other rules
 - An order may mix pack sizes. It has less than one smallest pack to spare, and needn't be the closest fit.
@@ -51,6 +52,7 @@ None.
 - Until it's long, only a request, or a clock that's set back, can end a surplus. Its length is taken up to the `reorder` that judges it, even if a report was dated later. Time out of stock that expiry caused just pauses it, and quiet time counts however few units are on hand.
 - The target is at least 1, since demand can't be seen at an empty shelf.
 - A delivery counts as at most three times as slow as was expected or first guessed, so that one outage isn't learned as normal. A canceled order teaches nothing.
+- Deliveries that are reported one after another are one *truck* if they're dated within an hour of the first, or a quarter of the learned delivery time if that's less. The learned time covers about eight orders, and a truck counts as up to four of them, by the mean and the spread of all its waits.
 - A rationing supplier's delays are learned as delivery time, so the orders grow, and `max_target` is the only limit.
 - A partial delivery counts toward the delivery time by its share of the order, so one straggling unit doesn't make a whole order late.
 - A delivery of more than its order lacked is all counted, and closes only that order. A delivery for a closed order is refused.

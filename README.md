@@ -88,6 +88,8 @@ The target has to last for a *horizon*: the delivery time and the review interva
 
 Demand is averaged over at least four days in stock, however quick the supplier is, so a daily job or a shop's opening hours are learned as their daily use. A sudden rise doesn't wait for that average, since running low raises the target anyway.
 
+Orders that come on one truck are averaged together, so you can receive them in any order, and take some minutes over it.
+
 NOTES.md has the finer rules.
 
 ## Limits
@@ -101,6 +103,7 @@ NOTES.md has the finer rules.
 - `reorder` must be given the present time, since a date more than 12 horizons back sets the clock back, and the time from there can count again even if the stock was really out then.
 - Time that has been counted isn't judged again for a late report, so if you report the withdrawal that emptied the shelf after later calls, the time up to them stays counted as in stock.
 - A date in the future is believed, so the learned demand first falls and may then overshoot, and a `reorder` that's given the same wrong date can cut the target.
+- A truck is the deliveries that are dated within an hour of its first, or a quarter of the delivery time if that's less. Report them together, since a delivery with a date outside that time splits the truck in two, and the later part counts for more.
 - A rationing supplier's delays are learned as delivery time, so orders grow and all come when the rationing ends, with `max_target` as the only limit.
 - **A burst is spread over four days in stock, or over all the time that a younger stock has seen.** So on the first day, a burst can be taken for a lasting rise. A stock with a minute's delivery that starts with 100 requests in 100 seconds reads over 50,000 a day, and would order that if you changed to a daily review just then. Set the interval from the start, or wait a day.
 - Later, a burst adds up to a quarter of its size to the daily demand, and then fades. So a weekly job reads as twice its real rate just after it runs. And a real rise or fall takes days to show in `demand_per`, or to allow a deep cut, even with a quick supplier and a short `long_surplus`.
@@ -157,6 +160,7 @@ These hold for every call that returns, on any stock whose save wasn't edited.
 
 ## What's only tested
 - The estimates of demand and delivery time, including the weight of a partial delivery, that expired units aren't demand, and that a stock whose deliveries sell out at once learns what's asked for.
+- That one truck's deliveries teach the same delivery time in any order, apart from rounding and the time that you take to book them in.
 - That a daily job is learned as its daily use, and that neither a slow delivery nor a longer review interval then orders much more than is needed.
 - The forecast, including that it goes by a new review interval, the cushion, and the exact size of each adjustment.
 - That a long surplus does lead to a cut, that a report dated in the future doesn't bring one early, and which of the requests that go unmet while a raise is pending earn another.

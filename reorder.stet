@@ -451,6 +451,7 @@ pub fn Stock.receive(edit self, id: OrderId, count: Units, now: Moment) fails Re
       (now - order.placed_at).float_seconds(),
       expected: (order.expected_at - order.placed_at).float_seconds(),
       share: F64(min(count, order.remaining)) / F64(order.units),
+      at: now,
     )
   }
 }

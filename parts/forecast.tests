@@ -19,7 +19,7 @@ test "larger requests call for a larger cushion" {
 
 test "erratic deliveries call for a larger cushion" {
   var erratic = LeadTime(5.0)
-  erratic.note_delivery(15.0, expected: 5.0, share: 1.0)
+  erratic.note_delivery(15.0, expected: 5.0, share: 1.0, at: Moment.epoch())
   expect Forecast(demand_in(1), erratic, 10.0)
     == Forecast { horizon: 10.0, expected: 100, needed: 203 }
 }
