@@ -115,3 +115,13 @@ test "an old save's settings can be read and changed, and the next save keeps th
   stock.change_settings(wanted)
   expect json.decode<Stock>(json.encode(stock)).settings() == wanted
 }
+
+// A release whose default long surplus was 12 horizons saved this, after 11 hours of surplus. Its
+// delivery time is an hour, and its target is 46. Never write it afresh.
+const quiet_shop: [u8] = embed "quiet_shop.json"
+
+test "an old save with the default long surplus takes the new default" {
+  var stock = json.decode<Stock>(quiet_shop)
+  expect stock.reorder(on_day(7) - 1s) is none and stock.target() == 46
+  expect stock.reorder(on_day(7)) is none and stock.target() < 46
+}
