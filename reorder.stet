@@ -547,6 +547,13 @@ pub fn Stock.reorder(edit self, now: Moment) -> Order? {
     @is_long((old self).surplus_by(now)) and 2 * @target() >= (old self).target()
   }
 
+  // No night or weekend earns a cut, unless the user asks for a surplus of less than 7 days.
+  spec week = 604_800.0
+
+  claim if @target() < (old self).target() and (@long_surplus_seconds else week) >= week {
+    (old self).surplus_by(now) >= week
+  }
+
   // A cut is pending until the stock has been run down to it, or has run low.
   claim if (old self).pending_adjustment() == :cut and counted > (old self).target() {
     @pending_adjustment() == :cut or old @target.ran_low or @forecast().is_too_little(counted)
@@ -847,10 +854,11 @@ spec fn Stock.surplus_by(self, now: Moment) -> F64 {
   }
 }
 
-// This spells out the horizon and the 12 for itself, so that a slip in the code's can't change it.
+// This spells out the horizon and the default for itself, so that a slip in the code's can't change
+// them.
 spec fn Stock.is_long(self, seconds: F64) -> Bool {
   horizon = max(@lead_time.usual + @review_seconds, 1e-6)
-  seconds >= horizon and seconds >= (@long_surplus_seconds else { 12.0 * horizon })
+  seconds >= horizon and seconds >= (@long_surplus_seconds else { max(12.0 * horizon, 604_800.0) })
 }
 
 // The latest time that any call was given.

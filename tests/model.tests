@@ -166,7 +166,7 @@ fn clock_of(stock: Stock) -> Moment { json.decode<Saved>(json.encode(stock)).clo
 
 fn Account.long_surplus(self, stock: Stock) -> Duration {
   horizon = stock.delivery_time() + @settings.review_interval
-  max(@settings.long_surplus else { horizon * 12 }, horizon)
+  max(@settings.long_surplus else { max(horizon * 12, day * 7) }, horizon)
 }
 
 fn Account.make(edit self, edit stock: Stock, call: Call) {
