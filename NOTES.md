@@ -18,6 +18,7 @@ None.
 12. Changing settings never changes my books, my outstanding orders, my waiting requests, or the learned demand and delivery time.
 13. Changing settings to what they already are changes nothing.
 14. The order in which I report one truck's deliveries, all with one date, changes the learned delivery time only by rounding.
+15. Unless I set a shorter long surplus, my target is never cut after less than 7 days of surplus.
 
 ## Other rules
 - An order may mix pack sizes. It has less than one smallest pack to spare, and needn't be the closest fit.

@@ -84,7 +84,7 @@ It's refused whole, with a `SettingsRefusal`, if the review interval is negative
 The target has to last for a *horizon*: the delivery time and the review interval. It's the demand that's expected in that time, and a cushion. The *balance* is what's on hand less what's owed. Whenever the balance and what's on order are below the target, `reorder` tops them up.
 - **It's raised after stock runs low.** That's when a request goes unmet, a withdrawal leaves a quarter of the cushion or less, or the learned demand and delivery time say that what's on hand and coming won't last. The raise has taken effect once enough has arrived to fill the new target, and what was owed when it was made.
 - **It isn't raised for a shortage that expiry caused,** since more stock would only expire too. Expired units excuse a shortage of as many units, until they're replaced by an order that was placed after you reported them, or by `receive_unordered`. So a batch that expires all at once leaves a gap until then. A larger shortage still raises the target, and so does the forecast.
-- **It's cut after a long surplus,** which is 12 horizons in stock without touching the second half of the cushion. The cut has taken effect once the stock has been run down to the new target, or runs low.
+- **It's cut after a long surplus,** which is time in stock without touching the second half of the cushion. By default that's 12 horizons or 7 days, whichever is longer. The cut has taken effect once the stock has been run down to the new target, or runs low.
 
 Demand is averaged over at least four days in stock, however quick the supplier is, so a daily job or a shop's opening hours are learned as their daily use. A sudden rise doesn't wait for that average, since running low raises the target anyway.
 
@@ -103,6 +103,7 @@ NOTES.md has the finer rules.
 - `reorder` must be given the present time, since a date more than 12 horizons back sets the clock back, and the time from there can count again even if the stock was really out then.
 - Time that has been counted isn't judged again for a late report, so if you report the withdrawal that emptied the shelf after later calls, the time up to them stays counted as in stock.
 - A date in the future is believed, so the learned demand first falls and may then overshoot, and a `reorder` that's given the same wrong date can cut the target.
+- Reports can't tell closing from lost customers. Nights and weekends are too short for the default long surplus, but **a longer closure needs a longer `long_surplus`,** or the target is cut while you're closed. The quiet days on either side of it count too.
 - A truck is the deliveries that are dated within an hour of its first, or a quarter of the delivery time if that's less. Report them together, since a delivery with a date outside that time splits the truck in two, and the later part counts for more.
 - A rationing supplier's delays are learned as delivery time, so orders grow and all come when the rationing ends, with `max_target` as the only limit.
 - **A burst is spread over four days in stock, or over all the time that a younger stock has seen.** So on the first day, a burst can be taken for a lasting rise. A stock with a minute's delivery that starts with 100 requests in 100 seconds reads over 50,000 a day, and would order that if you changed to a daily review just then. Set the interval from the start, or wait a day.
@@ -139,7 +140,7 @@ These hold for every call that returns, on any stock whose save wasn't edited.
 - It only rises after a request left the stock low or went unmet, or when the forecast says that the stock won't last. Any of those does lead to a raise, unless one is pending, the target is at its limit, or the shortage is excused.
 - After a raise, it stays put until enough has arrived to fill it and what was owed then. Giving up on a request shortens that wait to what the balance lacks of the target, if that's less.
 - If you report a request as unmet and call `reorder` next, that many units are then on hand or on order beyond what's owed, unless a raise was pending or `max_target` is lower.
-- The target falls only after a long surplus, by half at most, and never while another adjustment is pending.
+- The target falls only after a long surplus, by half at most, and never while another adjustment is pending. Unless you set a shorter `long_surplus`, that's 7 days of surplus or more.
 - A surplus only grows by time in stock. It ends with an unmet request that isn't excused, or a withdrawal that leaves half of the cushion or less.
 
 **Expired units**
@@ -166,7 +167,7 @@ These hold for every call that returns, on any stock whose save wasn't edited.
 - That a long surplus does lead to a cut, that a report dated in the future doesn't bring one early, and which of the requests that go unmet while a raise is pending earn another.
 - That sales which are only reported during the outage after them teach the same demand as if they'd been reported just before it.
 - That the length of an outage in which nobody asks makes no difference to the year after it, and that learning goes on after the clock is set back.
-- That the result is a good one. Simulated shops check service and stock levels under steady, jumping, rare and lumpy demand, slow and erratic suppliers, outages and expiry, and with customers who wait through an outage.
+- That the result is a good one. Simulated shops check service and stock levels under steady, jumping, rare and lumpy demand, slow and erratic suppliers, a weekly truck, closing hours, outages and expiry, and with customers who wait through an outage.
 - That the review interval and the long surplus read back as you gave them, since they're kept as floats.
 - That a saved stock carries on just as it would have, and that those from earlier releases still load.
 - That no call panics. It's tested with the largest counts and times, a million outstanding orders, and a million waiting requests.

@@ -32,6 +32,9 @@ pub type Refusal = ledger.Refusal
 // A horizon is the time that the target has to last for: the delivery time and the review interval.
 const horizons_of_surplus = 12.0
 
+// Reports can't tell closing hours from lost customers, so by default a surplus also lasts a week.
+const least_seconds_of_surplus = 604_800.0
+
 // How far behind the other calls a `reorder` can be, before the clock is taken as set back.
 const horizons_out_of_order = 12.0
 
@@ -50,7 +53,8 @@ pub data Settings {
   review_interval: Duration = 0s,
 
   // How long a surplus lasts before the target is cut. To keep stock for a peak, make it longer
-  // than the time between peaks. The default is 12 times the delivery time and review interval.
+  // than the time between peaks. The default is 12 times the delivery time and review interval, or
+  // 7 days if that's longer. If you close for longer than the default, set it longer too.
   long_surplus: Duration? = none,
 
   // The target stays within these. Whole packs can take the stock above it by less than a pack.
@@ -749,7 +753,8 @@ fn Stock.horizon(self) -> Span { horizon_for(@lead_time, @review_seconds) }
 fn Stock.long_surplus(self, now: Moment) -> F64 {
   claim result.is_nan() or @is_long(result)
 
-  long = max(@long_surplus_seconds else { horizons_of_surplus * @horizon() }, @horizon())
+  by_default = max(horizons_of_surplus * @horizon(), least_seconds_of_surplus)
+  long = max(@long_surplus_seconds else by_default, @horizon())
   proof time_only_adds(long, since: now, @clock)
 
   // If a report was dated after the present, that much of the surplus hasn't passed yet.
