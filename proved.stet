@@ -81,15 +81,16 @@ pub fn catches_up(edit stock: Stock, late: [(Report, Moment)]) {
 
 pub data Step { report: Report, date: Moment, then_reorder_at: Moment? }
 
-// While a stock waits for a delivery, no withdrawal from before its latest unmet request ends the
-// outage, whatever comes between, unless a `reorder` is dated before that request too. So by
-// Stock's own claims, none of that wait is taken as low demand.
+// No withdrawal or delivery from before the latest unmet request ends an outage, whatever comes
+// between, unless a `reorder` is dated before that request too. So by Stock's own claims, none of
+// that outage is taken as low demand.
 pub fn stays_out(edit stock: Stock, count: PositiveUnits, asked_at: Moment, steps: [Step]) {
   proved require if stock.latest_unmet() is some(date) { date <= asked_at }
   proved require every step in steps {
-    step.report is not :deliver(_, _)
-      and (if step.report is :report_unmet(_) { step.date <= asked_at })
-      and (if step.report is :withdraw(_) | :record_request(_) { step.date < asked_at })
+    (if step.report is :report_unmet(_) { step.date <= asked_at })
+      and (if step.report is :withdraw(_) | :record_request(_) | :deliver(_, _) {
+        step.date < asked_at
+      })
       and if step.then_reorder_at is some(now) { now >= asked_at }
   }
 

@@ -130,12 +130,10 @@ pub type Stock {
     if (old self).is_out_of_stock() { @demand.has_same_estimate(old @demand) }
   }
 
-  // A stock with free units is only out from an unmet request to the next delivery, or the next
-  // withdrawal that isn't from before that request.
+  // A stock with free units is only out from an unmet request to the next delivery or withdrawal
+  // that isn't from before that request.
   claim every pub method except [report_unmet, record_request] {
-    if not (old self).is_out_of_stock() or @received() > (old self).received() {
-      @is_out_of_stock() == (@free() == 0)
-    }
+    if not (old self).is_out_of_stock() { @is_out_of_stock() == (@free() == 0) }
   }
   claim every pub method except [report_unmet, record_request, reorder] {
     @unmet_at == if @was_last_request_unmet { old @unmet_at } else { none }
@@ -427,6 +425,9 @@ pub fn Stock.receive(edit self, id: OrderId, count: Units, now: Moment) fails Re
 
   claim if succeeds { @remaining(id) == max(lacked - count, 0) }
   claim @has_same_orders(old self, except: id)
+  claim if succeeds and count > 0 {
+    @is_out_of_stock() == (@free() == 0 or (old @unmet_at is some(asked_at) and now < asked_at))
+  }
 
   // It replaces excused units one for one, but none that expired after it was ordered.
   spec too_recent = min((old self).excused(), (old @ledger).expired_since(id))
@@ -470,6 +471,10 @@ pub fn Stock.receive_unordered(edit self, count: Units, now: Moment) fails Refus
   }
 
   claim identical(@ledger.orders, old @ledger.orders)
+  claim if succeeds and count > 0 {
+    @is_out_of_stock() == (@free() == 0 or (old @unmet_at is some(asked_at) and now < asked_at))
+  }
+
   claim if succeeds and count > 0 {
     @excused() == min(max((old self).excused() - count, 0), @lacking())
   } else {

@@ -35,3 +35,12 @@ test "a delivery at the moment of the unmet request ends the outage" {
   deliver_one(edit stock, is_ordered: each(false, true), on: 11)
   expect not stock.is_out_of_stock()
 }
+
+test "any delivery ends an outage once the clock is set back to before its unmet request" {
+  (set_back_to, is_still_out) = each((11, true), (10, false))
+  var stock = turned_away()
+  stock.withdraw(0, on_day(1000))
+  _ = stock.reorder(on_day(set_back_to))
+  deliver_one(edit stock, is_ordered: each(false, true), on: 10)
+  expect stock.is_out_of_stock() == is_still_out
+}

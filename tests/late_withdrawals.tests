@@ -28,13 +28,15 @@ test "a withdrawal at the moment of the unmet request ends the outage" {
   expect not stock.is_out_of_stock()
 }
 
-test "a withdrawal is judged by the latest-dated unmet request, and a delivery isn't" {
+test "a withdrawal or a delivery is judged by the latest-dated unmet request" {
   var stock = nearly_empty()
   for n in [13, 11] { stock.report_unmet(10, on_day(n)) }
   stock = json.decode<Stock>(json.encode(stock))
   stock.withdraw(1, on_day(12))
   expect stock.is_out_of_stock()
   stock.receive_unordered(1, on_day(12))
+  expect stock.is_out_of_stock()
+  stock.receive_unordered(1, on_day(13))
   expect not stock.is_out_of_stock()
 }
 

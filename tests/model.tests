@@ -149,7 +149,7 @@ fn Account.note_request(edit self, taken: Int, unmet: Int) {
 
 fn Account.note_delivery(edit self, count: Int) {
   @received += count
-  if count > 0 { @end_outage() }
+  if count > 0 and not @is_before_unmet() { @end_outage() }
 }
 
 fn Account.end_outage(edit self) {

@@ -79,12 +79,17 @@ test "an order in an old save replaces the expired units in that save, and no la
   expect (stock.target() > 1000) == is_raised
 }
 
-test "any withdrawal ends the outage in an old save, until another request goes unmet" {
+test "any withdrawal or delivery ends the outage in an old save, until another request goes unmet" {
   is_asked_again = each(false, true)
   var stock = json.decode<Stock>(excused_and_out)
   expect stock.is_out_of_stock()
   if is_asked_again { stock.report_unmet(1, on_day(4)) }
-  stock.withdraw(1, on_day(2))
+  match each(0, 1, 2) {
+    0 => stock.withdraw(1, on_day(2))
+    1 => stock.receive(OrderId(1), 1, on_day(2))
+    else => stock.receive_unordered(1, on_day(2))
+  }
+
   expect stock.is_out_of_stock() == is_asked_again
 }
 
