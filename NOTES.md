@@ -19,6 +19,7 @@ None.
 13. Changing settings to what they already are changes nothing.
 14. The order in which I report one truck's deliveries, all with one date, changes the learned delivery time only by rounding.
 15. Unless I set a shorter long surplus, my target is never cut after less than 7 days of surplus.
+16. A delivery from before a request went unmet never turns the outage after it into low demand.
 
 ## Other rules
 - An order may mix pack sizes. It has less than one smallest pack to spare, and needn't be the closest fit.
@@ -34,8 +35,8 @@ None.
 - Running low, surpluses, pending adjustments and excused units go by the balance. So a raise also waits for what was owed when it was made.
 - Demand is the rate while in stock. It's averaged over four horizons, four days or 16 requests, whichever is longest. A younger stock averages over its time in stock so far, with the first guess as one horizon of it.
 - A save from a release that had a shorter memory is as young as that memory was.
-- A stock is out when nothing is free, and also from an unmet request until a delivery of any date, or a withdrawal that's dated no earlier than the outage's latest-dated unmet request. An earlier withdrawal is booked as usual, and leaves the stock out.
-- Once `reorder` has set the clock back to before that request, any withdrawal ends the outage, until another request goes unmet. The same goes for an outage in a save from a release that didn't keep the date.
+- A stock is out when nothing is free, and also from an unmet request until a delivery or a withdrawal that's dated no earlier than the outage's latest-dated unmet request. An earlier one is booked as usual, and leaves the stock out.
+- Once `reorder` has set the clock back to before that request, any withdrawal or delivery ends the outage, until another request goes unmet. The same goes for an outage in a save from a release that didn't keep the date.
 - Unmet requests raise the learned demand only by what they exceed it by.
 - If a stock is drawn on after an outage and is out again within a sixteenth of that outage (or of a horizon, if that's less), it's selling out. Until a delivery lasts longer, or goes untouched for a sixteenth of a horizon, its withdrawals count as unmet requests do, and its moments in stock don't lower the learned demand. A withdrawal that's only reported during the outage after it doesn't count as following that outage.
 - Each report counts as one request, so reporting a day's total at once earns a larger cushion.

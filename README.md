@@ -130,7 +130,7 @@ These hold for every call that returns, on any stock whose save wasn't edited.
 
 **Time out of stock**
 - A stock is out exactly when nothing is free, or an unmet request has begun an outage that hasn't ended.
-- Any delivery ends that outage, and serving or giving up doesn't. A withdrawal ends it too, unless it's dated before one of the outage's unmet requests. The latest of those dates is only forgotten if `reorder` sets the clock back to before it, or a save from an earlier release doesn't have it.
+- A delivery or a withdrawal ends that outage, unless it's dated before one of the outage's unmet requests. Serving or giving up doesn't end it. The latest of those dates is only forgotten if `reorder` sets the clock back to before it, or a save from an earlier release doesn't have it.
 - No call that finds the stock out lowers the learned demand or the target, or adds to a surplus.
 - Nor does a `reorder` at the moment of the delivery that ends an outage lower the learned demand, even if a report with an old date comes between. It only cuts the target if a surplus began before the stock ran out. That the outage lowers nothing after that `reorder` is only tested.
 - Late reports never lower the learned demand or add to a surplus, however old they are and in whatever order. A report is late if it's dated no later than the stock's clock, which is the latest date that a call was given, unless `reorder` has set it back.

@@ -101,7 +101,8 @@ pub type Stock {
   was_last_request_unmet: Bool = false,
 
   // The latest date of a request that went unmet in this outage. It's none if the clock was set
-  // back to before it, or a save didn't have it, and then any withdrawal ends the outage.
+  // back to before it, or a save didn't have it, and then any withdrawal or delivery ends the
+  // outage.
   unmet_at: Moment? = none,
 
   // The latest time that was ever given, if `clock` has been set back and is still behind it.
@@ -447,7 +448,7 @@ pub fn Stock.receive(edit self, id: OrderId, count: Units, now: Moment) fails Re
   if not @ledger.has_room_for(count) { fail Refusal.too_many_received }
   @advance(now)
   if count == 0 { return }
-  @note_delivery(count, @ledger.expired_since(id))
+  @note_delivery(count, @ledger.expired_since(id), now)
   @ledger.receive(id, count)
 
   // A delivery that seems to come before its order only shows that the clock was set back.
@@ -484,7 +485,7 @@ pub fn Stock.receive_unordered(edit self, count: Units, now: Moment) fails Refus
   if not @ledger.has_room_for(count) { fail Refusal.too_many_received }
   @advance(now)
   if count == 0 { return }
-  @note_delivery(count, expired_since: 0)
+  @note_delivery(count, expired_since: 0, now)
   @ledger.add(count)
 }
 
@@ -739,7 +740,7 @@ pub fn Stock.delivery_time(self) -> Duration {
 }
 
 // A few units that are too few for what's asked are as good as none. So an unmet request counts as
-// being out of stock, until something is received, or is withdrawn no earlier than that request.
+// being out of stock, until something is received or withdrawn no earlier than that request.
 pub fn Stock.is_out_of_stock(self) -> Bool {
   claim if @free() == 0 { result }
 
@@ -770,7 +771,7 @@ fn Stock.forecast(self) -> Forecast { Forecast(@demand, @lead_time, @horizon()) 
 
 // Call it once the units have left the shelf, or are owed.
 fn Stock.note_withdrawal(edit self, count: PositiveUnits, now: Moment) {
-  is_late = @unmet_at is some(asked_at) and now < asked_at
+  is_late = @is_before_unmet(now)
   @demand.note_withdrawal(count, is_late)
   @target.note_withdrawal(@free())
   if not is_late { @forget_unmet() }
@@ -788,9 +789,14 @@ fn Stock.note_unmet(edit self, count: PositiveUnits, balance: Int, now: Moment, 
 }
 
 // Call it before the delivery is booked.
-fn Stock.note_delivery(edit self, count: PositiveUnits, expired_since: Int) {
+fn Stock.note_delivery(edit self, count: PositiveUnits, expired_since: Int, now: Moment) {
   @target.note_delivery(count, expired_since, balance: @balance() + count)
-  @forget_unmet()
+  if not @is_before_unmet(now) { @forget_unmet() }
+}
+
+// What happened before a request went unmet can't show that the outage is over.
+fn Stock.is_before_unmet(self, date: Moment) -> Bool {
+  @unmet_at is some(asked_at) and date < asked_at
 }
 
 fn Stock.forget_unmet(edit self) {
@@ -831,10 +837,10 @@ fn Stock.advance(edit self, now: Moment) {
 // clock was set back or a date was wrong, and waiting for it to catch up would stop all learning.
 fn Stock.set_back_if_far_ahead(edit self, now: Moment) {
   if now < @clock and (@clock - now).float_seconds() > horizons_out_of_order * @horizon() {
+    if @is_before_unmet(now) { @unmet_at = none }
     if @set_back_from is none { @set_back_from = @clock }
     @clock = now
     @target.end_surplus()  // It may have been measured in time that never passed.
-    if @unmet_at is some(asked_at) and now < asked_at { @unmet_at = none }
   }
 }
 
