@@ -1,7 +1,7 @@
 # Notes
 
 ## Open questions about the spec
-None.
+- **Does rule 14 have to hold if two trucks' reports are mixed together?** Say that you receive half of Monday's truck, then one of Tuesday's deliveries, and then the rest of Monday's. A stock only remembers the last truck, so Monday's counts as two, and it matters which orders were in which half. For now the rule covers a truck whose deliveries have no other truck's among them. Any other call can come between. To cover the rest, a stock would have to keep its earlier trucks.
 
 ## Rules that must always hold
 1. What I have on hand is what I received, minus what I used and what expired.

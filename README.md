@@ -86,7 +86,7 @@ The target has to last for a *horizon*: the delivery time and the review interva
 - **It isn't raised for a shortage that expiry caused,** since more stock would only expire too. Expired units excuse a shortage of as many units, until they're replaced by an order that was placed after you reported them, or by `receive_unordered`. So a batch that expires all at once leaves a gap until then. A larger shortage still raises the target, and so does the forecast.
 - **It's cut after a long surplus,** which is time in stock without touching the second half of the cushion. By default that's 12 horizons or 7 days, whichever is longer. The cut has taken effect once the stock has been run down to the new target, or runs low.
 
-Demand is averaged over at least four days in stock, however quick the supplier is, so a daily job or a shop's opening hours are learned as their daily use. A sudden rise doesn't wait for that average, since running low raises the target anyway.
+Demand is averaged over at least four days in stock, however quick the supplier is, so a daily job or a shop's opening hours are learned as their daily use. A sudden rise doesn't wait for that average, since running low raises the target anyway, though in larger steps than the forecast would take.
 
 Orders that come on one truck are averaged together, so you can receive them in any order, and take some minutes over it.
 

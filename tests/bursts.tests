@@ -141,6 +141,10 @@ test "a stock that has seen nothing but one burst takes it for a lasting rise" {
   job.ask_often(100, from: on_day(0), apart: 1s)
   expect 50_000.0 < job.stock.demand_per(day) < 55_000.0
 
+  var changed = copy job
+  changed.change_review_interval(day, on_day(0) + 99s)
+  expect 50_000 < must_order(edit changed.stock, on_day(0) + 99s).units < 55_000
+
   // A day later, the burst is spread over that day, and has begun to fade.
   _ = job.stock.reorder(on_day(1))
   expect job.stock.demand_per(day).to_fixed(0) == "88"
