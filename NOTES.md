@@ -1,25 +1,17 @@
 # Notes
 
-## Open questions about the spec
-- **Does rule 14 have to hold if two trucks' reports are mixed together?** Say that you receive half of Monday's truck, then one of Tuesday's deliveries, and then the rest of Monday's. A stock only remembers the last truck, so Monday's counts as two, and it matters which orders were in which half. For now the rule covers a truck whose deliveries have no other truck's among them. Any other call can come between. To cover the rest, a stock would have to keep its earlier trucks.
-
 ## Rules that must always hold
 1. What I have on hand is what I received, minus what I used and what expired.
-2. What's already on order counts toward my target, so I never order it again.
-3. Time that I spend out of stock is never taken as low demand.
+2. After a reorder, what's on hand and on order covers my target and all that I owe. What's already on order counts, so I never order it again.
+3. Time that I spend out of stock is never taken as low demand. A withdrawal or a delivery from before a request went unmet never turns the outage after it into low demand.
 4. Every order is a whole number of packs, in sizes that I permit when it's placed.
-5. My target only rises after stock ran low, and only falls after a long surplus.
+5. My target only rises after stock ran low, and only falls after a long surplus. Unless I set a shorter one, that's 7 days of surplus or more.
 6. One adjustment takes effect before the next one is made.
 7. A shortage that the excused units would have covered doesn't raise my target, unless the forecast calls for it.
-8. A withdrawal that was made before a request went unmet never turns the outage after it into low demand.
-9. Units that I owe are never given to a new withdrawal.
-10. A waiting request counts as demand once, however long it waits.
-11. After a reorder, what's on hand and on order covers my target and all that I owe.
-12. Changing settings never changes my books, my outstanding orders, my waiting requests, or the learned demand and delivery time.
-13. Changing settings to what they already are changes nothing.
-14. The order in which I report one truck's deliveries, all with one date, changes the learned delivery time only by rounding.
-15. Unless I set a shorter long surplus, my target is never cut after less than 7 days of surplus.
-16. A delivery from before a request went unmet never turns the outage after it into low demand.
+8. Units that I owe are never given to a new withdrawal.
+9. A waiting request counts as demand once, however long it waits.
+10. Changing settings never changes my books, my outstanding orders, my waiting requests, or the learned demand and delivery time. Changing them to what they already are changes nothing at all.
+11. The order in which I report one truck's deliveries, all with one date, changes the learned delivery time only by rounding. This covers a truck whose deliveries have no other truck's among them. Any other call can come between.
 
 ## Other rules
 - An order may mix pack sizes. It has less than one smallest pack to spare, and needn't be the closest fit.
