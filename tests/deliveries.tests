@@ -1,10 +1,6 @@
 // What a stock learns about its supplier.
-import reorder { Settings, Stock }
-import ./helpers { day, full_stock, must_order, on_day, usual }
-
-fn delivery_days(stock: Stock) -> F64 {
-  stock.delivery_time().float_seconds() / day.float_seconds()
-}
+import reorder { OrderId, Rate, Settings, Stock }
+import ./helpers { day, delivery_days, full_stock, must_order, on_day, usual, withdraw_singly }
 
 // Has one unit ordered on the given day, and delivered so many days later.
 fn deliver_one(edit stock: Stock, ordered: Int, days: Int) {
@@ -83,4 +79,34 @@ test "a canceled order teaches nothing, even if its units come after all" {
   expect stock.receive(order.id, 121, on_day(25)) fails :no_such_order(_)
   stock.receive_unordered(121, on_day(25))
   expect stock.delivery_time() == day * 10
+}
+
+// These two are limits that README.md gives.
+test "a first guess that's far too short takes many orders to correct" {
+  demand = Rate { units: 1, per: day }
+  var stock =
+    Stock(Settings { delivery_time: day, demand, min_target: 5, max_target: 5 }, on_day(0))
+  for round, learned in ["2.00", "3.33", "5.00", "7.00", "9.33"] {
+    now = on_day(30 * round)
+    stock.withdraw(stock.on_hand(), now)
+    order = must_order(edit stock, now)
+    stock.receive(order.id, order.units, now + day * 30)
+    expect delivery_days(stock).to_fixed(2) == learned
+  }
+}
+
+test "one early delivery among punctual ones can raise the target" {
+  is_early = each(false, true)
+  var stock = full_stock()
+  for n in 1..=100 {
+    if n > 10 { stock.receive(OrderId(n - 10), 10, on_day(n)) }
+    withdraw_singly(edit stock, 10, on_day(n))
+    _ = must_order(edit stock, on_day(n))
+  }
+
+  expect stock.target() == 121
+  stock.receive(OrderId(if is_early { 100 } else { 91 }), 10, on_day(101))
+  withdraw_singly(edit stock, 10, on_day(101))
+  _ = stock.reorder(on_day(101))
+  expect (stock.target() > 121) == is_early
 }

@@ -19,6 +19,10 @@ pub fn full_stock(settings: Settings = usual) -> Stock {
   stock
 }
 
+pub fn delivery_days(stock: Stock) -> F64 {
+  stock.delivery_time().float_seconds() / day.float_seconds()
+}
+
 pub fn withdraw_singly(edit stock: Stock, count: Int, now: Moment) {
   for _ in 0..count { stock.withdraw(1, now) }
 }

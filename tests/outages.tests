@@ -44,6 +44,20 @@ test "the time before a report counts as the stock was before it" {
   expect filled.demand_per(day) == 10.0
 }
 
+// This is a limit that README.md gives.
+test "withdrawing one leftover ends an outage, so the quiet time after it is low demand" {
+  var stock = Stock(usual, on_day(0), on_hand: 121)
+  stock.withdraw(118, on_day(10))
+  _ = stock.reorder(on_day(10))
+  stock.report_unmet(20, on_day(11))
+  _ = stock.reorder(on_day(11))
+  expect stock.demand_per(day).to_fixed(2) == "12.26"
+  stock.withdraw(1, on_day(12))
+  expect not stock.is_out_of_stock()
+  for n in 13..=200 { _ = stock.reorder(on_day(n)) }
+  expect stock.demand_per(day).to_fixed(2) == "0.05"
+}
+
 type WayOut = used_up | expired | refused
 
 // Runs a stock out for some days, fills it, and records what it makes of the next year. Its target

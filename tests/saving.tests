@@ -130,3 +130,35 @@ test "an old save with the default long surplus takes the new default" {
   expect stock.reorder(on_day(7) - 1s) is none and stock.target() == 46
   expect stock.reorder(on_day(7)) is none and stock.target() < 46
 }
+
+// A release that had the outage and the clock as fields of Stock saved this. 3 are on hand, 20 went
+// unmet on day 11, and the clock was set back to that day from day 1,000. Never write it afresh.
+const set_back_and_out: [u8] = embed "set_back_and_out.json"
+
+test "an old save keeps its outage, and the time that its clock was set back from" {
+  var stock = json.decode<Stock>(set_back_and_out)
+  stock.withdraw(1, on_day(10))
+  expect stock.is_out_of_stock()
+  stock.withdraw(1, on_day(12))
+  learned = stock.demand_per(day)
+  expect not stock.is_out_of_stock() and learned.to_fixed(2) == "12.38"
+  _ = stock.reorder(on_day(1000))
+  expect stock.demand_per(day) == learned and stock.target() == 472
+}
+
+test "that save is written again as it was, so its release could still load it" {
+  expect json.encode(json.decode<Stock>(set_back_and_out))
+    == json.parse(set_back_and_out).root().json()
+}
+
+test "a saved stock whose outage, clock or delivery time is impossible is refused" {
+  saved = json.encode(json.decode<Stock>(set_back_and_out))
+  (right, wrong) = each(
+    (`"was_last_request_unmet":true`, `"was_last_request_unmet":false`),
+    (`"unmet_at":"1970`, `"unmet_at":"1971`),
+    (`"set_back_from":"1972`, `"set_back_from":"1969`),
+    (`"evidence":1}`, `"evidence":0}`),
+  )
+  expect saved.contains(right)
+  expect json.decode<Stock>(saved.replace(right, wrong)) fails json.Error { .. }
+}

@@ -1,7 +1,9 @@
 // Reading and changing the settings of a stock that's in use.
 import json
 import reorder { CurrentSettings, OrderId, PackSizes, Packs, Settings, SettingsRefusal, Stock }
-import ./helpers { day, full_stock, must_order, on_day, reload_or_not, usual, withdraw_evenly }
+import ./helpers {
+  day, full_stock, must_order, on_day, refuse_singly, reload_or_not, usual, withdraw_evenly,
+}
 
 const defaults = CurrentSettings {
   pack_sizes: [1],
@@ -220,6 +222,20 @@ test "a pending raise still has to arrive before wider limits earn another" {
   expect stock.reorder(on_day(1)) is none and stock.target() == 50
   stock.receive(first.id, 50, on_day(10))
   expect must_order(edit stock, on_day(10)).units == 71
+}
+
+test "a pending raise keeps the horizon that it was made with" {
+  (unmet_on, target) = each((22, 131), (21, 147))
+  var stock = Stock(usual, on_day(0), on_hand: 121)
+  withdraw_evenly(edit stock, 120, from_day: 0, to_day: 12)
+  order = must_order(edit stock, on_day(12))
+  expect order.units == 130 and stock.target() == 131
+  change(edit stock, CurrentSettings { ..stock.settings(), review_interval: day })
+  stock.report_unmet(1, on_day(12))
+  refuse_singly(edit stock, 10, on_day(unmet_on))
+  stock.receive(order.id, 130, on_day(22))
+  _ = stock.reorder(on_day(22))
+  expect stock.target() == target
 }
 
 test "a pending cut still has to take effect before a shorter surplus earns another" {

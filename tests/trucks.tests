@@ -3,7 +3,7 @@ import json
 import random
 import reorder { OrderId, Rate, Settings, Stock }
 import ./counter { Counter }
-import ./helpers { day, must_order, on_day }
+import ./helpers { day, delivery_days, full_stock, must_order, on_day, usual }
 
 const weekly = Settings { delivery_time: day * 7, demand: Rate { units: 100, per: day } }
 
@@ -68,6 +68,27 @@ test "a supplier who gets twice as slow is still followed, with hundreds of orde
   counter.ask_often(20_001, from: on_day(100), apart: 864s)
   expect counter.unmet <= 1400 and counter.highest_target < 2200
   expect day * 13 <= counter.stock.delivery_time() <= day * 15
+}
+
+// This is a limit that README.md gives.
+test "a truck counts as two if another truck's delivery is reported in the middle of it" {
+  (reported, learned) = each(
+    ([1, 2, 3, 4, 5, 6, 7, 8, 9], "6.50"),
+    ([1, 2, 3, 4, 9, 5, 6, 7, 8], "6.17"),
+    ([5, 6, 7, 8, 9, 1, 2, 3, 4], "6.83"),
+  )
+
+  var stock = full_stock(Settings { ..usual, min_target: 121, max_target: 121 })
+  for n in 0..=8 {
+    stock.withdraw(1, on_day(n))
+    expect must_order(edit stock, on_day(n)).id == OrderId(n + 1)
+  }
+
+  for id in reported {
+    stock.receive(OrderId(id), 1, on_day(if id == 9 { 11 } else { 10 }))
+  }
+
+  expect delivery_days(stock).to_fixed(2) == learned
 }
 
 // An order, the hours from it to the next order or the truck, and the parts that it comes in. What

@@ -1,7 +1,7 @@
 // What a stock learns from requests that wait, and how they move its target.
 import json { Json }
-import reorder { Adjustment, OrderId, PositiveUnits, RequestId, Settings, Stock }
-import ./helpers { day, must_order, on_day, reload_or_not, usual, withdraw_evenly }
+import reorder { Adjustment, CurrentSettings, OrderId, PositiveUnits, RequestId, Settings, Stock }
+import ./helpers { day, must_order, on_day, refuse_singly, reload_or_not, usual, withdraw_evenly }
 import ./model { Account, SmallCall, Step, everyday_steps }
 
 // 21 are left on day 10.
@@ -54,6 +54,29 @@ test "after giving up, a raise only waits for what the balance lacks of the targ
   expect stock.demand_per(day).to_fixed(2) == "11.76" and stock.target() == 234
   stock.receive(OrderId(1), 1, on_day(21))
   expect stock.pending_adjustment() is none
+}
+
+test "giving up leaves what a raise allows for, and when it's due" {
+  (unmet, unmet_on, target) = each((113, 20, 234), (114, 20, 293), (114, 21, 234))
+  var stock = raised_for_request()
+  stock.give_up(RequestId(1), on_day(12))
+  refuse_singly(edit stock, unmet, on_day(unmet_on))
+  stock.receive(OrderId(1), 253, on_day(21))
+  _ = stock.reorder(on_day(21))
+  expect stock.target() == target
+}
+
+// This is a limit that README.md gives.
+test "a raise that came from a mistaken request can't be taken back" {
+  var stock = Stock(usual, on_day(0), on_hand: 121)
+  id = stock.record_request(10_000, on_day(1))
+  stock.give_up(id, on_day(1))
+  order = must_order(edit stock, on_day(1))
+  expect order.units == 38_434 and stock.target() == 38_555
+  limited = CurrentSettings { ..stock.settings(), max_target: 200 }
+  expect stock.change_settings(limited) fails :target_outside_limits(38_555)
+  stock.cancel(order.id)
+  expect must_order(edit stock, on_day(1000)).units == 38_434
 }
 
 test "giving up doesn't end the outage that the request began" {
