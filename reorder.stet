@@ -13,6 +13,7 @@ import ./parts/lead_time { LeadTime }
 import ./parts/ledger { Ledger }
 import ./parts/packs
 import ./parts/promises { is_fair, share_out }
+import ./parts/refusal
 import ./parts/target { Target }
 import ./parts/units { Amount, Span, max_units }
 
@@ -27,7 +28,7 @@ pub type Request = backlog.Request
 pub type RequestId = backlog.RequestId
 pub type Promise = promises.Promise
 pub type Promised = promises.Promised
-pub type Refusal = ledger.Refusal
+pub type Refusal = refusal.Refusal
 
 // A horizon is the time that the target has to last for: the delivery time and the review interval.
 const horizons_of_surplus = 12.0
@@ -502,7 +503,8 @@ pub fn Stock.cancel(edit self, id: OrderId) fails Refusal {
   claim @order(id) is none and @has_same_orders(old self, except: id)
   claim identical(self, Stock { ..old self, ledger: @ledger })
 
-  @ledger.cancel(id)
+  if not @ledger.orders.has(id) { fail Refusal.no_such_order(id) }
+  @ledger.close(id)
 }
 
 // Adjusts the target if that's due, and returns the order to place now, if one is needed. The order

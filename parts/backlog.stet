@@ -27,7 +27,7 @@ pub fn Backlog.new() -> Backlog { Backlog {} }
 pub fn Backlog.has_room_for(self, units: Units) -> Bool { @owed + units <= max_units }
 
 pub fn Backlog.add(edit self, units: PositiveUnits, made_at: Moment) -> RequestId {
-  require @has_room_for(units)
+  proved require @has_room_for(units)
 
   @last_id += 1
   id = RequestId(@last_id)
@@ -38,7 +38,7 @@ pub fn Backlog.add(edit self, units: PositiveUnits, made_at: Moment) -> RequestI
 
 // These units are no longer owed to a request, which stops waiting once it lacks nothing.
 pub fn Backlog.release(edit self, id: RequestId, units: Units) {
-  require @requests.get(id) is some(waiting) and units <= waiting.remaining
+  proved require @requests.get(id) is some(waiting) and units <= waiting.remaining
 
   request = @requests[id]
   if units < request.remaining {

@@ -1,6 +1,5 @@
 // The books of one stock: what's on hand, and what's on its way.
 import json { Json }
-import ./backlog { RequestId }
 import ./packs { PackSizes, Packs, cover, smallest, units_in }
 import ./units { Shortfall, Units, max_units }
 
@@ -15,29 +14,6 @@ pub data Order {
   placed_at: Moment,
   expected_at: Moment,
 } where 1 <= remaining <= units
-
-pub type Refusal =
-  | not_enough(on_hand: Units)
-  | not_enough_free(free: Units)  // A withdrawal gets this one instead while anything is owed.
-  | no_such_order(OrderId)
-  | no_such_request(RequestId)
-  | more_than_owed(remaining: Units)
-  | too_many_received
-  | too_many_owed
-
-pub Refusal is Shown {
-  fn text(self) -> Text {
-    match self {
-      :not_enough(on_hand) => "not enough stock, with {on_hand} on hand"
-      :not_enough_free(free) => "not enough stock, with {free} free"
-      :no_such_order(id) => "order {Int(id)} isn't outstanding"
-      :no_such_request(id) => "request {Int(id)} isn't waiting"
-      :more_than_owed(remaining) => "the request only lacks {remaining}"
-      :too_many_received => "a stock can't receive more than {max_units} units in all"
-      :too_many_owed => "a stock can't owe more than {max_units} units"
-    }
-  }
-}
 
 pub type Ledger {
   pub readonly on_hand: Units,
@@ -72,13 +48,15 @@ pub fn Ledger.expired_since(self, id: OrderId) -> Int {
 }
 
 pub fn Ledger.use_up(edit self, units: Units) {
-  if units > @on_hand { fail Refusal.not_enough(@on_hand) }
+  proved require units <= @on_hand
+
   @on_hand -= units
   @used += units
 }
 
 pub fn Ledger.expire(edit self, units: Units) {
-  if units > @on_hand { fail Refusal.not_enough(@on_hand) }
+  proved require units <= @on_hand
+
   @on_hand -= units
   @expired += units
   @expiry_tally += units
@@ -87,7 +65,8 @@ pub fn Ledger.expire(edit self, units: Units) {
 pub fn Ledger.has_room_for(self, units: Units) -> Bool { @received + units <= max_units }
 
 pub fn Ledger.add(edit self, units: Units) {
-  if not @has_room_for(units) { fail Refusal.too_many_received }
+  proved require @has_room_for(units)
+
   @on_hand += units
   @received += units
 }
@@ -95,19 +74,23 @@ pub fn Ledger.add(edit self, units: Units) {
 // Takes in a delivery. Units beyond what the order lacked are on the shelf all the same, so they're
 // counted, but not against any other order.
 pub fn Ledger.receive(edit self, id: OrderId, units: Units) {
-  order = @orders.get(id) else fail Refusal.no_such_order(id)
+  proved require @orders.has(id) and @has_room_for(units)
+
+  order = @orders[id]
   @add(units)
   if units < order.remaining {
     @orders[id] = Order { ..order, remaining: order.remaining - units }
     @on_order -= units
   } else {
-    @cancel(id)
+    @close(id)
   }
 }
 
-// Stops waiting for whatever is left of an order.
-pub fn Ledger.cancel(edit self, id: OrderId) {
-  order = @orders.swap_remove(id) else fail Refusal.no_such_order(id)
+// Stops waiting for an order, because it has all come or was canceled.
+pub fn Ledger.close(edit self, id: OrderId) {
+  proved require @orders.has(id)
+
+  order = @orders.swap_remove(id) else panic("the order is outstanding")
   @on_order -= order.remaining
   _ = @tally_at_order.swap_remove(id)
 }

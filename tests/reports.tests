@@ -78,6 +78,33 @@ test "a refused report changes nothing, and no time passes" {
   expect stock.on_hand() == 5 and stock.demand_per(day) == 10.0
 }
 
+test "more than is on hand can't be used or expire" {
+  var stock = Stock(usual, on_day(0), on_hand: 10)
+  stock.withdraw(4, on_day(0))
+  stock.expire(1, on_day(0))
+  expect stock.withdraw(6, on_day(0)) fails :not_enough(5)
+  expect stock.expire(6, on_day(0)) fails :not_enough(5)
+  expect (stock.on_hand(), stock.received(), stock.used(), stock.expired()) == (5, 10, 4, 1)
+}
+
+test "an order that was delivered or canceled can't be received or canceled again" {
+  var stock = Stock(usual, on_day(0))
+  id = must_order(edit stock, on_day(0)).id
+  stock.receive(id, 100, on_day(1))
+  if each(true, false) { stock.receive(id, 21, on_day(1)) } else { stock.cancel(id) }
+  expect stock.receive(id, 5, on_day(1)) fails :no_such_order(_)
+  expect stock.cancel(id) fails :no_such_order(_)
+}
+
+test "units that were used still count toward the most that a stock can receive" {
+  most = 1_000_000_000_000_000_000
+  var stock = Stock(usual, on_day(0), on_hand: most)
+  stock.withdraw(most, on_day(0))
+  order = must_order(edit stock, on_day(0))
+  expect stock.receive(order.id, 1, on_day(0)) fails :too_many_received
+  expect (stock.on_hand(), stock.on_order()) == (0, order.units)
+}
+
 test "a delivery past the most that a stock can receive is refused, and changes nothing" {
   var stock = Stock(usual, on_day(0), on_hand: 1)
   order = must_order(edit stock, on_day(0))
