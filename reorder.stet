@@ -737,9 +737,7 @@ pub fn Stock.demand_per(self, period: Duration) -> F64 {
 }
 
 // The learned time from an order to its delivery.
-pub fn Stock.delivery_time(self) -> Duration {
-  Duration.from_float_seconds(@lead_time.usual) else panic("an average of Durations is a Duration")
-}
+pub fn Stock.delivery_time(self) -> Duration { duration_of(@lead_time.usual) }
 
 // A few units that are too few for what's asked are as good as none. So an unmet request counts as
 // being out of stock, until something is received or withdrawn no earlier than that request.
@@ -750,7 +748,7 @@ pub fn Stock.is_out_of_stock(self) -> Bool {
 }
 
 fn duration_of(seconds: F64) -> Duration {
-  Duration.from_float_seconds(seconds) else panic("a setting's seconds came from a Duration")
+  Duration.from_float_seconds(seconds) else panic("the seconds came from Durations")
 }
 
 fn Stock.balance(self) -> Int { @on_hand() - @owed() }

@@ -109,28 +109,21 @@ pub fn Target.note_unmet(edit self, count: Units, balance: Int, is_lost: Bool) {
 
 // Only what takes the stock below its target needs replacing.
 pub fn Target.note_expiry(edit self, count: Units, balance: Int) {
-  @spoiled = min(@spoiled + count, max(@units - balance, 0))
+  @spoiled = min(@spoiled + count, @lacking(balance))
 }
 
 // The units that expired since a delivery was ordered aren't replaced by it, as it was meant for
 // others. `balance` includes the delivery.
 pub fn Target.note_delivery(edit self, count: Units, expired_since: Int, balance: Int) {
   replaced = min(count, max(@spoiled - expired_since, 0))
-  @spoiled = min(@spoiled - replaced, max(@units - balance, 0))
-  if @phase is :raised(raise) {
-    left = raise.awaited - count
-    @phase = if left > 0 { :raised(Raise { ..raise, awaited: left }) } else { :settled }
-  }
+  @spoiled = min(@spoiled - replaced, @lacking(balance))
+  @shorten_raise(to: @awaited() - count)
 }
 
 // Less is owed now, so some of the units that were awaited or excused may never be ordered.
 pub fn Target.note_given_up(edit self, balance: Int) {
-  lacking = max(@units - balance, 0)
-  @spoiled = min(@spoiled, lacking)
-  if @phase is :raised(raise) {
-    left = min(raise.awaited, lacking)
-    @phase = if left > 0 { :raised(Raise { ..raise, awaited: left }) } else { :settled }
-  }
+  @spoiled = min(@spoiled, @lacking(balance))
+  @shorten_raise(to: @lacking(balance))
 }
 
 // `position` is the balance and what's on order, and `long` is the seconds that a surplus has to
@@ -153,6 +146,20 @@ pub fn Target.adjust(
     @raise(forecast, balance)
   } else if not is_out_of_stock and @surplus is some(surplus) and surplus.seconds >= long {
     @cut(forecast, unused: surplus.lowest)
+  }
+}
+
+// How far a balance is below the target.
+fn Target.lacking(self, balance: Int) -> Int { max(@units - balance, 0) }
+
+fn Target.awaited(self) -> Int {
+  if @phase is :raised(raise) { raise.awaited } else { 0 }
+}
+
+// A pending raise waits for no more than this many units, and has taken effect if that's none.
+fn Target.shorten_raise(edit self, to: Int) {
+  if @phase is :raised(raise) and to < raise.awaited {
+    @phase = if to > 0 { :raised(Raise { ..raise, awaited: to }) } else { :settled }
   }
 }
 
