@@ -292,12 +292,12 @@ pub fn Stock.report_unmet(edit self, count: Units, now: Moment) {
   claim @is_out_of_stock() == (count > 0 or (old self).is_out_of_stock())
   claim @unmet_at == if count > 0 { some(max(old @unmet_at else now, now)) } else { old @unmet_at }
   claim if count == 0 { @target.ran_low == old @target.ran_low }
-  claim @excused() == (old self).excused() - min(count, (old self).spare_excused())
-  claim if count <= min((old self).spare_excused(), @target()) {
+  claim @excused() == (old self).excused() - min(count, (old self).excused_beyond_owed())
+  claim if count <= min((old self).excused_beyond_owed(), @target()) {
     @target.ran_low == old @target.ran_low
   }
 
-  claim if count > (old self).spare_excused() {
+  claim if count > (old self).excused_beyond_owed() {
     @surplus_seconds() == 0.0 and (@target.ran_low or @awaited() > 0)
   }
 
@@ -324,11 +324,11 @@ pub fn Stock.record_request(edit self, count: PositiveUnits, now: Moment) -> Req
 
   claim identical(@ledger, old @ledger)
 
-  claim if succeeds and count > (old self).free() + (old self).spare_excused() {
+  claim if succeeds and count > (old self).free() + (old self).excused_beyond_owed() {
     @surplus_seconds() == 0.0 and (@target.ran_low or @awaited() > 0)
   }
 
-  claim if (old self).free() == 0 and count <= min((old self).spare_excused(), @target()) {
+  claim if (old self).free() == 0 and count <= min((old self).excused_beyond_owed(), @target()) {
     @target.ran_low == old @target.ran_low
   }
 
@@ -582,7 +582,7 @@ pub fn Stock.reorder(edit self, now: Moment) -> Order? {
   @advance(now)
   @set_back_if_far_ahead(now)
   long = @long_surplus(now)
-  @target.adjust(@forecast(), @balance(), @balance() + @on_order(), @is_out_of_stock(), long)
+  @target.adjust(@forecast(), @balance(), @on_order(), @is_out_of_stock(), long)
   level = @target() + @owed()
   @ledger.order_up_to(level, @pack_sizes, placed_at: now, expected_at: now + @delivery_time())
 }
@@ -897,10 +897,10 @@ spec fn Stock.awaited(self) -> Int {
 }
 
 // The expired units that still excuse a shortage.
-spec fn Stock.excused(self) -> Int { @target.spoiled }
+spec fn Stock.excused(self) -> Int { @target.excused }
 
 // Those that are left once they've covered a negative balance.
-spec fn Stock.spare_excused(self) -> Int { max(@excused() - max(@owed() - @on_hand(), 0), 0) }
+spec fn Stock.excused_beyond_owed(self) -> Int { max(@excused() - max(@owed() - @on_hand(), 0), 0) }
 
 // The balance lacks this many units of the target.
 spec fn Stock.lacking(self) -> Int { max(@target() + @owed() - @on_hand(), 0) }

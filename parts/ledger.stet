@@ -39,8 +39,7 @@ pub Ledger is Json
 
 pub fn Ledger.new(on_hand: Units) -> Ledger { Ledger { on_hand, received: on_hand } }
 
-// What's on hand or on its way.
-pub fn Ledger.position(self) -> Int { @on_hand + @on_order }
+pub fn Ledger.on_hand_and_on_order(self) -> Int { @on_hand + @on_order }
 
 // The units whose expiry was reported while this order was outstanding.
 pub fn Ledger.expired_since(self, id: OrderId) -> Int {
@@ -103,16 +102,16 @@ pub fn Ledger.order_up_to(
   placed_at: Moment,
   expected_at: Moment,
 ) -> Order? {
-  claim (result is none) == ((old self).position() >= level)
+  claim (result is none) == ((old self).on_hand_and_on_order() >= level)
   claim if result is some(order) {
-    level <= @position() < level + smallest(sizes)
+    level <= @on_hand_and_on_order() < level + smallest(sizes)
       and @on_order == old @on_order + order.units
       and order.units == units_in(order.packs)
       and every packs in order.packs { sizes.has(packs.size) }
   }
 
-  if @position() >= level { return none }
-  packs = cover(Shortfall(level - @position()), sizes)
+  if @on_hand_and_on_order() >= level { return none }
+  packs = cover(Shortfall(level - @on_hand_and_on_order()), sizes)
   units = packs.sum(each => each.size * each.count)
   @last_id += 1
   order = Order { id: OrderId(@last_id), packs, units, remaining: units, placed_at, expected_at }

@@ -16,24 +16,24 @@ pub fn share_out(requests: [Request], on_hand: Units, orders: [Order]) -> List<P
   }
 
   coming = orders.sorted_by(order => order.expected_at)
-  var promised = List<Promised>(), spare: Int = on_hand, orders_used = 0
+  var promised = List<Promised>(), unpromised: Int = on_hand, orders_used = 0
   for at, request in requests {
     invariant promised.size == at and orders_used <= coming.size
-    invariant spare == on_hand + due(coming[..orders_used]) - lacked(requests[..at])
+    invariant unpromised == on_hand + due(coming[..orders_used]) - lacked(requests[..at])
 
     // An order is only drawn on once it's needed, so the last one brings the request's last unit.
-    invariant orders_used == 0 or spare < coming[orders_used - 1].remaining
+    invariant orders_used == 0 or unpromised < coming[orders_used - 1].remaining
 
-    spare -= request.remaining
-    while spare < 0 and orders_used < coming.size {
-      invariant spare == on_hand + due(coming[..orders_used]) - lacked(requests[..at + 1])
-      invariant orders_used == 0 or spare < coming[orders_used - 1].remaining
+    unpromised -= request.remaining
+    while unpromised < 0 and orders_used < coming.size {
+      invariant unpromised == on_hand + due(coming[..orders_used]) - lacked(requests[..at + 1])
+      invariant orders_used == 0 or unpromised < coming[orders_used - 1].remaining
 
-      spare += coming[orders_used].remaining
+      unpromised += coming[orders_used].remaining
       orders_used += 1
     }
 
-    promise: Promise = if spare < 0 {
+    promise: Promise = if unpromised < 0 {
       :not_yet_ordered
     } else if orders_used == 0 {
       :ready

@@ -13,12 +13,14 @@ pub data Raise {
   awaited: Shortfall,
 
   // The unmet units that this raise would have served, had it come sooner.
-  spare: Units,
+  unmet_allowance: Units,
 
   // The seconds until it should have arrived. A shortage after that says how late the supplier is
   // this once, and not how much stock is usually needed.
   due_in: F64,
 }
+
+pub Raise is Json { unmet_allowance as "spare" }
 
 // A cut has taken effect once the stock has been run down to the new target.
 pub type Phase = settled | raised(Raise) | cut
@@ -39,12 +41,12 @@ pub type Target {
   // Expired units that haven't been replaced. They're judged as if they were still on hand, since
   // answering a shortage that expiry caused with more stock would only make more expire. The
   // oldest always go first, so these are the units that expired last.
-  pub readonly spoiled: Units = 0,
+  pub readonly excused: Units = 0,
 }
   claim @least <= @units <= @most
   claim @phase is :settled or @surplus is none
 
-pub Target is Json
+pub Target is Json { excused as "spoiled" }
 
 // Filling the stock for the first time counts as a raise, since it's bound to be low until then.
 pub fn Target.new(
@@ -57,7 +59,7 @@ pub fn Target.new(
 
   var target = Target { units: least, least, most }
   target.move_to(forecast.needed.clamp(least, most), forecast)
-  target.await_stock(on_hand, spare: max(target.units - on_hand, 0), forecast)
+  target.await_stock(on_hand, unmet_allowance: target.lacking(on_hand), forecast)
   target
 }
 
@@ -86,19 +88,19 @@ pub fn Target.note_withdrawal(edit self, left_free: Units) {
   @note_level(left_free)
 
   // A quarter of the cushion is left at this point, so most raises come before anyone goes without.
-  if @phase is not :raised(_) and left_free + @spoiled <= @cushion / 4 { @ran_low = true }
+  if @phase is not :raised(_) and left_free + @excused <= @cushion / 4 { @ran_low = true }
 }
 
 // Excused units cover a negative balance first. A request that waits lowers the balance by its own
 // units, so only a lost one has to use up those that excuse it.
 pub fn Target.note_unmet(edit self, count: Units, balance: Int, is_lost: Bool) {
-  excused = min(count, max(@spoiled + min(balance, 0), 0))
-  var unanswered: Int = count - excused
+  covered = min(count, max(@excused + min(balance, 0), 0))
+  var unanswered: Int = count - covered
   if unanswered > 0 { @surplus = none } else { @note_level(balance - count) }
-  if is_lost { @spoiled -= excused }
+  if is_lost { @excused -= covered }
   if edit @phase is :raised(raise) {
-    answered = min(unanswered, raise.spare)
-    raise.spare -= answered
+    answered = min(unanswered, raise.unmet_allowance)
+    raise.unmet_allowance -= answered
     unanswered = if raise.due_in > 0.0 { unanswered - answered } else { 0 }
   }
 
@@ -109,37 +111,37 @@ pub fn Target.note_unmet(edit self, count: Units, balance: Int, is_lost: Bool) {
 
 // Only what takes the stock below its target needs replacing.
 pub fn Target.note_expiry(edit self, count: Units, balance: Int) {
-  @spoiled = min(@spoiled + count, @lacking(balance))
+  @excused = min(@excused + count, @lacking(balance))
 }
 
 // The units that expired since a delivery was ordered aren't replaced by it, as it was meant for
 // others. `balance` includes the delivery.
 pub fn Target.note_delivery(edit self, count: Units, expired_since: Int, balance: Int) {
-  replaced = min(count, max(@spoiled - expired_since, 0))
-  @spoiled = min(@spoiled - replaced, @lacking(balance))
+  replaced = min(count, max(@excused - expired_since, 0))
+  @excused = min(@excused - replaced, @lacking(balance))
   @shorten_raise(to: @awaited() - count)
 }
 
 // Less is owed now, so some of the units that were awaited or excused may never be ordered.
 pub fn Target.note_given_up(edit self, balance: Int) {
-  @spoiled = min(@spoiled, @lacking(balance))
+  @excused = min(@excused, @lacking(balance))
   @shorten_raise(to: @lacking(balance))
 }
 
-// `position` is the balance and what's on order, and `long` is the seconds that a surplus has to
-// last.
+// `long` is the seconds that a surplus has to last.
 pub fn Target.adjust(
   edit self,
   forecast: Forecast,
   balance: Int,
-  position: Int,
+  on_order: Int,
   is_out_of_stock: Bool,
   long: F64,
 ) {
   claim if @units < old @units { old @surplus is some(surplus) and surplus.seconds >= long }
 
-  is_low = @ran_low or forecast.is_too_little(max(position, @units))
-  if @phase is :cut and (position <= @units or is_low) { @phase = :settled }
+  once_delivered = balance + on_order
+  is_low = @ran_low or forecast.is_too_little(max(once_delivered, @units))
+  if @phase is :cut and (once_delivered <= @units or is_low) { @phase = :settled }
   if @phase is not :settled { return }
 
   if is_low {
@@ -164,7 +166,7 @@ fn Target.shorten_raise(edit self, to: Int) {
 }
 
 fn Target.note_level(edit self, balance: Int) {
-  level = balance + @spoiled
+  level = balance + @excused
   if level <= @cushion / 2 {
     @surplus = none
   } else if edit @surplus is some(surplus) {
@@ -179,7 +181,7 @@ fn Target.raise(edit self, forecast: Forecast, balance: Int) {
   if raised > @units {
     increase = raised - @units
     @move_to(raised, forecast)
-    @await_stock(balance, spare: increase, forecast)
+    @await_stock(balance, unmet_allowance: increase, forecast)
   }
 
   @ran_low = false
@@ -203,11 +205,11 @@ fn Target.move_to(edit self, level: PositiveUnits, forecast: Forecast) {
   @cushion = max(level - forecast.expected, 0)
 }
 
-fn Target.await_stock(edit self, balance: Int, spare: Units, forecast: Forecast) {
+fn Target.await_stock(edit self, balance: Int, unmet_allowance: Units, forecast: Forecast) {
   proved require @surplus is none
 
   if balance < @units {
-    @phase = :raised(Raise { awaited: @units - balance, spare, due_in: forecast.horizon })
+    @phase = :raised(Raise { awaited: @units - balance, unmet_allowance, due_in: forecast.horizon })
   }
 }
 
@@ -215,7 +217,7 @@ fn Target.await_stock(edit self, balance: Int, spare: Units, forecast: Forecast)
 pub spec fn Target.surplus_seconds(self) -> F64 { @surplus?.seconds else 0.0 }
 
 pub spec fn Target.has_learned_as(self, other: Target) -> Bool {
-  identical(self, Target { ..other, spoiled: @spoiled })
+  identical(self, Target { ..other, excused: @excused })
 }
 
 pub spec fn Target.differs_only_in_limits(self, other: Target) -> Bool {
