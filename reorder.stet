@@ -737,7 +737,7 @@ pub fn Stock.demand_per(self, period: Duration) -> F64 {
 }
 
 // The learned time from an order to its delivery.
-pub fn Stock.delivery_time(self) -> Duration { duration_of(@lead_time.usual) }
+pub fn Stock.delivery_time(self) -> Duration { duration_of(@lead_time.usual()) }
 
 // A few units that are too few for what's asked are as good as none. So an unmet request counts as
 // being out of stock, until something is received or withdrawn no earlier than that request.
@@ -873,7 +873,7 @@ spec fn Stock.surplus_by(self, now: Moment) -> F64 {
 // This spells out the horizon and the default for itself, so that a slip in the code's can't change
 // them.
 spec fn Stock.is_long(self, seconds: F64) -> Bool {
-  horizon = max(@lead_time.usual + @review_seconds, 1e-6)
+  horizon = max(@lead_time.usual() + @review_seconds, 1e-6)
   seconds >= horizon and seconds >= (@long_surplus_seconds else { max(12.0 * horizon, 604_800.0) })
 }
 

@@ -17,7 +17,7 @@ pub data Forecast {
 
 // How many seconds a target has to last: until the next review, and then until its order arrives.
 pub fn horizon_for(lead_time: LeadTime, review_seconds: Amount) -> Span {
-  max(lead_time.usual + review_seconds, microsecond)
+  max(lead_time.usual() + review_seconds, microsecond)
 }
 
 pub fn Forecast.new(demand: Demand, lead_time: LeadTime, horizon: Span) -> Forecast {

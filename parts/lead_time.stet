@@ -28,19 +28,44 @@ data Waits { mean: Amount, variance: Amount, orders: Amount }
 data Truck { came_at: Moment, learned_before: Waits, brought: Waits }
 
 pub type LeadTime {
-  pub readonly usual: Amount,  // In seconds.
+  guess: Span,
+  learned: Waits,
+  truck: Truck? = none,  // The one that was reported last. `learned` includes it.
+} where learned.orders > 0.0
+
+// Every release saves the averages beside the guess, under these names.
+data SavedLeadTime {
+  usual: Amount,
   guess: Span,
   variance: Amount = 0.0,
-  evidence: Span = 1.0,  // How many orders the averages are of. The first guess counts as one.
-  truck: Truck? = none,  // The one that was reported last. The averages include it.
+  evidence: F64 where it > 0.0 = 1.0,  // How many orders the averages are of.
+  truck: Truck? = none,
 }
 
-pub LeadTime is Json
+pub SavedLeadTime is Json
 
-pub fn LeadTime.new(guess: Span) -> LeadTime { LeadTime { usual: guess, guess } }
+pub LeadTime is StandIn {
+  fn stand_in(self) -> SavedLeadTime {
+    Waits { mean, variance, orders } = @learned
+    SavedLeadTime { usual: mean, guess: @guess, variance, evidence: orders, truck: @truck }
+  }
+
+  fn from_stand_in(take saved: SavedLeadTime) -> LeadTime? {
+    learned = Waits { mean: saved.usual, variance: saved.variance, orders: saved.evidence }
+    LeadTime { guess: saved.guess, learned, truck: saved.truck }
+  }
+}
+
+// The first guess counts as one order.
+pub fn LeadTime.new(guess: Span) -> LeadTime {
+  LeadTime { guess, learned: Waits { mean: guess, variance: 0.0, orders: 1.0 } }
+}
+
+// The mean wait, in seconds.
+pub fn LeadTime.usual(self) -> Amount { @learned.mean }
 
 // The standard deviation, in seconds.
-pub fn LeadTime.spread(self) -> F64 { @variance.sqrt() }
+pub fn LeadTime.spread(self) -> F64 { @learned.variance.sqrt() }
 
 // A delivery counts by its share, so that one straggling unit doesn't make a whole order late.
 pub fn LeadTime.note_delivery(edit self, taken: Amount, expected: F64, share: Share, at: Moment) {
@@ -48,10 +73,7 @@ pub fn LeadTime.note_delivery(edit self, taken: Amount, expected: F64, share: Sh
   seconds = min(taken, slowest_believed * max(expected, @guess))
   var truck = @truck_for(at)
   truck.brought.add(Waits { mean: seconds, variance: 0.0, orders: share })
-  learned = truck.learned()
-  @usual = learned.mean
-  @variance = learned.variance
-  @evidence = learned.orders
+  @learned = truck.learned()
   @truck = truck
 }
 
@@ -59,7 +81,7 @@ fn LeadTime.truck_for(self, at: Moment) -> Truck {
   if @truck is some(last) and last.is_booked_at(at) { return last }
   Truck {
     came_at: at,
-    learned_before: Waits { mean: @usual, variance: @variance, orders: @evidence },
+    learned_before: @learned,
     brought: Waits { mean: 0.0, variance: 0.0, orders: 0.0 },
   }
 }

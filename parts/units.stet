@@ -9,7 +9,7 @@ pub type PositiveUnits = Int where 1 <= it <= max_units
 // What a stock is short of: up to a whole target, and all that can be owed besides.
 pub type Shortfall = Int where 1 <= it <= 2 * max_units
 
-// An estimate of a time, a rate or a number of units.
+// An estimate of a time, a rate or a count.
 pub type Amount = F64 where it >= 0.0
 
 // A length of time that can be divided by.
