@@ -5,12 +5,16 @@
 
 pub module
 
+part stock/saving
+
 import json { Json }
 import ./parts/backlog { Backlog }
+import ./parts/clock { StockClock }
 import ./parts/demand { Demand }
 import ./parts/forecast { Forecast, horizon_for }
 import ./parts/lead_time { LeadTime }
 import ./parts/ledger { Ledger }
+import ./parts/outage { Outage }
 import ./parts/packs
 import ./parts/promises { is_fair, share_out }
 import ./parts/refusal
@@ -35,9 +39,6 @@ const horizons_of_surplus = 12.0
 
 // Reports can't tell closing hours from lost customers, so by default a surplus also lasts a week.
 const least_seconds_of_surplus = 604_800.0
-
-// How far behind the other calls a `reorder` can be, before the clock is taken as set back.
-const horizons_out_of_order = 12.0
 
 pub type Adjustment = raise | cut
 
@@ -98,19 +99,10 @@ pub type Stock {
   demand: Demand,
   lead_time: LeadTime,
   target: Target,
-  clock: Moment,  // The time up to which the stock has been watched.
-  was_last_request_unmet: Bool = false,
-
-  // The latest date of a request that went unmet in this outage. It's none if the clock was set
-  // back to before it, or a save didn't have it, and then any withdrawal or delivery ends the
-  // outage.
-  unmet_at: Moment? = none,
-
-  // The latest time that was ever given, if `clock` has been set back and is still behind it.
-  set_back_from: Moment? = none,
+  clock: StockClock,
+  outage: Outage = :over,
 }
-  claim if @set_back_from is some(latest) { @clock < latest }
-  claim if @unmet_at is some(asked_at) { @was_last_request_unmet and asked_at <= @clock }
+  claim if @outage is :dated(latest_unmet) { latest_unmet <= @clock.time }
   claim @on_hand() == @received() - @used() - @expired()
 
   // Time out of stock is never taken as low demand, and only ends with a delivery, a request that
@@ -138,7 +130,7 @@ pub type Stock {
     if not (old self).is_out_of_stock() { @is_out_of_stock() == (@free() == 0) }
   }
   claim every pub method except [report_unmet, record_request, reorder] {
-    @unmet_at == if @was_last_request_unmet { old @unmet_at } else { none }
+    @outage is :over or @outage == old @outage
   }
   claim every pub method except [record_request, give_up] {
     if (old self).is_out_of_stock() and not @is_out_of_stock() {
@@ -223,9 +215,6 @@ pub type Stock {
     raise.awaited <= @target.units - @ledger.on_hand + @backlog.owed
   }
 
-// A stock can be saved, with its orders and all that it has learned.
-pub Stock is Json { is_saved = true }
-
 // What's on hand at the start counts as received.
 pub fn Stock.new(settings: Settings, now: Moment, on_hand: Units = 0) -> Stock {
   claim result.received() == on_hand and result.on_hand() == on_hand and result.on_order() == 0
@@ -251,7 +240,7 @@ pub fn Stock.new(settings: Settings, now: Moment, on_hand: Units = 0) -> Stock {
     demand,
     lead_time,
     target: Target(settings.min_target, settings.max_target, first_forecast, on_hand),
-    clock: now,
+    clock: StockClock(now),
   }
 }
 
@@ -267,7 +256,7 @@ pub fn Stock.withdraw(edit self, count: Units, now: Moment) fails Refusal {
   claim identical(@ledger.orders, old @ledger.orders)
 
   claim if succeeds and count > 0 {
-    @is_out_of_stock() == (@free() == 0 or (old @unmet_at is some(asked_at) and now < asked_at))
+    @is_out_of_stock() == (@free() == 0 or (old self).was_asked_after(now))
   }
 
   claim if @target.ran_low and not old @target.ran_low { @is_low() }
@@ -290,7 +279,8 @@ pub fn Stock.withdraw(edit self, count: Units, now: Moment) fails Refusal {
 pub fn Stock.report_unmet(edit self, count: Units, now: Moment) {
   claim identical(@ledger, old @ledger) and @has_watched(old self, now)
   claim @is_out_of_stock() == (count > 0 or (old self).is_out_of_stock())
-  claim @unmet_at == if count > 0 { some(max(old @unmet_at else now, now)) } else { old @unmet_at }
+  claim @outage
+    == if count > 0 { :dated(max((old self).latest_unmet() else now, now)) } else { old @outage }
   claim if count == 0 { @target.ran_low == old @target.ran_low }
   claim @excused() == (old self).excused() - min(count, (old self).excused_beyond_owed())
   claim if count <= min((old self).excused_beyond_owed(), @target()) {
@@ -388,7 +378,7 @@ pub fn Stock.give_up(edit self, id: RequestId, now: Moment) fails Refusal {
 
   claim @request(id) is none and @has_same_requests(old self, except: id)
   claim identical(@ledger, old @ledger)
-  claim @is_out_of_stock() == (@free() == 0 or old @was_last_request_unmet)
+  claim @is_out_of_stock() == (@free() == 0 or old @outage is not :over)
 
   lacks = @request(id)?.remaining else fail Refusal.no_such_request(id)
   @advance(now)
@@ -428,7 +418,7 @@ pub fn Stock.receive(edit self, id: OrderId, count: Units, now: Moment) fails Re
   claim if succeeds { @remaining(id) == max(lacked - count, 0) }
   claim @has_same_orders(old self, except: id)
   claim if succeeds and count > 0 {
-    @is_out_of_stock() == (@free() == 0 or (old @unmet_at is some(asked_at) and now < asked_at))
+    @is_out_of_stock() == (@free() == 0 or (old self).was_asked_after(now))
   }
 
   // It replaces excused units one for one, but none that expired after it was ordered.
@@ -474,7 +464,7 @@ pub fn Stock.receive_unordered(edit self, count: Units, now: Moment) fails Refus
 
   claim identical(@ledger.orders, old @ledger.orders)
   claim if succeeds and count > 0 {
-    @is_out_of_stock() == (@free() == 0 or (old @unmet_at is some(asked_at) and now < asked_at))
+    @is_out_of_stock() == (@free() == 0 or (old self).was_asked_after(now))
   }
 
   claim if succeeds and count > 0 {
@@ -576,12 +566,14 @@ pub fn Stock.reorder(edit self, now: Moment) -> Order? {
   }
 
   // The date of an unmet request is only forgotten if the clock is set back to before it.
-  claim @unmet_at
-    == if old @unmet_at is some(asked_at) and @clock < asked_at { none } else { old @unmet_at }
+  claim @outage == if (old self).was_asked_after(@clock.time) { :undated } else { old @outage }
 
   @advance(now)
-  @set_back_if_far_ahead(now)
-  long = @long_surplus(now)
+  if @clock.is_far_ahead_of(now, @horizon()) { @set_clock_back(to: now) }
+
+  // The surplus has been counted up to the clock, but is only judged up to the present.
+  long = @seconds_to_earn_cut() + @clock.seconds_ahead_of(now)
+  proof time_only_adds(@seconds_to_earn_cut(), since: now, @clock.time)
   @target.adjust(@forecast(), @balance(), @on_order(), @is_out_of_stock(), long)
   level = @target() + @owed()
   @ledger.order_up_to(level, @pack_sizes, placed_at: now, expected_at: now + @delivery_time())
@@ -744,7 +736,7 @@ pub fn Stock.delivery_time(self) -> Duration { duration_of(@lead_time.usual()) }
 pub fn Stock.is_out_of_stock(self) -> Bool {
   claim if @free() == 0 { result }
 
-  @free() == 0 or @was_last_request_unmet
+  @free() == 0 or @outage is not :over
 }
 
 fn duration_of(seconds: F64) -> Duration {
@@ -756,92 +748,61 @@ fn Stock.balance(self) -> Int { @on_hand() - @owed() }
 fn Stock.horizon(self) -> Span { horizon_for(@lead_time, @review_seconds) }
 
 // In less than one horizon, a surplus wouldn't show what the last adjustment did.
-fn Stock.long_surplus(self, now: Moment) -> F64 {
+fn Stock.seconds_to_earn_cut(self) -> F64 {
   claim result.is_nan() or @is_long(result)
 
   by_default = max(horizons_of_surplus * @horizon(), least_seconds_of_surplus)
-  long = max(@long_surplus_seconds else by_default, @horizon())
-  proof time_only_adds(long, since: now, @clock)
-
-  // If a report was dated after the present, that much of the surplus hasn't passed yet.
-  if @clock > now { long + (@clock - now).float_seconds() } else { long }
+  max(@long_surplus_seconds else by_default, @horizon())
 }
 
 fn Stock.forecast(self) -> Forecast { Forecast(@demand, @lead_time, @horizon()) }
 
 // Call it once the units have left the shelf, or are owed.
 fn Stock.note_withdrawal(edit self, count: PositiveUnits, now: Moment) {
-  is_late = @is_before_unmet(now)
-  @demand.note_withdrawal(count, is_late)
+  @demand.note_withdrawal(count, is_late: @outage.has_unmet_after(now))
   @target.note_withdrawal(@free())
-  if not is_late { @forget_unmet() }
+  @outage.note_withdrawal_or_delivery(now)
 }
 
 // `balance` is the one that these units found, before any of them were owed.
 fn Stock.note_unmet(edit self, count: PositiveUnits, balance: Int, now: Moment, is_lost: Bool) {
-  proved require now <= @clock
+  proved require now <= @clock.time
 
   if not @is_out_of_stock() { @demand.note_first_unmet() }
   @demand.note_unmet(count)
   @target.note_unmet(count, balance, is_lost)
-  @was_last_request_unmet = true
-  @unmet_at = max(@unmet_at else now, now)
+  @outage.note_unmet(now)
 }
 
 // Call it before the delivery is booked.
 fn Stock.note_delivery(edit self, count: PositiveUnits, expired_since: Int, now: Moment) {
   @target.note_delivery(count, expired_since, balance: @balance() + count)
-  if not @is_before_unmet(now) { @forget_unmet() }
-}
-
-// What happened before a request went unmet can't show that the outage is over.
-fn Stock.is_before_unmet(self, date: Moment) -> Bool {
-  @unmet_at is some(asked_at) and date < asked_at
-}
-
-fn Stock.forget_unmet(edit self) {
-  @unmet_at = none
-  @was_last_request_unmet = false
+  @outage.note_withdrawal_or_delivery(now)
 }
 
 // Accounts for the time since the last report. Call it before changing what's on hand or owed.
 fn Stock.advance(edit self, now: Moment) {
   claim @has_watched(old self, now)
 
-  proof time_only_adds(@surplus_seconds(), since: @clock, now)
+  proof time_only_adds(@surplus_seconds(), since: @clock.time, now)
   proof time_only_adds(@surplus_seconds(), since: @latest(), now)
 
-  // A call that's nearer to the latest time than to the clock shows that the clock was set back by
-  // mistake. The time between has been counted, and may have been spent out of stock.
-  if @set_back_from is some(latest) and now - @clock > latest - now {
-    @clock = latest
-    @set_back_from = none
-  }
-
-  // A late report lets no time pass, however old it is.
-  if now > @clock {
-    seconds = (now - @clock).float_seconds()
-    if @is_out_of_stock() {
-      @demand.wait_out_of_stock(seconds)
-      @target.wait(seconds)
-    } else {
-      @demand.wait_in_stock(seconds, @horizon())
-      @target.wait_in_stock(seconds)
-    }
-
-    @clock = now
+  seconds = @clock.advance(now) else return
+  if @is_out_of_stock() {
+    @demand.wait_out_of_stock(seconds)
+    @target.wait(seconds)
+  } else {
+    @demand.wait_in_stock(seconds, @horizon())
+    @target.wait_in_stock(seconds)
   }
 }
 
-// A report can be about any time, but `reorder` is about the present. If that's far behind, the
-// clock was set back or a date was wrong, and waiting for it to catch up would stop all learning.
-fn Stock.set_back_if_far_ahead(edit self, now: Moment) {
-  if now < @clock and (@clock - now).float_seconds() > horizons_out_of_order * @horizon() {
-    if @is_before_unmet(now) { @unmet_at = none }
-    if @set_back_from is none { @set_back_from = @clock }
-    @clock = now
-    @target.end_surplus()  // It may have been measured in time that never passed.
-  }
+fn Stock.set_clock_back(edit self, to: Moment) {
+  proved require to < @clock.time
+
+  @outage.note_clock_set_back(to)
+  @clock.set_back(to)
+  @target.end_surplus()  // It may have been measured in time that never passed.
 }
 
 // The claims above are written in these terms, which are never compiled.
@@ -854,7 +815,7 @@ spec fn Stock.has_booked(self, before: Stock, received: Int, used: Int, expired:
 
 // The time up to `now` is accounted for, so a later call can't count it under other conditions.
 spec fn Stock.has_watched(self, before: Stock, now: Moment) -> Bool {
-  @clock >= now
+  @clock.time >= now
     and @latest() == max(before.latest(), now)
     and @surplus_seconds() <= before.surplus_by(now)
 }
@@ -862,7 +823,7 @@ spec fn Stock.has_watched(self, before: Stock, now: Moment) -> Bool {
 // The longest that the surplus can have lasted by `now`. It only grows by the time that's spent in
 // stock with no adjustment pending.
 spec fn Stock.surplus_by(self, now: Moment) -> F64 {
-  since = if now >= @latest() { @latest() } else { @clock }
+  since = if now >= @latest() { @latest() } else { @clock.time }
   if @is_out_of_stock() or @pending_adjustment() is not none or now <= since {
     @surplus_seconds()
   } else {
@@ -878,15 +839,20 @@ spec fn Stock.is_long(self, seconds: F64) -> Bool {
 }
 
 // The latest time that any call was given.
-pub spec fn Stock.latest(self) -> Moment { @set_back_from else @clock }
+pub spec fn Stock.latest(self) -> Moment { @clock.set_back_from else @clock.time }
 
-pub spec fn Stock.has_passed(self, date: Moment) -> Bool { date <= @clock }
+pub spec fn Stock.has_passed(self, date: Moment) -> Bool { date <= @clock.time }
 
-pub spec fn Stock.latest_unmet(self) -> Moment? { @unmet_at }
-
-pub spec fn Stock.has_same_clock(self, before: Stock) -> Bool {
-  @clock == before.clock and @set_back_from == before.set_back_from
+pub spec fn Stock.latest_unmet(self) -> Moment? {
+  if @outage is :dated(date) { date } else { none }
 }
+
+// A request with a later date went unmet in this outage.
+spec fn Stock.was_asked_after(self, date: Moment) -> Bool {
+  @latest_unmet() is some(asked_at) and date < asked_at
+}
+
+pub spec fn Stock.has_same_clock(self, before: Stock) -> Bool { identical(@clock, before.clock) }
 
 pub spec fn Stock.surplus_seconds(self) -> F64 { @target.surplus_seconds() }
 pub spec fn Stock.demand_per_second(self) -> F64 { @demand.per_second }
@@ -927,8 +893,7 @@ pub spec fn Stock.has_learned_as(self, other: Stock) -> Bool {
   identical(@demand, other.demand)
     and identical(@lead_time, other.lead_time)
     and @has_same_clock(other)
-    and @was_last_request_unmet == other.was_last_request_unmet
-    and @unmet_at == other.unmet_at
+    and @outage == other.outage
     and @target.has_learned_as(other.target)
 }
 
