@@ -493,8 +493,7 @@ pub fn Stock.cancel(edit self, id: OrderId) fails Refusal {
   claim @order(id) is none and @has_same_orders(old self, except: id)
   claim identical(self, Stock { ..old self, ledger: @ledger })
 
-  if not @ledger.orders.has(id) { fail Refusal.no_such_order(id) }
-  @ledger.close(id)
+  if not @ledger.close(id) { fail Refusal.no_such_order(id) }
 }
 
 // Adjusts the target if that's due, and returns the order to place now, if one is needed. The order

@@ -81,17 +81,17 @@ pub fn Ledger.receive(edit self, id: OrderId, units: Units) {
     @orders[id] = Order { ..order, remaining: order.remaining - units }
     @on_order -= units
   } else {
-    @close(id)
+    _ = @close(id)
   }
 }
 
-// Stops waiting for an order, because it has all come or was canceled.
-pub fn Ledger.close(edit self, id: OrderId) {
-  proved require @orders.has(id)
-
-  order = @orders.swap_remove(id) else panic("the order is outstanding")
+// Stops waiting for an order, because it has all come or was canceled. Returns false if it wasn't
+// outstanding.
+pub fn Ledger.close(edit self, id: OrderId) -> Bool {
+  order = @orders.swap_remove(id) else return false
   @on_order -= order.remaining
   _ = @tally_at_order.swap_remove(id)
+  true
 }
 
 // Orders what the stock lacks of a level, counting what's already on its way.

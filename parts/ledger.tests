@@ -41,8 +41,8 @@ test "the rest of a closed order is ordered again, under a new id" {
   var ledger = Ledger(0)
   first = ledger.must_order(30)
   ledger.receive(first.id, 10)
-  ledger.close(first.id)
-  expect not ledger.orders.has(first.id)
+  expect ledger.close(first.id)
+  expect not ledger.close(first.id)
   second = ledger.must_order(30)
   expect second.units == 20 and second.id != first.id
 }
