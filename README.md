@@ -50,7 +50,7 @@ This prints `order 3 x 12` and `36 on hand`. demo/main.stet runs a workshop for 
 | `owed`, `free`, `request(id)`, `requests` | Read what's waiting, and what to promise. |
 | `target`, `cushion`, `pending_adjustment`, `demand_per(period)`, `delivery_time` | Read what it has learned. |
 
-Only `delivery_time` has to be set. reorder.stet describes the other settings: `review_interval`, `long_surplus`, `min_target` and `max_target`. A count is 0 to 10^18, so check one from outside with `Units.of(n)`, or `PositiveUnits.of(n)` for a waiting request. A Stock is a plain value, which `json.encode` saves and `json.decode<Stock>` loads.
+Only `delivery_time` has to be set. stock/settings.stet describes the other settings: `review_interval`, `long_surplus`, `min_target` and `max_target`. A count is 0 to 10^18, so check one from outside with `Units.of(n)`, or `PositiveUnits.of(n)` for a waiting request. A Stock is a plain value, which `json.encode` saves and `json.decode<Stock>` loads.
 
 ## Requests that wait
 If someone will wait for what you're out of, record the whole request in place of `withdraw` and `report_unmet`. Its units are then *owed*: they're ordered on top of the target, and withdrawals can only take the *free* units that are left. It counts as demand when it's recorded, and not again when it's served.

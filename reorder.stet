@@ -5,7 +5,7 @@
 
 pub module
 
-part stock/saving
+part stock/saving, stock/settings, stock/terms
 
 import json { Json }
 import ./parts/backlog { Backlog }
@@ -41,54 +41,6 @@ const horizons_of_surplus = 12.0
 const least_seconds_of_surplus = 604_800.0
 
 pub type Adjustment = raise | cut
-
-pub data Rate { units: Units, per: Duration } where per > 0s
-
-pub data Settings {
-  // First guesses, which give way to what's learned.
-  delivery_time: Duration,
-  demand: Rate = Rate { units: 0, per: 1s },
-
-  pack_sizes: PackSizes = [1],
-
-  // How often you call `reorder`. Leave it at zero if you call it after every report.
-  review_interval: Duration = 0s,
-
-  // How long a surplus lasts before the target is cut. To keep stock for a peak, make it longer
-  // than the time between peaks. The default is 12 times the delivery time and review interval, or
-  // 7 days if that's longer. If you close for longer than the default, set it longer too.
-  long_surplus: Duration? = none,
-
-  // The target stays within these. Whole packs can take the stock above it by less than a pack.
-  // What's owed to waiting requests is ordered besides.
-  min_target: PositiveUnits = 1,
-  max_target: PositiveUnits = max_units,
-} where delivery_time > 0s and review_interval >= 0s and min_target <= max_target
-
-// The Settings that a stock goes on using, which are all but the first guesses. None has a default
-// here, so a change can't reset one by leaving it out.
-pub data CurrentSettings {
-  pack_sizes: PackSizes,
-  review_interval: Duration,
-  long_surplus: Duration?,  // It's none for the default.
-  min_target: PositiveUnits,
-  max_target: PositiveUnits,
-}
-
-pub type SettingsRefusal =
-  | negative_review_interval
-  | limits_crossed
-  | target_outside_limits(target: Units)
-
-pub SettingsRefusal is Shown {
-  fn text(self) -> Text {
-    match self {
-      :negative_review_interval => "the review interval can't be negative"
-      :limits_crossed => "the lower limit can't be above the upper limit"
-      :target_outside_limits(target) => "the limits have to allow the present target of {target}"
-    }
-  }
-}
 
 pub type Stock {
   pack_sizes: PackSizes,
@@ -578,83 +530,6 @@ pub fn Stock.reorder(edit self, now: Moment) -> Order? {
   @ledger.order_up_to(level, @pack_sizes, placed_at: now, expected_at: now + @delivery_time())
 }
 
-// Goes by these settings from now on. Start from `settings()` to change only some of them. The
-// target only moves in `reorder`, so limits that leave it out are refused.
-pub fn Stock.change_settings(edit self, wanted: CurrentSettings) fails SettingsRefusal {
-  spec before = (old self).settings()
-
-  claim succeeds
-    == (wanted.review_interval >= 0s and wanted.min_target <= @target() <= wanted.max_target)
-  claim if fails or wanted == before { identical(self, old self) }
-  claim if succeeds {
-    @pack_sizes == wanted.pack_sizes
-      and @target.least == wanted.min_target
-      and @target.most == wanted.max_target
-  }
-
-  // A time is either stored as it's given, or already read that way and is left alone.
-  claim if succeeds and wanted.review_interval != before.review_interval {
-    identical(@review_seconds, wanted.review_interval.float_seconds())
-  } else {
-    identical(@review_seconds, old @review_seconds)
-  }
-
-  claim if succeeds and wanted.long_surplus != before.long_surplus {
-    identical(@long_surplus_seconds, wanted.long_surplus?.float_seconds())
-  } else {
-    identical(@long_surplus_seconds, old @long_surplus_seconds)
-  }
-
-  // Nothing but the settings changes.
-  claim @target.differs_only_in_limits(old @target)
-  claim identical(self, Stock {
-    ..old self,
-    pack_sizes: @pack_sizes,
-    review_seconds: @review_seconds,
-    long_surplus_seconds: @long_surplus_seconds,
-    target: @target,
-  })
-
-  if wanted.review_interval < 0s { fail :negative_review_interval }
-  if wanted.min_target > wanted.max_target { fail :limits_crossed }
-  if not (wanted.min_target <= @target() <= wanted.max_target) {
-    fail :target_outside_limits(@target())
-  }
-
-  // A very long time is rounded as it's read, so storing it again could change it.
-  current = @settings()
-  if wanted.review_interval != current.review_interval {
-    @review_seconds = wanted.review_interval.float_seconds()
-  }
-
-  if wanted.long_surplus != current.long_surplus {
-    @long_surplus_seconds = wanted.long_surplus.map(long => long.float_seconds())
-  }
-
-  @pack_sizes = wanted.pack_sizes
-  @target.set_limits(wanted.min_target, wanted.max_target)
-}
-
-// A time of more than 70 years may be rounded, by less than a millisecond.
-pub fn Stock.settings(self) -> CurrentSettings {
-  claim result.pack_sizes == @pack_sizes
-  claim result.min_target == @target.least and result.max_target == @target.most
-  claim result.review_interval == Duration.from_float_seconds(@review_seconds)
-  claim if @long_surplus_seconds is some(seconds) {
-    result.long_surplus == Duration.from_float_seconds(seconds)
-  } else {
-    result.long_surplus is none
-  }
-
-  CurrentSettings {
-    pack_sizes: @pack_sizes,
-    review_interval: duration_of(@review_seconds),
-    long_surplus: @long_surplus_seconds.map(seconds => duration_of(seconds)),
-    min_target: @target.least,
-    max_target: @target.most,
-  }
-}
-
 pub fn Stock.on_hand(self) -> Units { @ledger.on_hand }
 pub fn Stock.on_order(self) -> Int { @ledger.on_order }
 pub fn Stock.received(self) -> Units { @ledger.received }
@@ -802,102 +677,4 @@ fn Stock.set_clock_back(edit self, to: Moment) {
   @outage.note_clock_set_back(to)
   @clock.set_back(to)
   @target.end_surplus()  // It may have been measured in time that never passed.
-}
-
-// The claims above are written in these terms, which are never compiled.
-
-spec fn Stock.has_booked(self, before: Stock, received: Int, used: Int, expired: Int) -> Bool {
-  @received() == before.received() + received
-    and @used() == before.used() + used
-    and @expired() == before.expired() + expired
-}
-
-// The time up to `now` is accounted for, so a later call can't count it under other conditions.
-spec fn Stock.has_watched(self, before: Stock, now: Moment) -> Bool {
-  @clock.time >= now
-    and @latest() == max(before.latest(), now)
-    and @surplus_seconds() <= before.surplus_by(now)
-}
-
-// The longest that the surplus can have lasted by `now`. It only grows by the time that's spent in
-// stock with no adjustment pending.
-spec fn Stock.surplus_by(self, now: Moment) -> F64 {
-  since = if now >= @latest() { @latest() } else { @clock.time }
-  if @is_out_of_stock() or @pending_adjustment() is not none or now <= since {
-    @surplus_seconds()
-  } else {
-    @surplus_seconds() + (now - since).float_seconds()
-  }
-}
-
-// This spells out the horizon and the default for itself, so that a slip in the code's can't change
-// them.
-spec fn Stock.is_long(self, seconds: F64) -> Bool {
-  horizon = max(@lead_time.usual() + @review_seconds, 1e-6)
-  seconds >= horizon and seconds >= (@long_surplus_seconds else { max(12.0 * horizon, 604_800.0) })
-}
-
-// The latest time that any call was given.
-pub spec fn Stock.latest(self) -> Moment { @clock.set_back_from else @clock.time }
-
-pub spec fn Stock.has_passed(self, date: Moment) -> Bool { date <= @clock.time }
-
-pub spec fn Stock.latest_unmet(self) -> Moment? {
-  if @outage is :dated(date) { date } else { none }
-}
-
-// A request with a later date went unmet in this outage.
-spec fn Stock.was_asked_after(self, date: Moment) -> Bool {
-  @latest_unmet() is some(asked_at) and date < asked_at
-}
-
-pub spec fn Stock.has_same_clock(self, before: Stock) -> Bool { identical(@clock, before.clock) }
-
-pub spec fn Stock.surplus_seconds(self) -> F64 { @target.surplus_seconds() }
-pub spec fn Stock.demand_per_second(self) -> F64 { @demand.per_second }
-
-// The units that have to arrive before a raise has taken effect.
-spec fn Stock.awaited(self) -> Int {
-  if @target.phase is :raised(raise) { raise.awaited } else { 0 }
-}
-
-// The expired units that still excuse a shortage.
-spec fn Stock.excused(self) -> Int { @target.excused }
-
-// Those that are left once they've covered a negative balance.
-spec fn Stock.excused_beyond_owed(self) -> Int { max(@excused() - max(@owed() - @on_hand(), 0), 0) }
-
-// The balance lacks this many units of the target.
-spec fn Stock.lacking(self) -> Int { max(@target() + @owed() - @on_hand(), 0) }
-
-// Even with the excused units, only a quarter of the cushion would be left.
-spec fn Stock.is_low(self) -> Bool { @free() + @excused() <= @cushion() / 4 }
-
-pub spec fn Stock.max_target(self) -> Int { @target.most }
-
-spec fn Stock.remaining(self, id: OrderId) -> Int { @order(id)?.remaining else 0 }
-
-spec fn Stock.has_same_orders(self, before: Stock, except: OrderId) -> Bool {
-  every id: OrderId { id == except or @order(id) == before.order(id) }
-}
-
-spec fn Stock.owed_to(self, id: RequestId) -> Int { @request(id)?.remaining else 0 }
-
-spec fn Stock.has_same_requests(self, before: Stock, except: RequestId) -> Bool {
-  every id: RequestId { id == except or @request(id) == before.request(id) }
-}
-
-// The two differ only in their books, and in how many units are excused.
-pub spec fn Stock.has_learned_as(self, other: Stock) -> Bool {
-  identical(@demand, other.demand)
-    and identical(@lead_time, other.lead_time)
-    and @has_same_clock(other)
-    and @outage == other.outage
-    and @target.has_learned_as(other.target)
-}
-
-proof fn time_only_adds(seconds: F64, since: Moment, now: Moment) {
-  claim if seconds >= 0.0 and now > since { seconds <= seconds + (now - since).float_seconds() }
-
-  prove if now > since { (now - since).float_seconds() >= 0.0 }
 }
