@@ -2,10 +2,13 @@
 //
 // Report what happens to a Stock, and call `reorder` to learn what to order. Nothing here reads a
 // clock or places an order, so each call is given the time.
+//
+// This file has the Stock, the rules that all of its calls keep, and `reorder`. The other calls are
+// in stock/, by subject.
 
 pub module
 
-part stock/saving, stock/settings, stock/terms
+part stock/orders, stock/reports, stock/saving, stock/settings, stock/terms, stock/waiting
 
 import json { Json }
 import ./parts/backlog { Backlog }
@@ -196,258 +199,6 @@ pub fn Stock.new(settings: Settings, now: Moment, on_hand: Units = 0) -> Stock {
   }
 }
 
-// Takes free units out of stock. If there aren't that many it takes none, and fails.
-pub fn Stock.withdraw(edit self, count: Units, now: Moment) fails Refusal {
-  claim fails == (count > (old self).free())
-  claim if fails {
-    identical(self, old self)
-  } else {
-    @has_booked(old self, received: 0, used: count, expired: 0) and @has_watched(old self, now)
-  }
-
-  claim identical(@ledger.orders, old @ledger.orders)
-
-  claim if succeeds and count > 0 {
-    @is_out_of_stock() == (@free() == 0 or (old self).was_asked_after(now))
-  }
-
-  claim if @target.ran_low and not old @target.ran_low { @is_low() }
-  claim if succeeds and count > 0 and @is_low() { @target.ran_low or @awaited() > 0 }
-
-  claim if succeeds and count > 0 and @free() + @excused() <= @cushion() / 2 {
-    @surplus_seconds() == 0.0
-  }
-
-  if count > @free() and @owed() > 0 { fail Refusal.not_enough_free(@free()) }
-  if count > @on_hand() { fail Refusal.not_enough(@on_hand()) }
-  @advance(now)
-  if count == 0 { return }
-  @ledger.use_up(count)
-  @note_withdrawal(count, now)
-}
-
-// Reports units that were asked for and won't be supplied. Report a request once, however often
-// it's retried.
-pub fn Stock.report_unmet(edit self, count: Units, now: Moment) {
-  claim identical(@ledger, old @ledger) and @has_watched(old self, now)
-  claim @is_out_of_stock() == (count > 0 or (old self).is_out_of_stock())
-  claim @outage
-    == if count > 0 { :dated(max((old self).latest_unmet() else now, now)) } else { old @outage }
-  claim if count == 0 { @target.ran_low == old @target.ran_low }
-  claim @excused() == (old self).excused() - min(count, (old self).excused_beyond_owed())
-  claim if count <= min((old self).excused_beyond_owed(), @target()) {
-    @target.ran_low == old @target.ran_low
-  }
-
-  claim if count > (old self).excused_beyond_owed() {
-    @surplus_seconds() == 0.0 and (@target.ran_low or @awaited() > 0)
-  }
-
-  @advance(now)
-  if count == 0 { return }
-  @note_unmet(count, @balance(), now, is_lost: true)
-}
-
-// Records a request that will wait until it's served. Its units are owed from now on, so they're
-// ordered, and kept from withdrawals. This is the only time that it counts as demand.
-pub fn Stock.record_request(edit self, count: PositiveUnits, now: Moment) -> RequestId
-    fails Refusal {
-  claim fails == ((old self).owed() + count > max_units)
-  claim if fails {
-    identical(self, old self)
-  } else {
-    Int(result) == old @backlog.last_id + 1
-      and Int(result) == @backlog.last_id
-      and @request(result) == Request { id: result, made_at: now, units: count, remaining: count }
-      and @has_same_requests(old self, except: result)
-      and @owed() == (old self).owed() + count
-      and @has_watched(old self, now)
-  }
-
-  claim identical(@ledger, old @ledger)
-
-  claim if succeeds and count > (old self).free() + (old self).excused_beyond_owed() {
-    @surplus_seconds() == 0.0 and (@target.ran_low or @awaited() > 0)
-  }
-
-  claim if (old self).free() == 0 and count <= min((old self).excused_beyond_owed(), @target()) {
-    @target.ran_low == old @target.ran_low
-  }
-
-  if not @backlog.has_room_for(count) { fail Refusal.too_many_owed }
-  @advance(now)
-  covered = min(count, @free())
-  left = @balance() - covered
-  id = @backlog.add(count, made_at: now)
-  if covered > 0 { @note_withdrawal(covered, now) }
-  if covered < count {
-    @note_unmet(count - covered, balance: left, now, is_lost: false)
-  }
-
-  id
-}
-
-// Hands over all or part of what a waiting request lacks. Any request can be served, in any order.
-pub fn Stock.serve(edit self, id: RequestId, count: Units, now: Moment) fails Refusal {
-  spec lacked = (old self).owed_to(id)
-
-  claim fails == (lacked == 0 or count > lacked or count > (old self).on_hand())
-  claim if fails {
-    identical(self, old self)
-  } else {
-    @has_booked(old self, received: 0, used: count, expired: 0)
-      and @owed_to(id) == lacked - count
-      and @owed() == (old self).owed() - count
-      and @has_watched(old self, now)
-  }
-
-  claim identical(@ledger.orders, old @ledger.orders) and @has_same_requests(old self, except: id)
-
-  // A partly served request keeps its date and its units.
-  claim if @request(id) is some(after) and (old self).request(id) is some(before) {
-    after == Request { ..before, remaining: after.remaining }
-  }
-
-  request = @request(id) else fail Refusal.no_such_request(id)
-  if count > request.remaining { fail Refusal.more_than_owed(request.remaining) }
-  if count > @on_hand() { fail Refusal.not_enough(@on_hand()) }
-  @advance(now)
-  @ledger.use_up(count)
-  @backlog.release(id, count)
-}
-
-// Stops owing what a waiting request lacks. What it taught stays learned, and no order is canceled.
-pub fn Stock.give_up(edit self, id: RequestId, now: Moment) fails Refusal {
-  claim fails == ((old self).request(id) is none)
-  claim if fails {
-    identical(self, old self)
-  } else {
-    @owed() == (old self).owed() - (old self).owed_to(id)
-      and @awaited() == min((old self).awaited(), @lacking())
-      and @excused() == min((old self).excused(), @lacking())
-      and @has_watched(old self, now)
-  }
-
-  claim @request(id) is none and @has_same_requests(old self, except: id)
-  claim identical(@ledger, old @ledger)
-  claim @is_out_of_stock() == (@free() == 0 or old @outage is not :over)
-
-  lacks = @request(id)?.remaining else fail Refusal.no_such_request(id)
-  @advance(now)
-  @target.note_given_up(balance: @balance() + lacks)
-  @backlog.release(id, lacks)
-}
-
-// Writes off units that expired, or were lost or damaged. They aren't demand.
-pub fn Stock.expire(edit self, count: Units, now: Moment) fails Refusal {
-  claim fails == (count > (old self).on_hand())
-  claim if fails {
-    identical(self, old self)
-  } else {
-    @has_booked(old self, received: 0, used: 0, expired: count) and @has_watched(old self, now)
-  }
-
-  claim identical(@ledger.orders, old @ledger.orders)
-  claim if succeeds { @excused() == min((old self).excused() + count, @lacking()) }
-
-  if count > @on_hand() { fail Refusal.not_enough(@on_hand()) }
-  @advance(now)
-  @ledger.expire(count)
-  @target.note_expiry(count, @balance())
-}
-
-// Reports the delivery of all or part of an order. The order is outstanding until it has all come.
-pub fn Stock.receive(edit self, id: OrderId, count: Units, now: Moment) fails Refusal {
-  spec lacked = (old self).remaining(id)
-
-  claim fails == (lacked == 0 or (old self).received() + count > max_units)
-  claim if fails {
-    identical(self, old self)
-  } else {
-    @has_booked(old self, received: count, used: 0, expired: 0) and @has_watched(old self, now)
-  }
-
-  claim if succeeds { @remaining(id) == max(lacked - count, 0) }
-  claim @has_same_orders(old self, except: id)
-  claim if succeeds and count > 0 {
-    @is_out_of_stock() == (@free() == 0 or (old self).was_asked_after(now))
-  }
-
-  // It replaces excused units one for one, but none that expired after it was ordered.
-  spec too_recent = min((old self).excused(), (old @ledger).expired_since(id))
-
-  claim if succeeds and count > 0 {
-    @excused() == min(max((old self).excused() - count, too_recent), @lacking())
-  } else {
-    @excused() == (old self).excused()
-  }
-
-  // A partly delivered order keeps its packs and its dates.
-  claim if @order(id) is some(after) and (old self).order(id) is some(before) {
-    after == Order { ..before, remaining: after.remaining }
-  }
-
-  order = @order(id) else fail Refusal.no_such_order(id)
-  if not @ledger.has_room_for(count) { fail Refusal.too_many_received }
-  @advance(now)
-  if count == 0 { return }
-  @note_delivery(count, @ledger.expired_since(id), now)
-  @ledger.receive(id, count)
-
-  // A delivery that seems to come before its order only shows that the clock was set back.
-  if now >= order.placed_at {
-    @lead_time.note_delivery(
-      (now - order.placed_at).float_seconds(),
-      expected: (order.expected_at - order.placed_at).float_seconds(),
-      share: F64(min(count, order.remaining)) / F64(order.units),
-      at: now,
-    )
-  }
-}
-
-// Reports units that came without an outstanding order, such as a return or a canceled order.
-pub fn Stock.receive_unordered(edit self, count: Units, now: Moment) fails Refusal {
-  claim fails == ((old self).received() + count > max_units)
-  claim if fails {
-    identical(self, old self)
-  } else {
-    @has_booked(old self, received: count, used: 0, expired: 0) and @has_watched(old self, now)
-  }
-
-  claim identical(@ledger.orders, old @ledger.orders)
-  claim if succeeds and count > 0 {
-    @is_out_of_stock() == (@free() == 0 or (old self).was_asked_after(now))
-  }
-
-  claim if succeeds and count > 0 {
-    @excused() == min(max((old self).excused() - count, 0), @lacking())
-  } else {
-    @excused() == (old self).excused()
-  }
-
-  if not @ledger.has_room_for(count) { fail Refusal.too_many_received }
-  @advance(now)
-  if count == 0 { return }
-  @note_delivery(count, expired_since: 0, now)
-  @ledger.add(count)
-}
-
-// Gives up on what's left of an order that couldn't be placed or won't come. Until then it counts
-// toward the target, however late it is.
-pub fn Stock.cancel(edit self, id: OrderId) fails Refusal {
-  claim fails == ((old self).order(id) is none)
-  claim if fails {
-    identical(self, old self)
-  } else {
-    @has_booked(old self, received: 0, used: 0, expired: 0)
-  }
-
-  claim @order(id) is none and @has_same_orders(old self, except: id)
-  claim identical(self, Stock { ..old self, ledger: @ledger })
-
-  if not @ledger.close(id) { fail Refusal.no_such_order(id) }
-}
-
 // Adjusts the target if that's due, and returns the order to place now, if one is needed. The order
 // is outstanding from this call on, so `cancel` it if you can't place it.
 //
@@ -563,40 +314,6 @@ pub fn Stock.pending_adjustment(self) -> Adjustment? {
   }
 }
 
-// Finds an order that's still outstanding.
-pub fn Stock.order(self, id: OrderId) -> Order? { try @ledger.orders.get(id) }
-
-// The outstanding orders, oldest first.
-pub fn Stock.orders(self) -> List<Order> {
-  claim every order in result { @order(order.id) == order }
-  claim every _, order in @ledger.orders { result.has(order) }
-  claim result.sum(order => order.remaining) == @on_order()
-
-  @ledger.orders.values().sorted_by(order => Int(order.id))
-}
-
-// Finds a request that's still waiting.
-pub fn Stock.request(self, id: RequestId) -> Request? { try @backlog.requests.get(id) }
-
-// The waiting requests by number, each with what to promise if they're served in that order.
-pub fn Stock.requests(self) -> List<Promised> {
-  claim every listed in result { @request(listed.request.id) == listed.request }
-  claim every _, request in @backlog.requests { result.any(listed => listed.request == request) }
-  claim every at in 1..result.size { Int(result[at - 1].request.id) <= Int(result[at].request.id) }
-  claim result.sum(listed => listed.request.remaining) == @owed()
-  claim every at, listed in result {
-    is_fair(
-      listed.promise,
-      result[..at + 1].sum(each => each.request.remaining),
-      @on_hand(),
-      @ledger.orders.values(),
-    )
-  }
-
-  by_number = @backlog.requests.values().sorted_by(request => Int(request.id))
-  share_out(by_number, @on_hand(), @ledger.orders.values())
-}
-
 // The learned demand, as of the last call that was given a time.
 pub fn Stock.demand_per(self, period: Duration) -> F64 {
   @demand.per_second * period.float_seconds()
@@ -630,29 +347,6 @@ fn Stock.seconds_to_earn_cut(self) -> F64 {
 }
 
 fn Stock.forecast(self) -> Forecast { Forecast(@demand, @lead_time, @horizon()) }
-
-// Call it once the units have left the shelf, or are owed.
-fn Stock.note_withdrawal(edit self, count: PositiveUnits, now: Moment) {
-  @demand.note_withdrawal(count, is_late: @outage.has_unmet_after(now))
-  @target.note_withdrawal(@free())
-  @outage.note_withdrawal_or_delivery(now)
-}
-
-// `balance` is the one that these units found, before any of them were owed.
-fn Stock.note_unmet(edit self, count: PositiveUnits, balance: Int, now: Moment, is_lost: Bool) {
-  proved require now <= @clock.time
-
-  if not @is_out_of_stock() { @demand.note_first_unmet() }
-  @demand.note_unmet(count)
-  @target.note_unmet(count, balance, is_lost)
-  @outage.note_unmet(now)
-}
-
-// Call it before the delivery is booked.
-fn Stock.note_delivery(edit self, count: PositiveUnits, expired_since: Int, now: Moment) {
-  @target.note_delivery(count, expired_since, balance: @balance() + count)
-  @outage.note_withdrawal_or_delivery(now)
-}
 
 // Accounts for the time since the last report. Call it before changing what's on hand or owed.
 fn Stock.advance(edit self, now: Moment) {
