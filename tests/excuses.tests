@@ -21,7 +21,7 @@ type Event =
   | cancel(Pick)
   | save_and_load
 
-type Shop {
+type Tracked {
   stock: Stock = Stock(Settings { ..usual, min_target: target }, on_day(0), on_hand: target),
   now: Moment = on_day(0),
   orders_placed: Int = 0,
@@ -31,7 +31,7 @@ type Shop {
   excused: List<Int> = [],
 }
 
-fn Shop.make(edit self, event: Event) {
+fn Tracked.make(edit self, event: Event) {
   @now += day
   match event {
     :withdraw(count) => @stock.withdraw(count, @now)
@@ -68,7 +68,7 @@ fn Shop.make(edit self, event: Event) {
   }
 }
 
-fn Shop.replace(edit self, count: Int, order_number: Int) {
+fn Tracked.replace(edit self, count: Int, order_number: Int) {
   for _ in 0..count {
     if @excused.find_where(first => first <= order_number) is some(at) { _ = @excused.remove(at) }
   }
@@ -76,12 +76,12 @@ fn Shop.replace(edit self, count: Int, order_number: Int) {
   @keep_what_target_lacks()
 }
 
-fn Shop.keep_what_target_lacks(edit self) {
+fn Tracked.keep_what_target_lacks(edit self) {
   balance = @stock.on_hand() - @stock.owed()
   while @excused.size > max(target - balance, 0) { _ = @excused.remove(0) }
 }
 
-fn Shop.is_raised_by(self, unmet: Int) -> Bool {
+fn Tracked.is_raised_by(self, unmet: Int) -> Bool {
   var tried = copy @stock
   tried.report_unmet(unmet, @now)
   _ = tried.reorder(@now)
@@ -91,11 +91,14 @@ fn Shop.is_raised_by(self, unmet: Int) -> Bool {
 test "a shortage raises the target just when it's beyond the expired units that aren't replaced" (
   steps: List<(Event, Bool)>,
 ) {
-  var shop = Shop {}
+  var tracked = Tracked {}
   for (event, then_reorder) in steps {
-    shop.make(event)
-    if then_reorder and shop.stock.reorder(shop.now) is not none { shop.orders_placed += 1 }
-    expect not shop.is_raised_by(shop.excused.size)
-    expect shop.is_raised_by(shop.excused.size + 1)
+    tracked.make(event)
+    if then_reorder and tracked.stock.reorder(tracked.now) is not none {
+      tracked.orders_placed += 1
+    }
+
+    expect not tracked.is_raised_by(tracked.excused.size)
+    expect tracked.is_raised_by(tracked.excused.size + 1)
   }
 }

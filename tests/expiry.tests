@@ -3,7 +3,7 @@ import reorder { OrderId, Settings, Stock }
 import ./helpers {
   day, full_stock, must_order, on_day, refuse_singly, usual, withdraw_evenly, withdraw_singly,
 }
-import ./world { Conditions, World }
+import ./shop { Conditions, Shop, Traffic, about_ten }
 
 test "expired units are replaced, and the gap that they leave doesn't raise the target" {
   var stock = full_stock()
@@ -39,51 +39,47 @@ test "units that expire from above the target, or were replaced, excuse nothing"
   expect stock.target() == 131
 }
 
+fn hourly_shop(pack_size: Int) -> Shop {
+  perishable = Conditions { delivery_takes: 10h, shelf_life: each(3h, 15h, 40h) }
+  Shop(Settings { delivery_time: 10h, pack_sizes: [pack_size] }, perishable)
+}
+
 // When every shortage raised the target, one of these reached the largest count there is.
 test "a short shelf life doesn't send the target ever higher" {
-  var world = World(Settings { delivery_time: 10h, pack_sizes: [each(1, 50)] }, seed: 1)
-  perishable = Conditions { requests_per_tick: each(0.05, 1.0), shelf_life: each(3, 15, 40) }
-  expect world.run(perishable, 10_000).highest_target < 200
+  var shop = hourly_shop(pack_size: each(1, 50))
+  shop.run(:at_random(each(0.05, 1.0)), 10_000)
+  expect shop.tally.highest_target < 200
 }
 
 test "a perishable that nobody wants any more is run down" {
-  var world = World(Settings { delivery_time: 10h }, seed: 1)
-  perishable = Conditions { requests_per_tick: each(0.05, 1.0), shelf_life: each(3, 15, 40) }
-  _ = world.run(perishable, 2000)
-  _ = world.run(Conditions { ..perishable, requests_per_tick: 0.0 }, 6000)
-  expect world.stock.target() <= 2
+  var shop = hourly_shop(pack_size: 1)
+  shop.run(:at_random(each(0.05, 1.0)), 2000)
+  shop.run(:at_random(0.0), 6000)
+  expect shop.stock.target() <= 2
 }
 
 // A shop that's reviewed daily, and starts with nothing on hand.
-fn daily_shop(delivery_days: Int, seed: Int = 1) -> World {
+fn daily_shop(delivery_days: Int, shelf_days: Int, seed: Int = 1) -> Shop {
   settings = Settings { ..usual, delivery_time: day * delivery_days, review_interval: day }
-  World(settings, seed, tick_length: day)
-}
-
-// About 10 a day are wanted of something that keeps for 2 days, and takes 7 to come.
-const fresh_goods = Conditions {
-  requests_in_turn: [7, 13, 9, 15, 6, 10, 12, 8, 14, 5, 11],
-  fastest_delivery: 7,
-  slowest_delivery: 7,
-  shelf_life: 2,
+  perishable = Conditions { delivery_takes: day * delivery_days, shelf_life: day * shelf_days }
+  Shop(settings, perishable, seed: seed, tick: day)
 }
 
 test "a shelf life of 2 days doesn't drive the target up, when deliveries take 7" {
-  var shop = daily_shop(delivery_days: 7)
-  outcome = shop.run(fresh_goods, 1460)
-  expect outcome.highest_target <= 150
-  expect 100 * outcome.expired < 30 * outcome.ordered
-  expect outcome.service() >= 0.98
+  var shop = daily_shop(delivery_days: 7, shelf_days: 2)
+  shop.run(:in_turn(about_ten), 1460)
+  expect shop.tally.highest_target <= 150
+  expect 100 * shop.tally.expired < 30 * shop.tally.ordered
+  expect shop.tally.service() >= 0.98
 }
 
 test "a perishable's target still follows its demand when that triples" {
-  var shop = daily_shop(delivery_days: 7)
-  tripled = fresh_goods.requests_in_turn.map(count => 3 * count)
-  busy = Conditions { ..fresh_goods, requests_in_turn: tripled }
-  _ = shop.run(fresh_goods, 365)
-  _ = shop.run(busy, 60)
-  outcome = shop.run(busy, 305)
-  expect outcome.service() >= 0.98 and outcome.highest_target <= 400
+  var shop = daily_shop(delivery_days: 7, shelf_days: 2)
+  tripled = Traffic.in_turn(about_ten.map(count => 3 * count))
+  shop.run(:in_turn(about_ten), 365)
+  shop.warm_up(tripled, 60)
+  shop.run(tripled, 305)
+  expect shop.tally.service() >= 0.98 and shop.tally.highest_target <= 400
 }
 
 // On day 10, order 1 is outstanding for 60 units that were used, and order 2 for 61 that expired.
@@ -115,14 +111,8 @@ test "the order that was placed after an expiry ends its excuse" {
 }
 
 test "no shelf life takes the target to twice the demand in a horizon" {
-  (delivery_days, shelf_life) = each((7, 1), (7, 2), (7, 4), (30, 2), (30, 5), (30, 15))
-  at_random = Conditions {
-    requests_per_tick: 10.0,
-    fastest_delivery: delivery_days,
-    slowest_delivery: delivery_days,
-    shelf_life,
-  }
-
-  var shop = daily_shop(delivery_days, seed: each(1..=3))
-  expect shop.run(at_random, 1460).highest_target < 2 * 10 * (delivery_days + 1)
+  (delivery_days, shelf_days) = each((7, 1), (7, 2), (7, 4), (30, 2), (30, 5), (30, 15))
+  var shop = daily_shop(delivery_days, shelf_days, seed: each(1..=3))
+  shop.run(:at_random(10.0), 1460)
+  expect shop.tally.highest_target < 2 * 10 * (delivery_days + 1)
 }

@@ -1,7 +1,7 @@
 // A stock whose deliveries are gone as soon as they come, so that it's hardly ever in stock.
 import reorder { Rate, Settings, Stock }
 import ./helpers { day, full_stock, on_day, usual }
-import ./world { Conditions, World }
+import ./shop { Conditions, Shop }
 
 test "a stock that sells each day's delivery at once doesn't learn ever more demand" {
   var stock = full_stock(Settings { ..usual, max_target: 100 })
@@ -82,14 +82,8 @@ test "a stock that was selling out learns that nobody wants it, even if each del
 // Twenty units are wanted in a delivery time, at random, and nobody asks at an empty shelf.
 test "a stock that's far too small doesn't take its time out of stock as low demand" {
   settings = Settings { delivery_time: 100h, demand: Rate { units: 1, per: 5h }, max_target: 1 }
-  silent = Conditions {
-    requests_per_tick: 0.2,
-    reports_unmet: false,
-    fastest_delivery: 100,
-    slowest_delivery: 100,
-  }
-
-  var world = World(settings, seed: each(1..=3))
-  _ = world.run(silent, 50_000)
-  expect world.stock.demand_per(5h) > 0.75
+  silent = Conditions { delivery_takes: 100h, when_short: :say_nothing }
+  var shop = Shop(settings, silent, seed: each(1..=3))
+  shop.run(:at_random(0.2), 50_000)
+  expect shop.stock.demand_per(5h) > 0.75
 }
