@@ -2,6 +2,7 @@ import json
 import reorder { Order, Rate, Settings, Stock }
 
 pub const day = 24h
+pub const forever = Duration.from_seconds(Int.max_value())
 
 pub fn on_day(n: Int) -> Moment { Moment.epoch() + day * n }
 

@@ -98,6 +98,20 @@ pub fn Shop.wait_until(edit self, now: Moment) {
   }
 }
 
+// How the orders that come on one truck are reported.
+pub data Booking { is_newest_first: Bool = false, apart: Duration = 0s }
+
+// Takes in every outstanding order now. For a supplier who only delivers this way, make
+// `delivery_takes` forever.
+pub fn Shop.receive_truck(edit self, booking: Booking) {
+  var load = copy @coming.unordered()
+  @coming = Heap()
+  load.sort_by(shipment => Int(shipment.id))
+  if booking.is_newest_first { load.reverse() }
+  for n, shipment in load { @receive(shipment, @now + booking.apart * n) }
+  @serve_those_waiting()
+}
+
 pub fn Shop.clear_tally(edit self) { @tally = Tally { highest_target: @stock.target() } }
 
 fn Shop.step(edit self, now: Moment, requests: Int) {

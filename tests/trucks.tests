@@ -2,72 +2,51 @@
 import json
 import random
 import reorder { OrderId, Rate, Settings, Stock }
-import ./counter { Counter }
-import ./helpers { day, delivery_days, full_stock, must_order, on_day, usual }
+import ./helpers { day, delivery_days, forever, full_stock, must_order, on_day, usual }
+import ./shop { Booking, Conditions, Shop, WhenShort }
 
 const weekly = Settings { delivery_time: day * 7, demand: Rate { units: 100, per: day } }
 
-data Booking { is_newest_first: Bool = false, apart: Duration = 0s, do_requests_wait: Bool = false }
+fn truck_shop(when_short: WhenShort = :report_unmet) -> Shop {
+  Shop(weekly, Conditions { delivery_takes: forever, when_short }, on_hand: 755)
+}
 
-// Runs a week of 700 requests and books its truck in. Returns how many found nothing free.
-fn run_week(edit stock: Stock, week: Int, booking: Booking) -> Int {
-  var short = 0
-  for n in 1..=700 {
-    now = on_day(7 * week) + 864s * n
-    if stock.free() > 0 {
-      stock.withdraw(1, now)
-    } else {
-      short += 1
-      if booking.do_requests_wait {
-        _ = stock.record_request(1, now)
-      } else {
-        stock.report_unmet(1, now)
-      }
-    }
-
-    _ = stock.reorder(now)
-    expect stock.target() < 1500
-  }
-
-  came_at = on_day(7 * (week + 1))
-  orders = if booking.is_newest_first { stock.orders().reversed() } else { stock.orders() }
-  for n, order in orders {
-    stock.receive(order.id, order.units, came_at + booking.apart * n)
-  }
-
-  for listed in stock.requests() { stock.serve(listed.request.id, 1, came_at) }
-  short
+// A week has 700 requests, and ends with the truck.
+fn run_week(edit shop: Shop, booking: Booking) {
+  shop.ask_often(700, from: shop.now + 864s, apart: 864s)
+  shop.receive_truck(booking)
 }
 
 test "a weekly truck is learned as days, and leaves nobody short, however it's booked in" {
-  booking = each(
-    Booking {},
-    Booking { is_newest_first: true },
-    Booking { apart: 1s },
-    Booking { do_requests_wait: true },
+  (booking, when_short) = each<(Booking, WhenShort)>(
+    (Booking {}, :report_unmet),
+    (Booking { is_newest_first: true }, :report_unmet),
+    (Booking { apart: 1s }, :report_unmet),
+    (Booking {}, :wait),
   )
 
-  var stock = Stock(weekly, on_day(0), on_hand: 755)
-  for week in 0..104 {
-    expect run_week(edit stock, week, booking) == 0
-    expect day * 3 <= stock.delivery_time() <= day * 7
+  var shop = truck_shop(when_short)
+  for _ in 0..104 {
+    run_week(edit shop, booking)
+    expect shop.tally.short == 0 and shop.tally.highest_target < 1500
+    expect day * 3 <= shop.stock.delivery_time() <= day * 7
   }
 }
 
 test "the first truck teaches the same, oldest first or newest first" {
-  var oldest = Stock(weekly, on_day(0), on_hand: 755), newest = copy oldest
-  _ = run_week(edit oldest, 0, Booking {})
-  _ = run_week(edit newest, 0, Booking { is_newest_first: true })
-  expect (oldest.delivery_time() - newest.delivery_time()).abs() <= 1s
+  var oldest = truck_shop(), newest = truck_shop()
+  run_week(edit oldest, Booking {})
+  run_week(edit newest, Booking { is_newest_first: true })
+  expect (oldest.stock.delivery_time() - newest.stock.delivery_time()).abs() <= 1s
 }
 
 test "a supplier who gets twice as slow is still followed, with hundreds of orders on the way" {
-  var counter = Counter(weekly, on_hand: 754, delivery_takes: day * 7)
-  counter.ask_often(9999, from: on_day(0) + 864s, apart: 864s)
-  counter.delivery_takes = day * 14
-  counter.ask_often(20_001, from: on_day(100), apart: 864s)
-  expect counter.unmet <= 1400 and counter.highest_target < 2200
-  expect day * 13 <= counter.stock.delivery_time() <= day * 15
+  var shop = Shop(weekly, Conditions { delivery_takes: day * 7 }, on_hand: 754)
+  shop.ask_often(9999, from: on_day(0) + 864s, apart: 864s)
+  shop.conditions.delivery_takes = day * 14
+  shop.ask_often(20_001, from: on_day(100), apart: 864s)
+  expect shop.tally.short <= 1400 and shop.tally.highest_target < 2200
+  expect day * 13 <= shop.stock.delivery_time() <= day * 15
 }
 
 // This is a limit that README.md gives.

@@ -3,6 +3,7 @@ import json { Json }
 import reorder { Adjustment, CurrentSettings, OrderId, PositiveUnits, RequestId, Settings, Stock }
 import ./helpers { day, must_order, on_day, refuse_singly, reload_or_not, usual, withdraw_evenly }
 import ./model { Account, SmallCall, Step, everyday_steps }
+import ./shop { Conditions, Shop, about_ten }
 
 // 21 are left on day 10.
 fn drawn_down() -> Stock {
@@ -203,30 +204,16 @@ test "after any calls, recording teaches as a withdrawal and an unmet request wo
 
 // Reported as unmet and withdrawn for later, these requests took the target to 1,430.
 test "an outage at the supplier neither inflates the target nor leaves anyone waiting after it" {
-  requests_in_turn = [7, 13, 9, 15, 6, 10, 12, 8, 14, 5, 11]
   is_reloaded = each(false, true)
   settings = Settings { ..usual, delivery_time: day * 7, review_interval: day }
-  var stock = Stock(settings, on_day(0), on_hand: 100)
+  patient = Conditions { delivery_takes: day * 7, when_short: :wait }
+  var shop = Shop(settings, patient, on_hand: 100, tick: day)
   for today in 1..=730 {
-    now = on_day(today)
-    for order in stock.orders() {
-      is_held_up = on_day(294) <= order.placed_at <= on_day(353)
-      arrives = if is_held_up { on_day(360) } else { order.placed_at + day * 7 }
-      if arrives <= now { stock.receive(order.id, order.remaining, now) }
-    }
-
-    for listed in stock.requests() {
-      if stock.on_hand() > 0 { stock.serve(listed.request.id, 1, now) }
-    }
-
-    for _ in 0..requests_in_turn[(today - 1) % requests_in_turn.size] {
-      if stock.free() > 0 { stock.withdraw(1, now) } else { _ = stock.record_request(1, now) }
-    }
-
-    _ = stock.reorder(now)
-    if is_reloaded { stock = json.decode<Stock>(json.encode(stock)) }
-    expect stock.target() <= 300 and 9.0 <= stock.demand_per(day) <= 11.0
-    if today == 359 { expect stock.owed() > 500 }
-    if today >= 360 { expect stock.owed() == 0 }
+    if today == 301 { shop.conditions.supplier_back_at = on_day(360) }
+    shop.run(:in_turn(about_ten), 1)
+    if is_reloaded { shop.stock = json.decode<Stock>(json.encode(shop.stock)) }
+    expect shop.stock.target() <= 300 and 9.0 <= shop.stock.demand_per(day) <= 11.0
+    if today == 359 { expect shop.stock.owed() > 500 }
+    if today >= 360 { expect shop.stock.owed() == 0 }
   }
 }
