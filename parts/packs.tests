@@ -1,3 +1,5 @@
+import ./units { max_units }
+
 fn sizes_and_counts(needed: Shortfall, sizes: PackSizes) -> List<(Int, Int)> {
   cover(needed, sizes).map(packs => (Int(packs.size), Int(packs.count)))
 }
@@ -20,10 +22,9 @@ test "a large pack replaces small ones only if it brings no more" {
 test "a size that's listed twice is used once" { expect sizes_and_counts(11, [5, 5]) == [(5, 3)] }
 
 test "the largest need and the largest packs don't overflow" {
-  most = 1_000_000_000_000_000_000
-  expect sizes_and_counts(most, [1]) == [(1, most)]
-  expect sizes_and_counts(most, [most - 1]) == [(most - 1, 2)]
-  expect sizes_and_counts(2 * most, [1]) == [(1, 2 * most)]
-  expect sizes_and_counts(2 * most, [most - 1]) == [(most - 1, 3)]
-  expect sizes_and_counts(1, [most]) == [(most, 1)]
+  expect sizes_and_counts(max_units, [1]) == [(1, max_units)]
+  expect sizes_and_counts(max_units, [max_units - 1]) == [(max_units - 1, 2)]
+  expect sizes_and_counts(2 * max_units, [1]) == [(1, 2 * max_units)]
+  expect sizes_and_counts(2 * max_units, [max_units - 1]) == [(max_units - 1, 3)]
+  expect sizes_and_counts(1, [max_units]) == [(max_units, 1)]
 }

@@ -1,7 +1,6 @@
 // Runs expiries, orders and deliveries in any order, beside a plain list of the excused units.
-import json
 import reorder { OrderId, RequestId, Settings, Stock }
-import ./helpers { day, on_day, usual }
+import ./helpers { day, on_day, reload, usual }
 import ./model { Pick }
 
 // So far above the counts below that the forecast never calls for more, and the shelf is never low.
@@ -64,7 +63,7 @@ fn Tracked.make(edit self, event: Event) {
     :cancel(pick) => if @stock.order(OrderId(@orders_placed - pick)) is some(order) {
       @stock.cancel(order.id)
     }
-    :save_and_load => @stock = json.decode<Stock>(json.encode(@stock))
+    :save_and_load => reload(edit @stock)
   }
 }
 

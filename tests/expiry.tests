@@ -1,7 +1,7 @@
-import json
 import reorder { OrderId, Settings, Stock }
 import ./helpers {
-  day, full_stock, must_order, on_day, refuse_singly, usual, withdraw_evenly, withdraw_singly,
+  day, full_stock, must_order, on_day, refuse_singly, reload_or_not, usual, withdraw_evenly,
+  withdraw_singly,
 }
 import ./shop { Conditions, Shop, Traffic, about_ten }
 
@@ -94,7 +94,7 @@ fn expired_between_orders() -> Stock {
 
 test "an order that was already outstanding doesn't replace expired units" {
   var stock = expired_between_orders()
-  if each(false, true) { stock = json.decode<Stock>(json.encode(stock)) }
+  reload_or_not(edit stock)
   stock.receive(OrderId(1), 60, on_day(16))
   withdraw_evenly(edit stock, 60, from_day: 16, to_day: 19)
   order = must_order(edit stock, on_day(19))

@@ -1,7 +1,6 @@
 // Withdrawals that are reported after a request went unmet, but were made before it.
-import json
 import reorder { Settings, Stock }
-import ./helpers { day, must_order, on_day, usual }
+import ./helpers { day, must_order, on_day, reload, usual }
 
 // On day 10, 5 units are left.
 fn nearly_empty() -> Stock {
@@ -31,7 +30,7 @@ test "a withdrawal at the moment of the unmet request ends the outage" {
 test "a withdrawal or a delivery is judged by the latest-dated unmet request" {
   var stock = nearly_empty()
   for n in [13, 11] { stock.report_unmet(10, on_day(n)) }
-  stock = json.decode<Stock>(json.encode(stock))
+  reload(edit stock)
   stock.withdraw(1, on_day(12))
   expect stock.is_out_of_stock()
   stock.receive_unordered(1, on_day(12))

@@ -5,7 +5,7 @@ import reorder {
   CurrentSettings, Order, OrderId, PositiveUnits, Promise, Request, RequestId, Settings, Stock,
   Units,
 }
-import ./helpers { day, on_day, usual }
+import ./helpers { day, forever, most_units, on_day, save, usual }
 
 pub type Call =
   | withdraw(Units)
@@ -162,7 +162,7 @@ data Saved { clock: Moment }
 
 Saved is Json
 
-fn clock_of(stock: Stock) -> Moment { json.decode<Saved>(json.encode(stock)).clock }
+fn clock_of(stock: Stock) -> Moment { json.decode<Saved>(save(stock)).clock }
 
 fn Account.long_surplus(self, stock: Stock) -> Duration {
   horizon = stock.delivery_time() + @settings.review_interval
@@ -185,7 +185,7 @@ fn Account.make(edit self, edit stock: Stock, call: Call) {
       stock.report_unmet(count, @now)
       @note_request(taken: 0, unmet: count)
     }
-    :record(count) => if @owed() + count > most {
+    :record(count) => if @owed() + count > most_units {
       expect stock.record_request(count, @now) fails :too_many_owed
     } else {
       id = stock.record_request(count, @now)
@@ -214,15 +214,15 @@ fn Account.make(edit self, edit stock: Stock, call: Call) {
     :expire_share(share) => @make(edit stock, :expire(@share_on_hand(share)))
     :receive(pick, count) => if @lacks(pick) == 0 {
       expect stock.receive(@id(pick), count, @now) fails :no_such_order(_)
-    } else if @received + count > most {
+    } else if @received + count > most_units {
       expect stock.receive(@id(pick), count, @now) fails :too_many_received
     } else {
       stock.receive(@id(pick), count, @now)
       @note_delivery(count)
       @lacking[@index(pick)] = max(@lacks(pick) - count, 0)
     }
-    :receive_rest(pick) => @make(edit stock, :receive(pick, min(@lacks(pick), most)))
-    :receive_unordered(count) => if @received + count > most {
+    :receive_rest(pick) => @make(edit stock, :receive(pick, min(@lacks(pick), most_units)))
+    :receive_unordered(count) => if @received + count > most_units {
       expect stock.receive_unordered(count, @now) fails :too_many_received
     } else {
       stock.receive_unordered(count, @now)
@@ -245,19 +245,19 @@ fn Nearby.settings(self, target: Int) -> CurrentSettings {
     pack_sizes: [@pack_size],
     review_interval: day * @review_days,
     long_surplus: @surplus_days.map(days => day * days),
-    min_target: (target - (@room_below else most)).clamp(1, most),
-    max_target: (target + (@room_above else most)).clamp(1, most),
+    min_target: (target - (@room_below else most_units)).clamp(1, most_units),
+    max_target: (target + (@room_above else most_units)).clamp(1, most_units),
   }
 }
 
 fn Account.change(edit self, edit stock: Stock, wanted: CurrentSettings) {
-  saved = json.encode(stock)
+  saved = save(stock)
   stock.change_settings(stock.settings())
-  expect json.encode(stock) == saved
+  expect save(stock) == saved
 
   if wanted.review_interval < 0s or not (wanted.min_target <= stock.target() <= wanted.max_target) {
     expect stock.change_settings(wanted) fails _
-    expect json.encode(stock) == saved
+    expect save(stock) == saved
     return
   }
 
@@ -314,8 +314,6 @@ fn Account.reorder(edit self, edit stock: Stock) {
   expect stock.requests().all(listed => listed.promise != :not_yet_ordered)
   expect stock.reorder(@now) is none
 }
-
-const most = 1_000_000_000_000_000_000
 
 fn Account.share_on_hand(self, share: Sixteenths) -> Units {
   Units(@on_hand().mul_div(share, 16, :half_even) else panic("a share is no more than the whole"))
@@ -383,19 +381,18 @@ pub fn everyday_steps(calls: [(SmallCall, u8)]) -> List<Step> {
 }
 
 test "the longest times and the largest counts are handled" {
-  forever = Duration.from_seconds(Int.max_value())
   settings = Settings {
     delivery_time: each(1us, forever),
     review_interval: each(0s, forever),
-    demand: reorder.Rate { units: each(0, most), per: each(1us, forever) },
-    pack_sizes: [each(1, most - 1)],
+    demand: reorder.Rate { units: each(0, most_units), per: each(1us, forever) },
+    pack_sizes: [each(1, most_units - 1)],
   }
 
   calls: List<Call> = [
     :reorder,
     :receive_rest(0),
     :withdraw_share(16),
-    :report_unmet(most),
+    :report_unmet(most_units),
     :cancel(0),
   ]
   check_steps(settings, 0, (calls + calls).map(call => Step {
@@ -405,11 +402,11 @@ test "the longest times and the largest counts are handled" {
   }))
 
   waiting: List<Call> = [
-    :record(most),
+    :record(most_units),
     :receive_rest(0),
     :serve_most(0),
     :give_up(0),
-    :record(most),
+    :record(most_units),
   ]
   check_steps(settings, 0, (waiting + calls).map(call => Step {
     call,
@@ -425,7 +422,6 @@ test "the longest times and the largest counts are handled" {
 }
 
 test "the longest delivery time stays a Duration, whatever share of an order arrives" {
-  forever = Duration.from_seconds(Int.max_value())
   var stock = Stock(Settings { delivery_time: forever, min_target: 100 }, on_day(0))
   _ = stock.reorder(on_day(0) - forever)
   stock.receive(OrderId(1), each(1..100), on_day(0) + forever)

@@ -1,6 +1,5 @@
-import json
 import reorder { Order, OrderId, Packs, Refusal, RequestId, Settings, Stock }
-import ./helpers { day, must_order, on_day, usual }
+import ./helpers { day, most_units, must_order, on_day, save, usual }
 
 test "the first order fills the first target, in whole packs" {
   var stock = Stock(Settings { ..usual, pack_sizes: [10, 50] }, on_day(0), on_hand: 5)
@@ -97,9 +96,8 @@ test "an order that was delivered or canceled can't be received or canceled agai
 }
 
 test "units that were used still count toward the most that a stock can receive" {
-  most = 1_000_000_000_000_000_000
-  var stock = Stock(usual, on_day(0), on_hand: most)
-  stock.withdraw(most, on_day(0))
+  var stock = Stock(usual, on_day(0), on_hand: most_units)
+  stock.withdraw(most_units, on_day(0))
   order = must_order(edit stock, on_day(0))
   expect stock.receive(order.id, 1, on_day(0)) fails :too_many_received
   expect (stock.on_hand(), stock.on_order()) == (0, order.units)
@@ -108,13 +106,12 @@ test "units that were used still count toward the most that a stock can receive"
 test "a delivery past the most that a stock can receive is refused, and changes nothing" {
   var stock = Stock(usual, on_day(0), on_hand: 1)
   order = must_order(edit stock, on_day(0))
-  before = json.encode(stock)
-  most = 1_000_000_000_000_000_000
-  expect stock.receive(order.id, most, on_day(99)) fails :too_many_received
-  expect stock.receive_unordered(most, on_day(99)) fails :too_many_received
-  expect json.encode(stock) == before
-  stock.receive(order.id, most - 1, on_day(99))
-  expect stock.received() == most
+  before = save(stock)
+  expect stock.receive(order.id, most_units, on_day(99)) fails :too_many_received
+  expect stock.receive_unordered(most_units, on_day(99)) fails :too_many_received
+  expect save(stock) == before
+  stock.receive(order.id, most_units - 1, on_day(99))
+  expect stock.received() == most_units
 }
 
 test "a refusal says what was wrong" {

@@ -1,6 +1,6 @@
 import json
 import reorder { CurrentSettings, OrderId, RequestId, Settings, Stock, Units }
-import ./helpers { day, must_order, on_day, usual }
+import ./helpers { day, load, most_units, must_order, on_day, reload, save, usual }
 import ./model { Account, Step }
 
 test "a stock that's saved and loaded after every call acts like one that never was" (
@@ -13,8 +13,8 @@ test "a stock that's saved and loaded after every call acts like one that never 
   for step in steps {
     kept_account.take_step(edit kept, step)
     loaded_account.take_step(edit loaded, step)
-    loaded = json.decode<Stock>(json.encode(loaded))
-    expect json.encode(loaded) == json.encode(kept) and loaded.orders() == kept.orders()
+    reload(edit loaded)
+    expect save(loaded) == save(kept) and loaded.orders() == kept.orders()
     expect loaded.demand_per(1s) == kept.demand_per(1s)
   }
 }
@@ -22,7 +22,7 @@ test "a stock that's saved and loaded after every call acts like one that never 
 test "a saved stock whose books don't add up is refused" {
   var stock = Stock(usual, on_day(0), on_hand: 21)
   _ = must_order(edit stock, on_day(0))
-  saved = json.encode(stock)
+  saved = save(stock)
   (right, wrong) = each(
     (`"on_hand":21`, `"on_hand":20`),
     (`"on_order":100`, `"on_order":0`),
@@ -32,13 +32,13 @@ test "a saved stock whose books don't add up is refused" {
     (`"pack_sizes":[1]`, `"pack_sizes":[]`),
   )
   expect saved.contains(right)
-  expect json.decode<Stock>(saved.replace(right, wrong)) fails json.Error { .. }
+  expect load(saved.replace(right, wrong)) fails json.Error { .. }
 }
 
 test "a saved stock whose waiting requests don't add up is refused" {
   var stock = Stock(usual, on_day(0))
   _ = stock.record_request(7, on_day(0))
-  saved = json.encode(stock)
+  saved = save(stock)
   (right, wrong) = each(
     (`"owed":7`, `"owed":8`),
     (`"units":7`, `"units":6`),
@@ -46,14 +46,14 @@ test "a saved stock whose waiting requests don't add up is refused" {
     (`"last_id":1`, `"last_id":0`),
   )
   expect saved.contains(right)
-  expect json.decode<Stock>(saved.replace(right, wrong)) fails json.Error { .. }
+  expect load(saved.replace(right, wrong)) fails json.Error { .. }
 }
 
 // A raise is pending in this one, and its order is partly delivered. Never write it afresh.
 const first_release: [u8] = embed "first_release.json"
 
 test "a stock that the first release saved still loads, and carries on" {
-  var stock = json.decode<Stock>(first_release)
+  var stock = load(first_release)
   expect (stock.on_hand(), stock.on_order(), stock.target()) == (100, 370, 465)
   expect stock.demand_per(day).to_fixed(2) == "11.99" and stock.delivery_time() / 1h == 248
   expect stock.reorder(on_day(25)) is none and stock.pending_adjustment() == :raise
@@ -70,7 +70,7 @@ const excused_and_out: [u8] = embed "excused_and_out.json"
 
 test "an order in an old save replaces the expired units in that save, and no later ones" {
   (unmet, is_raised) = each((7, false), (8, true))
-  var stock = json.decode<Stock>(excused_and_out)
+  var stock = load(excused_and_out)
   stock.withdraw(50, on_day(4))
   stock.expire(7, on_day(5))
   stock.receive(OrderId(1), 55, on_day(12))
@@ -81,7 +81,7 @@ test "an order in an old save replaces the expired units in that save, and no la
 
 test "any withdrawal or delivery ends the outage in an old save, until another request goes unmet" {
   is_asked_again = each(false, true)
-  var stock = json.decode<Stock>(excused_and_out)
+  var stock = load(excused_and_out)
   expect stock.is_out_of_stock()
   if is_asked_again { stock.report_unmet(1, on_day(4)) }
   match each(0, 1, 2) {
@@ -94,19 +94,19 @@ test "any withdrawal or delivery ends the outage in an old save, until another r
 }
 
 test "an old save owes nothing, and numbers its requests from 1" {
-  var stock = json.decode<Stock>(each(first_release, excused_and_out))
+  var stock = load(each(first_release, excused_and_out))
   expect stock.owed() == 0 and stock.free() == stock.on_hand() and stock.requests().is_empty()
   expect stock.record_request(1, on_day(30)) == RequestId(1)
 }
 
 test "an old save's settings can be read and changed, and the next save keeps them" {
-  var stock = json.decode<Stock>(first_release)
+  var stock = load(first_release)
   expect stock.settings() == CurrentSettings {
     pack_sizes: [10, 50],
     review_interval: 0s,
     long_surplus: none,
     min_target: 1,
-    max_target: 1_000_000_000_000_000_000,
+    max_target: most_units,
   }
 
   wanted = CurrentSettings {
@@ -118,7 +118,7 @@ test "an old save's settings can be read and changed, and the next save keeps th
   }
 
   stock.change_settings(wanted)
-  expect json.decode<Stock>(json.encode(stock)).settings() == wanted
+  expect load(save(stock)).settings() == wanted
 }
 
 // A release whose default long surplus was 12 horizons saved this, after 11 hours of surplus. Its
@@ -126,7 +126,7 @@ test "an old save's settings can be read and changed, and the next save keeps th
 const quiet_shop: [u8] = embed "quiet_shop.json"
 
 test "an old save with the default long surplus takes the new default" {
-  var stock = json.decode<Stock>(quiet_shop)
+  var stock = load(quiet_shop)
   expect stock.reorder(on_day(7) - 1s) is none and stock.target() == 46
   expect stock.reorder(on_day(7)) is none and stock.target() < 46
 }
@@ -136,7 +136,7 @@ test "an old save with the default long surplus takes the new default" {
 const set_back_and_out: [u8] = embed "set_back_and_out.json"
 
 test "an old save keeps its outage, and the time that its clock was set back from" {
-  var stock = json.decode<Stock>(set_back_and_out)
+  var stock = load(set_back_and_out)
   stock.withdraw(1, on_day(10))
   expect stock.is_out_of_stock()
   stock.withdraw(1, on_day(12))
@@ -147,12 +147,11 @@ test "an old save keeps its outage, and the time that its clock was set back fro
 }
 
 test "that save is written again as it was, so its release could still load it" {
-  expect json.encode(json.decode<Stock>(set_back_and_out))
-    == json.parse(set_back_and_out).root().json()
+  expect save(load(set_back_and_out)) == json.parse(set_back_and_out).root().json()
 }
 
 test "a saved stock whose outage, clock or delivery time is impossible is refused" {
-  saved = json.encode(json.decode<Stock>(set_back_and_out))
+  saved = save(load(set_back_and_out))
   (right, wrong) = each(
     (`"was_last_request_unmet":true`, `"was_last_request_unmet":false`),
     (`"unmet_at":"1970`, `"unmet_at":"1971`),
@@ -160,5 +159,5 @@ test "a saved stock whose outage, clock or delivery time is impossible is refuse
     (`"evidence":1}`, `"evidence":0}`),
   )
   expect saved.contains(right)
-  expect json.decode<Stock>(saved.replace(right, wrong)) fails json.Error { .. }
+  expect load(saved.replace(right, wrong)) fails json.Error { .. }
 }

@@ -1,8 +1,8 @@
 // Reading and changing the settings of a stock that's in use.
-import json
 import reorder { CurrentSettings, OrderId, PackSizes, Packs, Settings, SettingsRefusal, Stock }
 import ./helpers {
-  day, full_stock, must_order, on_day, refuse_singly, reload_or_not, usual, withdraw_evenly,
+  day, forever, full_stock, most_units, must_order, on_day, refuse_singly, reload_or_not, save,
+  usual, withdraw_evenly,
 }
 
 const defaults = CurrentSettings {
@@ -10,10 +10,8 @@ const defaults = CurrentSettings {
   review_interval: 0s,
   long_surplus: none,
   min_target: 1,
-  max_target: 1_000_000_000_000_000_000,
+  max_target: most_units,
 }
-
-const forever = Duration.from_seconds(Int.max_value())
 
 test "settings that weren't given read as their defaults" {
   expect Stock(usual, on_day(0)).settings() == defaults
@@ -141,28 +139,28 @@ test "waiting requests keep their promises, and the rest is ordered in the new p
 
 test "changing settings to what they are leaves the save as it was" {
   var stock = moved_to_packs_of_25()
-  before = json.encode(stock)
+  before = save(stock)
   same = CurrentSettings { ..defaults, pack_sizes: [25] }
   expect stock.settings() == same
   stock.change_settings(same)
-  expect json.encode(stock) == before
+  expect save(stock) == before
 }
 
 test "a time that reads back rounded isn't changed by giving it again" {
   // This is about 140 years, where a float's seconds are nearly a microsecond apart.
   time = (4_400_000_000_000_000 + each(0..50)) * 1us
   var stock = Stock(Settings { ..usual, review_interval: time, long_surplus: time }, on_day(0))
-  before = json.encode(stock)
+  before = save(stock)
   stock.change_settings(stock.settings())
-  expect json.encode(stock) == before
+  expect save(stock) == before
   stock.change_settings(CurrentSettings { ..defaults, review_interval: time, long_surplus: time })
-  expect json.encode(stock) == before
+  expect save(stock) == before
 }
 
 fn expect_refused(edit stock: Stock, wanted: CurrentSettings, why: SettingsRefusal) {
-  before = json.encode(stock)
+  before = save(stock)
   stock.change_settings(wanted) catch refusal {
-    expect refusal == why and json.encode(stock) == before
+    expect refusal == why and save(stock) == before
     return
   }
 

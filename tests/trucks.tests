@@ -1,8 +1,7 @@
 // A supplier whose truck brings every outstanding order at once.
-import json
 import random
 import reorder { OrderId, Rate, Settings, Stock }
-import ./helpers { day, delivery_days, forever, full_stock, must_order, on_day, usual }
+import ./helpers { day, delivery_days, forever, full_stock, must_order, on_day, reload, usual }
 import ./shop { Booking, Conditions, Shop, WhenShort }
 
 const weekly = Settings { delivery_time: day * 7, demand: Rate { units: 100, per: day } }
@@ -115,7 +114,7 @@ test "any trucks teach the same in any order, whatever else is done as they're r
     for n, each in deliveries {
       shuffled.receive(each.id, each.units, now)
       _ = shuffled.reorder(now + 1m * n)
-      if rng.below(4) == 0 { shuffled = json.decode<Stock>(json.encode(shuffled)) }
+      if rng.below(4) == 0 { reload(edit shuffled) }
     }
 
     expect (in_order.delivery_time() - shuffled.delivery_time()).abs() <= 10us

@@ -1,7 +1,6 @@
 // The books of a stock that has requests waiting.
-import json
 import reorder { OrderId, Promise, Request, RequestId, Settings, Stock }
-import ./helpers { must_order, on_day, reload_or_not, usual }
+import ./helpers { most_units, must_order, on_day, reload_or_not, save, usual }
 
 const fixed_at_20 = Settings { ..usual, pack_sizes: [6], min_target: 20, max_target: 20 }
 
@@ -48,12 +47,12 @@ fn second_served_first() -> Stock {
 
 test "only a request that's waiting can be served or given up, and only from what's on hand" {
   var stock = second_served_first()
-  before = json.encode(stock)
+  before = save(stock)
   expect stock.serve(RequestId(1), 11, on_day(99)) fails :not_enough(10)
   expect stock.serve(RequestId(1), 13, on_day(99)) fails :more_than_owed(12)
   expect stock.serve(RequestId(2), each(0, 1), on_day(99)) fails :no_such_request(_)
   expect stock.give_up(RequestId(each(0, 2, 3)), on_day(99)) fails :no_such_request(_)
-  expect json.encode(stock) == before and stock.reorder(on_day(11)) is none
+  expect save(stock) == before and stock.reorder(on_day(11)) is none
 }
 
 test "giving up frees the units, leaves the orders, and doesn't free the number" {
@@ -102,13 +101,12 @@ test "a request that the shelf covers is held, and isn't a shortage" {
 }
 
 test "the most that can be owed is ordered with the target, and no more is recorded" {
-  most = 1_000_000_000_000_000_000
   var stock = Stock(usual, on_day(0))
   if each(false, true) { stock.receive_unordered(121, on_day(0)) }
-  _ = stock.record_request(most, on_day(1))
-  expect must_order(edit stock, on_day(1)).units == stock.target() + most - stock.on_hand()
+  _ = stock.record_request(most_units, on_day(1))
+  expect must_order(edit stock, on_day(1)).units == stock.target() + most_units - stock.on_hand()
   reload_or_not(edit stock)
-  before = json.encode(stock)
+  before = save(stock)
   expect stock.record_request(1, on_day(99)) fails :too_many_owed
-  expect json.encode(stock) == before
+  expect save(stock) == before
 }

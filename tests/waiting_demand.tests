@@ -1,7 +1,10 @@
 // What a stock learns from requests that wait, and how they move its target.
 import json { Json }
 import reorder { Adjustment, CurrentSettings, OrderId, PositiveUnits, RequestId, Settings, Stock }
-import ./helpers { day, must_order, on_day, refuse_singly, reload_or_not, usual, withdraw_evenly }
+import ./helpers {
+  day, even_dates, must_order, on_day, refuse_singly, reload, reload_or_not, save, usual,
+  withdraw_evenly,
+}
 import ./model { Account, SmallCall, Step, everyday_steps }
 import ./shop { Conditions, Shop, about_ten }
 
@@ -105,12 +108,6 @@ test "serving doesn't end an outage" {
   expect stock.free() == 118 and stock.is_out_of_stock()
 }
 
-fn record_evenly(edit stock: Stock, count: Int, from_day: Int, to_day: Int) {
-  for n in 1..=count {
-    _ = stock.record_request(1, on_day(from_day) + day * (to_day - from_day) * n / count)
-  }
-}
-
 fn expect_order(edit stock: Stock, on: Int, units: Int, target: Int) {
   reload_or_not(edit stock)
   expect must_order(edit stock, on_day(on)).units == units and stock.target() == target
@@ -122,10 +119,10 @@ test "excused units cover what's owed, and waiting requests don't use them up" {
   expect_order(edit stock, on: 6, units: 60, target: 121)
   stock.expire(61, on_day(6))
   expect_order(edit stock, on: 6, units: 61, target: 121)
-  record_evenly(edit stock, 61, from_day: 6, to_day: 16)
+  for date in even_dates(61, from_day: 6, to_day: 16) { _ = stock.record_request(1, date) }
   expect_order(edit stock, on: 16, units: 61, target: 121)
   stock.receive(OrderId(1), 60, on_day(16))
-  record_evenly(edit stock, 60, from_day: 16, to_day: 22)
+  for date in even_dates(60, from_day: 16, to_day: 22) { _ = stock.record_request(1, date) }
   expect_order(edit stock, on: 22, units: 60, target: 121)
   _ = stock.record_request(1, on_day(22))
   expect_order(edit stock, on: 22, units: 12, target: 132)
@@ -168,7 +165,7 @@ data Evidence { phase: json.RawJson, ran_low: Bool, missed: Int, surplus: json.R
 
 Lessons is Json
 
-fn lessons_of(stock: Stock) -> Text { json.encode(json.decode<Lessons>(json.encode(stock))) }
+fn lessons_of(stock: Stock) -> Text { json.encode(json.decode<Lessons>(save(stock))) }
 
 fn stock_after(steps: [Step]) -> Stock {
   var stock = Stock(usual, on_day(0), on_hand: 121), account = Account(usual, 121)
@@ -211,7 +208,7 @@ test "an outage at the supplier neither inflates the target nor leaves anyone wa
   for today in 1..=730 {
     if today == 301 { shop.conditions.supplier_back_at = on_day(360) }
     shop.run(:in_turn(about_ten), 1)
-    if is_reloaded { shop.stock = json.decode<Stock>(json.encode(shop.stock)) }
+    if is_reloaded { reload(edit shop.stock) }
     expect shop.stock.target() <= 300 and 9.0 <= shop.stock.demand_per(day) <= 11.0
     if today == 359 { expect shop.stock.owed() > 500 }
     if today >= 360 { expect shop.stock.owed() == 0 }
