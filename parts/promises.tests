@@ -1,15 +1,15 @@
 import ./backlog { RequestId }
 import ./ledger { OrderId }
 
-type Few = Int where 1 <= it <= 6
+type UpToSix = Int where 1 <= it <= 6
 type Day = Int where 0 <= it <= 4
 
 fn on_day(n: Day) -> Moment { Moment.epoch() + 24h * n }
 
 test "each request gets the promise of its last unit, when units are handed out one by one" (
-  lacks: List<Few>,
-  on_hand: Few?,
-  coming: List<(Few, Day)>,
+  lacks: List<UpToSix>,
+  on_hand: UpToSix?,
+  coming: List<(UpToSix, Day)>,
 ) {
   requests = List.filled_by(lacks.size, at => {
     Request { id: RequestId(at + 1), made_at: on_day(0), units: 6, remaining: lacks[at] }

@@ -97,7 +97,7 @@ fn Routine.run_day(self, edit shop: Shop, n: Int) -> Moment {
 }
 
 type DayOfFortnight = Int where 1 <= it <= 14
-type Days = Int where 1 <= it <= 90
+type ReviewDays = Int where 1 <= it <= 90
 
 test "any daily routine is learned as its daily use, and never has much more ordered" (
   routine: Routine,
@@ -123,7 +123,7 @@ test "any daily routine is learned as its daily use, and never has much more ord
 
 test "after any daily routine, a longer review interval aims for about the use in that time" (
   routine: Routine,
-  days: Days,
+  days: ReviewDays,
 ) {
   var shop = routine.start(), now = on_day(0)
   for n in 1..=10 { now = routine.run_day(edit shop, n) }

@@ -81,10 +81,10 @@ test "one report with a mistyped year doesn't get the target cut" {
   expect stock.target() == 121
 }
 
-type Days = Int where 0 <= it <= 500
+type DaysAhead = Int where 0 <= it <= 500
 
 // Each review is on time, while the report before it may be dated any number of days ahead.
-test "a cut waits for twelve delivery times to have really passed" (steps: List<(u8, Days)>) {
+test "a cut waits for twelve delivery times to have really passed" (steps: List<(u8, DaysAhead)>) {
   var stock = full_stock(), today = 0
   for (days_later, ahead) in steps {
     today += days_later % 32

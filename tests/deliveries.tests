@@ -3,7 +3,7 @@ import reorder { OrderId, Rate, Settings, Stock }
 import ./helpers { day, delivery_days, full_stock, must_order, on_day, usual, withdraw_singly }
 
 // Has one unit ordered on the given day, and delivered so many days later.
-fn deliver_one(edit stock: Stock, ordered: Int, days: Int) {
+fn order_and_deliver_one(edit stock: Stock, ordered: Int, days: Int) {
   stock.expire(stock.on_hand() - stock.target() + 1, on_day(ordered))
   order = must_order(edit stock, on_day(ordered))
   stock.receive(order.id, 1, on_day(ordered + days))
@@ -35,9 +35,9 @@ test "one straggling unit doesn't make a whole order late" {
   expect delivery_days(stock).to_fixed(2) == "10.08"
 }
 
-type Days = Int where 0 <= it <= 40
+type DaysWaited = Int where 0 <= it <= 40
 
-test "an order counts as the mean wait of its units" (parts: List<(u8, Days)>) {
+test "an order counts as the mean wait of its units" (parts: List<(u8, DaysWaited)>) {
   var stock = Stock(usual, on_day(0))
   id = must_order(edit stock, on_day(0)).id
 
@@ -53,21 +53,21 @@ test "an order counts as the mean wait of its units" (parts: List<(u8, Days)>) {
 
 test "a delivery at the moment of its order is learned from" {
   var stock = full_stock(fixed)
-  deliver_one(edit stock, ordered: 0, days: 0)
+  order_and_deliver_one(edit stock, ordered: 0, days: 0)
   expect stock.delivery_time() == day * 5
 }
 
 test "a delivery counts as at most three times what its own order expected" {
   var stock = full_stock(fixed)
-  deliver_one(edit stock, ordered: 0, days: 1000)
+  order_and_deliver_one(edit stock, ordered: 0, days: 1000)
   expect stock.delivery_time() == day * 20
-  deliver_one(edit stock, ordered: 1000, days: 1000)
+  order_and_deliver_one(edit stock, ordered: 1000, days: 1000)
   expect delivery_days(stock).to_fixed(1) == "33.3"  // The mean of 10, 30 and 60.
 }
 
 test "an order is expected after the learned delivery time" {
   var stock = full_stock(fixed)
-  deliver_one(edit stock, ordered: 0, days: 20)
+  order_and_deliver_one(edit stock, ordered: 0, days: 20)
   stock.withdraw(1, on_day(20))
   expect must_order(edit stock, on_day(20)).expected_at == on_day(35)
 }

@@ -6,17 +6,17 @@ import ./model { Pick }
 // So far above the counts below that the forecast never calls for more, and the shelf is never low.
 const target = 1_000_000
 
-type Few = Int where 0 <= it <= 20
+type EventUnits = Int where 0 <= it <= 20
 
 type Event =
-  | withdraw(Few)
-  | record(Few)
-  | serve(Pick, Few)
+  | withdraw(EventUnits)
+  | record(EventUnits)
+  | serve(Pick, EventUnits)
   | give_up(Pick)
-  | expire(Few)
-  | refuse_excused(Few)
-  | receive(Pick, Few)
-  | receive_unordered(Few)
+  | expire(EventUnits)
+  | refuse_excused(EventUnits)
+  | receive(Pick, EventUnits)
+  | receive_unordered(EventUnits)
   | cancel(Pick)
   | save_and_load
 

@@ -90,10 +90,12 @@ test "a request that goes unmet after the clock was set back is judged by its ow
   expect stock.is_out_of_stock() == is_still_out
 }
 
-type Few = Int where 1 <= it <= 5
-
 // A sale from before the unmet request, and the wait before it's reported if that's late.
-data Sale { units: Few, minutes_before: Few, hours_until_reported: u8 }
+data Sale {
+  units: Int where 1 <= it <= 5,
+  minutes_before: Int where 1 <= it <= 5,
+  hours_until_reported: u8,
+}
 
 // What's learned from the sales, a silent outage, and a delivery that's drawn on as it comes.
 fn demand_after(sales: [Sale], are_late: Bool) -> F64 {

@@ -121,11 +121,11 @@ test "any trucks teach the same in any order, whatever else is done as they're r
   }
 }
 
-type Minutes = Int where 1 <= it <= 15
+type MinutesToBookIn = Int where 1 <= it <= 15
 
 test "the minutes that any truck takes to book in add no more than that to what it teaches" (
   trucks: List<List<Load>>,
-  minutes: Minutes,
+  minutes: MinutesToBookIn,
   seed: u16,
 ) {
   var stock = large_stock(), rng = random.new(seed), now = on_day(0)
