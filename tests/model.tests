@@ -169,84 +169,120 @@ fn Account.long_surplus(self, stock: Stock) -> Duration {
   max(@settings.long_surplus else { max(horizon * 12, day * 7) }, horizon)
 }
 
+// Each call has a method, which makes it of the stock and of the account, or expects its refusal.
 fn Account.make(edit self, edit stock: Stock, call: Call) {
   match call {
-    :withdraw(count) => if count > @free() and @owed() > 0 {
-      expect stock.withdraw(count, @now) fails :not_enough_free(_)
-    } else if count > @free() {
-      expect stock.withdraw(count, @now) fails :not_enough(_)
-    } else {
-      stock.withdraw(count, @now)
-      @used += count
-      @note_request(taken: count, unmet: 0)
-    }
-    :withdraw_share(share) => @make(edit stock, :withdraw(@share_on_hand(share)))
-    :report_unmet(count) => {
-      stock.report_unmet(count, @now)
-      @note_request(taken: 0, unmet: count)
-    }
-    :record(count) => if @owed() + count > most_units {
-      expect stock.record_request(count, @now) fails :too_many_owed
-    } else {
-      id = stock.record_request(count, @now)
-      @recorded += 1
-      expect id == RequestId(@recorded)
-      @note_request(taken: min(count, @free()), unmet: max(count - @free(), 0))
-      @requests.push(Request { id, made_at: @now, units: count, remaining: count })
-    }
+    :withdraw(count) => @withdraw(edit stock, count)
+    :withdraw_share(share) => @withdraw(edit stock, @share_on_hand(share))
+    :report_unmet(count) => @report_unmet(edit stock, count)
+    :record(count) => @record(edit stock, count)
     :serve(pick, count) => @serve(edit stock, @request_id(pick), count)
-    :serve_most(pick) => {
-      id = @request_id(pick)
-      @serve(edit stock, id, min(stock.request(id)?.remaining else 0, stock.on_hand()))
-    }
-    :give_up(pick) => if @find_request(@request_id(pick)) is some(at) {
-      stock.give_up(@request_id(pick), @now)
-      _ = @requests.remove(at)
-    } else {
-      expect stock.give_up(@request_id(pick), @now) fails :no_such_request(_)
-    }
-    :expire(count) => if count > @on_hand() {
-      expect stock.expire(count, @now) fails :not_enough(_)
-    } else {
-      stock.expire(count, @now)
-      @expired += count
-    }
-    :expire_share(share) => @make(edit stock, :expire(@share_on_hand(share)))
-    :receive(pick, count) => if @lacks(pick) == 0 {
-      expect stock.receive(@id(pick), count, @now) fails :no_such_order(_)
-    } else if @received + count > most_units {
-      expect stock.receive(@id(pick), count, @now) fails :too_many_received
-    } else {
-      stock.receive(@id(pick), count, @now)
-      @note_delivery(count)
-      @lacking[@index(pick)] = max(@lacks(pick) - count, 0)
-    }
-    :receive_rest(pick) => @make(edit stock, :receive(pick, min(@lacks(pick), most_units)))
-    :receive_unordered(count) => if @received + count > most_units {
-      expect stock.receive_unordered(count, @now) fails :too_many_received
-    } else {
-      stock.receive_unordered(count, @now)
-      @note_delivery(count)
-    }
-    :cancel(pick) => if @lacks(pick) == 0 {
-      expect stock.cancel(@id(pick)) fails :no_such_order(_)
-    } else {
-      stock.cancel(@id(pick))
-      @lacking[@index(pick)] = 0
-    }
+    :serve_most(pick) => @serve(edit stock, @request_id(pick), @most_to_serve(pick))
+    :give_up(pick) => @give_up(edit stock, @request_id(pick))
+    :expire(count) => @expire(edit stock, count)
+    :expire_share(share) => @expire(edit stock, @share_on_hand(share))
+    :receive(pick, count) => @receive(edit stock, pick, count)
+    :receive_rest(pick) => @receive(edit stock, pick, min(@lacks(pick), most_units))
+    :receive_unordered(count) => @receive_unordered(edit stock, count)
+    :cancel(pick) => @cancel(edit stock, pick)
     :change(wanted) => @change(edit stock, wanted)
     :change_near_target(nearby) => @change(edit stock, nearby.settings(stock.target()))
     :reorder => @reorder(edit stock)
   }
 }
 
-fn Nearby.settings(self, target: Int) -> CurrentSettings {
-  CurrentSettings {
-    pack_sizes: [@pack_size],
-    review_interval: day * @review_days,
-    long_surplus: @surplus_days.map(days => day * days),
-    min_target: (target - (@room_below else most_units)).clamp(1, most_units),
-    max_target: (target + (@room_above else most_units)).clamp(1, most_units),
+fn Account.withdraw(edit self, edit stock: Stock, count: Units) {
+  if count > @free() and @owed() > 0 {
+    expect stock.withdraw(count, @now) fails :not_enough_free(_)
+  } else if count > @free() {
+    expect stock.withdraw(count, @now) fails :not_enough(_)
+  } else {
+    stock.withdraw(count, @now)
+    @used += count
+    @note_request(taken: count, unmet: 0)
+  }
+}
+
+fn Account.report_unmet(edit self, edit stock: Stock, count: Units) {
+  stock.report_unmet(count, @now)
+  @note_request(taken: 0, unmet: count)
+}
+
+fn Account.record(edit self, edit stock: Stock, count: PositiveUnits) {
+  if @owed() + count > most_units {
+    expect stock.record_request(count, @now) fails :too_many_owed
+  } else {
+    id = stock.record_request(count, @now)
+    @recorded += 1
+    expect id == RequestId(@recorded)
+    @note_request(taken: min(count, @free()), unmet: max(count - @free(), 0))
+    @requests.push(Request { id, made_at: @now, units: count, remaining: count })
+  }
+}
+
+fn Account.serve(edit self, edit stock: Stock, id: RequestId, count: Units) {
+  at = @find_request(id) else {
+    expect stock.serve(id, count, @now) fails :no_such_request(_)
+    return
+  }
+
+  lacks = @requests[at].remaining
+  if count > lacks {
+    expect stock.serve(id, count, @now) fails :more_than_owed(_)
+  } else if count > @on_hand() {
+    expect stock.serve(id, count, @now) fails :not_enough(_)
+  } else {
+    stock.serve(id, count, @now)
+    @used += count
+    if count == lacks { _ = @requests.remove(at) } else { @requests[at].remaining = lacks - count }
+  }
+}
+
+fn Account.give_up(edit self, edit stock: Stock, id: RequestId) {
+  if @find_request(id) is some(at) {
+    stock.give_up(id, @now)
+    _ = @requests.remove(at)
+  } else {
+    expect stock.give_up(id, @now) fails :no_such_request(_)
+  }
+}
+
+fn Account.expire(edit self, edit stock: Stock, count: Units) {
+  if count > @on_hand() {
+    expect stock.expire(count, @now) fails :not_enough(_)
+  } else {
+    stock.expire(count, @now)
+    @expired += count
+  }
+}
+
+fn Account.receive(edit self, edit stock: Stock, pick: Pick, count: Units) {
+  if @lacks(pick) == 0 {
+    expect stock.receive(@id(pick), count, @now) fails :no_such_order(_)
+  } else if @received + count > most_units {
+    expect stock.receive(@id(pick), count, @now) fails :too_many_received
+  } else {
+    stock.receive(@id(pick), count, @now)
+    @note_delivery(count)
+    @lacking[@index(pick)] = max(@lacks(pick) - count, 0)
+  }
+}
+
+fn Account.receive_unordered(edit self, edit stock: Stock, count: Units) {
+  if @received + count > most_units {
+    expect stock.receive_unordered(count, @now) fails :too_many_received
+  } else {
+    stock.receive_unordered(count, @now)
+    @note_delivery(count)
+  }
+}
+
+fn Account.cancel(edit self, edit stock: Stock, pick: Pick) {
+  if @lacks(pick) == 0 {
+    expect stock.cancel(@id(pick)) fails :no_such_order(_)
+  } else {
+    stock.cancel(@id(pick))
+    @lacking[@index(pick)] = 0
   }
 }
 
@@ -277,28 +313,6 @@ fn Account.change(edit self, edit stock: Stock, wanted: CurrentSettings) {
   }
 }
 
-fn Account.find_request(self, id: RequestId) -> Int? {
-  @requests.find_where(request => request.id == id)
-}
-
-fn Account.serve(edit self, edit stock: Stock, id: RequestId, count: Units) {
-  at = @find_request(id) else {
-    expect stock.serve(id, count, @now) fails :no_such_request(_)
-    return
-  }
-
-  lacks = @requests[at].remaining
-  if count > lacks {
-    expect stock.serve(id, count, @now) fails :more_than_owed(_)
-  } else if count > @on_hand() {
-    expect stock.serve(id, count, @now) fails :not_enough(_)
-  } else {
-    stock.serve(id, count, @now)
-    @used += count
-    if count == lacks { _ = @requests.remove(at) } else { @requests[at].remaining = lacks - count }
-  }
-}
-
 fn Account.reorder(edit self, edit stock: Stock) {
   placed = stock.reorder(@now)
   gap = stock.target() + @owed() - @on_hand() - @lacking.sum()
@@ -313,6 +327,25 @@ fn Account.reorder(edit self, edit stock: Stock) {
 
   expect stock.requests().all(listed => listed.promise != :not_yet_ordered)
   expect stock.reorder(@now) is none
+}
+
+fn Nearby.settings(self, target: Int) -> CurrentSettings {
+  CurrentSettings {
+    pack_sizes: [@pack_size],
+    review_interval: day * @review_days,
+    long_surplus: @surplus_days.map(days => day * days),
+    min_target: (target - (@room_below else most_units)).clamp(1, most_units),
+    max_target: (target + (@room_above else most_units)).clamp(1, most_units),
+  }
+}
+
+fn Account.find_request(self, id: RequestId) -> Int? {
+  @requests.find_where(request => request.id == id)
+}
+
+fn Account.most_to_serve(self, pick: Pick) -> Units {
+  at = @find_request(@request_id(pick)) else return 0
+  min(@requests[at].remaining, @on_hand())
 }
 
 fn Account.share_on_hand(self, share: Sixteenths) -> Units {
