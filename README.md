@@ -1,7 +1,8 @@
 # reorder
-A Stet package that decides when and how much to replenish a stock of anything that takes time to replace, from reserved identifiers to spare parts. You report what happens. It learns demand and delivery time, adjusts its target, and returns orders in whole packs. It reads no clock and places no orders itself.
+This Stet package decides when and how much to replenish a stock of anything that takes time to replace, from reserved identifiers to spare parts. You report what happens to the stock. The package learns your demand and your supplier's delivery time, and tells you what to order, in whole packs. It never reads the time or places an order itself.
 
-Add it with `stet add PATH/TO/THIS/FOLDER local/reorder`.
+## Getting started
+Add the package to your project with `stet add PATH/TO/THIS/FOLDER local/reorder`. Then put this in src/main.stet, and run it with `stet run`.
 
 ```stet
 import local/reorder { Rate, Settings, Stock }
@@ -13,165 +14,152 @@ fn main() {
     pack_sizes: [12, 50],
   }
 
-  var bolts = Stock(settings, Clock.now(), on_hand: 3)
+  now = Clock.now()
+  var bolts = Stock(settings, now, on_hand: 3)
 
-  // Someone wants 5. Give what there is, and report the rest.
+  // Someone wants 5. Give what's free, and report the rest.
   wanted = 5
-  supplied = min(wanted, bolts.on_hand())
-  bolts.withdraw(supplied, Clock.now())
-  bolts.report_unmet(wanted - supplied, Clock.now())
+  supplied = min(wanted, bolts.free())
+  bolts.withdraw(supplied, now)
+  bolts.report_unmet(wanted - supplied, now)
 
-  if bolts.reorder(Clock.now()) is some(order) {
+  if bolts.reorder(now) is some(order) {
     for packs in order.packs { Console.print("order {packs.count} x {packs.size}") }
 
     // When it arrives. If you can't place it, call `bolts.cancel(order.id)`.
-    bolts.receive(order.id, order.units, Clock.now() + 48h)
+    bolts.receive(order.id, order.units, now + 48h)
   }
 
   Console.print("{bolts.on_hand()} on hand")
 }
 ```
-This prints `order 3 x 12` and `36 on hand`. demo/main.stet runs a workshop for two years, through a rush and a slower supplier.
+It prints `order 3 x 12` and `36 on hand`. For a longer example, run `stet run demo/main.stet` in this folder, which takes a workshop through a rush and a slower supplier.
+
+Only `delivery_time` has to be set, and stock/settings.stet describes the other settings. Call `reorder` after each report, or set a `review_interval` and call it that often. A stock is a plain value, so `json.encode` saves it and `json.decode<Stock>` loads it.
 
 | Call | What it does |
 |-|-|
-| `withdraw(count, now)` | Takes units out, or fails if too few are free. |
+| `withdraw(count, now)` | Takes units out, or fails if too few are free. Units are *free* if they're on hand and no waiting request needs them. |
 | `report_unmet(count, now)` | Reports units that were wanted and won't be supplied. Report a request once, however often it's retried. |
-| `record_request(count, now)` | Records a request that will wait, for one unit or more, and returns its number. |
-| `serve(id, count, now)` | Hands over all or part of what a waiting request lacks. |
-| `give_up(id, now)` | Stops owing what a waiting request lacks. |
 | `expire(count, now)` | Writes off units, which don't count as demand. |
-| `reorder(now)` | Adjusts the target if that's due, and returns an order if one is needed. Call it after each report, or once in each `review_interval`. Always give it the present time, even after a report that was dated earlier. |
+| `reorder(now)` | Returns an order if one is needed. Always give it the present time. |
 | `receive(id, count, now)` | Takes in all or part of an order. |
 | `receive_unordered(count, now)` | Takes in units that no outstanding order covers. |
-| `cancel(id)` | Gives up on the rest of an order. **A lost order counts toward the target until you cancel it,** so watch the `expected_at` of `orders()`. |
-| `settings`, `change_settings(wanted)` | Read and change all the settings but the first guesses. |
-| `on_hand`, `on_order`, `received`, `used`, `expired`, `order(id)`, `orders`, `is_out_of_stock` | Read the books. |
-| `owed`, `free`, `request(id)`, `requests` | Read what's waiting, and what to promise. |
-| `target`, `cushion`, `pending_adjustment`, `demand_per(period)`, `delivery_time` | Read what it has learned. |
+| `cancel(id)` | Gives up on the rest of an order. **A lost order counts as coming until you cancel it,** so watch the `expected_at` of `orders()`. |
+| `on_hand`, `free`, `on_order`, `received`, `used`, `expired`, `order(id)`, `orders`, `is_out_of_stock` | Read the books. |
+| `target`, `cushion`, `pending_adjustment`, `demand_per(period)`, `delivery_time` | Read what the stock has learned. |
 
-Only `delivery_time` has to be set. stock/settings.stet describes the other settings: `review_interval`, `long_surplus`, `min_target` and `max_target`. A count is 0 to 10^18, so check one from outside with `Units.of(n)`, or `PositiveUnits.of(n)` for a waiting request. A Stock is a plain value, which `json.encode` saves and `json.decode<Stock>` loads.
+A count is from 0 to 10^18, so check one from outside with `Units.of(n)`.
+
+## How it decides
+`reorder` tops up what's on hand and on order to a *target*. The target has to last for a *horizon*, which is the delivery time plus the review interval. So it's the demand that's expected in a horizon, and a *cushion* for chance.
+
+- **The target is raised after stock runs low.** That's when a request goes unmet, a withdrawal leaves a quarter of the cushion or less, or the *forecast* from the learned demand and delivery time says that what's on hand and coming won't last.
+- **It's cut after a long surplus,** which is time in stock without touching the second half of the cushion. By default that takes 12 horizons or 7 days, whichever is longer.
+- **One adjustment takes effect before the next is made.** A raise is pending until enough has arrived to fill the new target. A cut is pending until the stock has been run down to the new target, or runs low.
+- **A shortage that expiry caused doesn't raise the target,** since more stock would only expire too. Until they're replaced, expired units are judged as if they were still on hand. A larger shortage still raises the target, and so does the forecast.
+- **Time out of stock isn't taken as low demand.** A stock is out when nothing is free. It's also out from an unmet request until the next withdrawal or delivery, unless that's dated before one of the outage's unmet requests.
+
+NOTES.md has the finer rules.
 
 ## Requests that wait
-If someone will wait for what you're out of, record the whole request in place of `withdraw` and `report_unmet`. Its units are then *owed*: they're ordered on top of the target, and withdrawals can only take the *free* units that are left. It counts as demand when it's recorded, and not again when it's served.
+If someone will wait for what you're out of, call `record_request` for the whole request, in place of `withdraw` and `report_unmet`. Its units are then *owed*, so they're ordered on top of the target, and withdrawals can't take them. `serve` hands over all or part of a request, and `give_up` stops owing the rest. These lines can go at the end of the first example.
 
 ```stet
-_ = bolts.record_request(40, now)
-_ = bolts.reorder(now)  // Place this order as you would any other.
+later = now + 72h
+_ = bolts.record_request(40, later)
+_ = bolts.reorder(later)  // Place this order as you would any other.
 
 for listed in bolts.requests() {
   match listed.promise {
-    :ready => bolts.serve(listed.request.id, listed.request.remaining, now)
+    :ready => bolts.serve(listed.request.id, listed.request.remaining, later)
     :expected(date) => Console.print("request {Int(listed.request.id)} is expected on {date}")
     :not_yet_ordered => Console.print("request {Int(listed.request.id)} needs an order")
   }
 }
 ```
-`requests()` shares out what's on hand, and then the outstanding orders, earliest expected first, to the requests by number. You can serve them in any order, and the promises then change. While anything is owed, a withdrawal is refused with `not_enough_free` and not `not_enough`.
+The promises share out what's on hand, and then the outstanding orders, earliest expected first, to the requests by number. You can serve requests in any order, and the promises then change. `request(id)` finds one request, and `owed()` says what they lack in all. A request is for one unit or more, which `PositiveUnits.of(n)` checks.
 
 ## Changing settings
-You can change the pack sizes, the review interval, the long surplus and the two limits of a stock that's in use. Start from `settings()`, and name those that are to change. A `long_surplus` of `none` is the default.
+You can change the pack sizes, the review interval, the long surplus, and the target's two limits, `min_target` and `max_target`. Import `CurrentSettings`, start from `settings()`, and name those that are to change. A `long_surplus` of `none` is the default.
 
 ```stet
-wanted = CurrentSettings { ..bolts.settings(), pack_sizes: [25], long_surplus: none }
-bolts.change_settings(wanted) catch refusal { Log.line("nothing was changed: {refusal}") }
+changed = CurrentSettings { ..bolts.settings(), pack_sizes: [25], long_surplus: none }
+bolts.change_settings(changed) catch refusal { Log.line("nothing was changed: {refusal}") }
 ```
-A change has no date, and leaves the books, the orders, the waiting requests, the target and all that was learned as they are. The next `reorder` goes by the new settings.
-
-It's refused whole, with a `SettingsRefusal`, if the review interval is negative, the lower limit is above the upper one, or **the limits leave out the present target,** which only moves after stock ran low or after a long surplus. An empty list isn't a `PackSizes`, so check one from outside with `PackSizes.of(sizes)`.
-
-## How it decides
-The target has to last for a *horizon*: the delivery time and the review interval. It's the demand that's expected in that time, and a cushion. The *balance* is what's on hand less what's owed. Whenever the balance and what's on order are below the target, `reorder` tops them up.
-- **It's raised after stock runs low.** That's when a request goes unmet, a withdrawal leaves a quarter of the cushion or less, or the learned demand and delivery time say that what's on hand and coming won't last. The raise has taken effect once enough has arrived to fill the new target, and what was owed when it was made.
-- **It isn't raised for a shortage that expiry caused,** since more stock would only expire too. Expired units excuse a shortage of as many units, until they're replaced by an order that was placed after you reported them, or by `receive_unordered`. So a batch that expires all at once leaves a gap until then. A larger shortage still raises the target, and so does the forecast.
-- **It's cut after a long surplus,** which is time in stock without touching the second half of the cushion. By default that's 12 horizons or 7 days, whichever is longer. The cut has taken effect once the stock has been run down to the new target, or runs low.
-
-Demand is averaged over at least four days in stock, however quick the supplier is, so a daily job or a shop's opening hours are learned as their daily use. A sudden rise doesn't wait for that average, since running low raises the target anyway, though in larger steps than the forecast would take.
-
-Orders that come on one truck are averaged together, so you can receive them in any order, and take some minutes over it.
-
-NOTES.md has the finer rules.
+The next `reorder` goes by the new settings. A change is refused if the review interval is negative, or **the limits leave out the present target.** So a new limit can't move the target, but setting one to `target()` stops it from growing or shrinking. There has to be a pack size, which `PackSizes.of(sizes)` checks.
 
 ## Limits
+**The target**
+- A raise that came from a mistake can't be taken back. If you record a request for 10,000 and give it up at once, the target still rises. You can't limit it to less than it has reached, and a canceled order is made again.
+- One early delivery among punctual ones can raise the target, since the supplier then looks erratic.
+- Reports can't tell closing from lost customers. Nights and weekends are safe, but a longer closure needs a longer `long_surplus`, or the target is cut while you're closed. The quiet days on either side count too.
+- A batch that expires all at once leaves a gap until its replacement comes.
+
+**Demand**
+- Withdrawing one leftover unit ends an outage, so the quiet time after it counts as low demand.
+- An unmet request is taken as lost, so one that you withdraw for later counts twice. Record it as waiting instead.
+- Demand is the rate while in stock, so 10 units that sell out in 8 hours of each day count as 30 a day.
+- Demand is averaged over at least four days, so a real rise or fall takes days to show in `demand_per`, or to allow a deep cut. Running low still raises the target, but in larger steps.
+- A burst adds up to a quarter of its size to the daily demand, so a weekly job reads as twice its real rate just after it runs.
+- On a stock's first day, a burst can be taken for a lasting rise. With a minute's delivery, 100 requests in the first 100 seconds read as over 50,000 a day, and a change to a daily review would order that many. Set the interval from the start, or wait a day.
+
+**Orders and deliveries**
+- A first guess at the delivery time that's far too short takes many orders to correct. If you guess a day and orders take 30, five orders only teach 9 days.
 - An order may mix pack sizes and needn't be the closest fit, so 12 units from packs of 6 and 10 come as 16.
-- An unmet request is taken as lost, so one that you withdraw for later counts as demand twice. Record it as waiting instead.
-- A promise is only its order's `expected_at`, which may be past.
-- A stock can owe 10^18 units, so an order can be for more than the 10^18 that it can receive in its life.
-- A new limit can't move the target. To stop a target from growing or shrinking, set the limit to `target()`.
+- A promise is only the date that its order was expected on, which may be past.
+- Report one truck's deliveries together, in any order, and date them within an hour of the first, or a quarter of the delivery time if that's less. A delivery with another date splits the truck in two, and the later part counts for more.
+- A rationing supplier's delays are learned as delivery time, so the orders grow, and all come when the rationing ends. Only `max_target` limits them.
+
+**Dates**
+- Time that has been counted isn't judged again. If you report the withdrawal that emptied the shelf after later calls, the time up to them stays counted as in stock.
+- A date in the future is believed, so the learned demand first falls and may then overshoot. A `reorder` with the same wrong date can cut the target.
+- If `reorder` is dated more than 12 horizons before an earlier call, the stock takes it that your clock was set back. The time from there can count again, even if the stock was really out then.
+
+**Saves and very large values**
+- A save that you edit by hand is at your own risk, and an earlier release may drop a save's waiting requests.
+- A stock can receive 10^18 units in its life, and owe as many at once, so an order can be for more than it can receive.
 - A review interval or a long surplus of more than 70 years may read back rounded, by less than a millisecond.
-- An earlier release doesn't keep the waiting requests in a save.
-- `reorder` must be given the present time, since a date more than 12 horizons back sets the clock back, and the time from there can count again even if the stock was really out then.
-- Time that has been counted isn't judged again for a late report, so if you report the withdrawal that emptied the shelf after later calls, the time up to them stays counted as in stock.
-- A date in the future is believed, so the learned demand first falls and may then overshoot, and a `reorder` that's given the same wrong date can cut the target.
-- Reports can't tell closing from lost customers. Nights and weekends are too short for the default long surplus, but **a longer closure needs a longer `long_surplus`,** or the target is cut while you're closed. The quiet days on either side of it count too.
-- A truck is the deliveries that are dated within an hour of its first, or a quarter of the delivery time if that's less. Report them together, since a delivery with a date outside that time splits the truck in two, and the later part counts for more.
-- A rationing supplier's delays are learned as delivery time, so orders grow and all come when the rationing ends, with `max_target` as the only limit.
-- **A burst is spread over four days in stock, or over all the time that a younger stock has seen.** So on the first day, a burst can be taken for a lasting rise. A stock with a minute's delivery that starts with 100 requests in 100 seconds reads over 50,000 a day, and would order that if you changed to a daily review just then. Set the interval from the start, or wait a day.
-- Later, a burst adds up to a quarter of its size to the daily demand, and then fades. So a weekly job reads as twice its real rate just after it runs. And a real rise or fall takes days to show in `demand_per`, or to allow a deep cut, even with a quick supplier and a short `long_surplus`.
-- Demand is the rate while in stock, so 10 units that sell out in 8 hours of each day count as 30 a day, even if no request goes unmet.
-- A save that you edit by hand is at your own risk.
 
 ## What's proved
 These hold for every call that returns, on any stock whose save wasn't edited.
 
 **The books and the orders**
-- Stock on hand is what was received, minus what was used or expired. Each report books just its own count.
-- A refused report changes nothing. It's only refused if too little is on hand (or free, for a withdrawal), its order isn't outstanding, its request isn't waiting or lacks fewer units than are served, or the total received or owed would pass 10^18.
-- After `reorder`, what's on hand and on order covers the target and all that's owed. It only orders if they fall short, so asking twice at the same moment never orders twice.
-- Every order is whole packs of the sizes that you had set when it was placed. It fills the target and what's owed, and wouldn't with any pack less. A partial delivery doesn't change its packs or its dates.
-- An order stays outstanding until it's delivered or canceled, and its id is never used again. `orders()` lists every such order, and what they lack adds up to `on_order()`.
+- Stock on hand is what was received, minus what was used or expired, and each report books just its own count.
+- A report is only refused if it takes more than is on hand, free or owed to its request, names an order or a request that isn't open, or would take a total past 10^18. It then changes nothing.
+- After `reorder`, what's on hand and on order covers the target and all that's owed. It only orders if they fall short, so asking twice at one moment never orders twice.
+- Every order is whole packs of the sizes that you had set, and wouldn't be enough with a pack less.
+- An order stays outstanding until it's delivered or canceled, and a request waits until it's served or given up. Until then each is listed, with its dates and its size unchanged, and no number is used twice.
+- Units that are owed are never given to a withdrawal. A request is promised as ready if what's on hand covers it and all before it, or else for the first date by which the outstanding orders would, if they ever would.
+
+**Learning**
+- A stock is out just when "How it decides" says. No call that finds it out lowers the learned demand or the target, or adds to a surplus.
+- A `reorder` at the moment of the delivery that ends an outage doesn't lower the learned demand either, and only cuts the target for a surplus from before the outage.
+- A report that's dated no later than an earlier call never lowers the learned demand or adds to a surplus.
+- A waiting request counts as demand once, when it's recorded. Serving it or giving it up does no more to the learned demand than the passing time does.
 - Only `receive` changes the learned delivery time.
-
-**Waiting requests**
-- Units that are owed are never given to a withdrawal. They only leave the shelf if they're served or expire.
-- A request waits until it's served in full or given up, and keeps its date and its units. Requests are numbered from 1, and no number is used again. `requests()` lists them all by number, and what they lack adds up to `owed()`.
-- A request is promised as ready if what's on hand covers it and all before it. Otherwise it's promised for the first `expected_at` by which the outstanding orders would cover them, or is not yet ordered if they never would.
-- A waiting request counts as demand once. Recording it teaches the same as withdrawing the free units and reporting the rest as unmet, except that it uses up no excused units. So the rules below apply to those two parts. Serving it or giving up on it does no more to the learned demand than the passing time does.
-
-**Time out of stock**
-- A stock is out exactly when nothing is free, or an unmet request has begun an outage that hasn't ended.
-- A delivery or a withdrawal ends that outage, unless it's dated before one of the outage's unmet requests. Serving or giving up doesn't end it. The latest of those dates is only forgotten if `reorder` sets the clock back to before it, or a save from an earlier release doesn't have it.
-- No call that finds the stock out lowers the learned demand or the target, or adds to a surplus.
-- Nor does a `reorder` at the moment of the delivery that ends an outage lower the learned demand, even if a report with an old date comes between. It only cuts the target if a surplus began before the stock ran out. That the outage lowers nothing after that `reorder` is only tested.
-- Late reports never lower the learned demand or add to a surplus, however old they are and in whatever order. A report is late if it's dated no later than the stock's clock, which is the latest date that a call was given, unless `reorder` has set it back.
 
 **The target**
 - Only `reorder` moves the target, and it stays within your limits.
-- It only rises after a request left the stock low or went unmet, or when the forecast says that the stock won't last. Any of those does lead to a raise, unless one is pending, the target is at its limit, or the shortage is excused.
-- After a raise, it stays put until enough has arrived to fill it and what was owed then. Giving up on a request shortens that wait to what the balance lacks of the target, if that's less.
+- It only rises after stock ran low. Running low does raise it, unless a raise is pending, the target is at its limit, or expiry caused the shortage.
+- After a raise, it stays put until enough has arrived to fill it and what was owed then. Only giving up on a request can shorten that wait.
 - If you report a request as unmet and call `reorder` next, that many units are then on hand or on order beyond what's owed, unless a raise was pending or `max_target` is lower.
-- The target falls only after a long surplus, by half at most, and never while another adjustment is pending. Unless you set a shorter `long_surplus`, that's 7 days of surplus or more.
-- A surplus only grows by time in stock. It ends with an unmet request that isn't excused, or a withdrawal that leaves half of the cushion or less.
-
-**Expired units**
-- Expired units are *excused*, up to what the balance lacks of the target. The rules above count them as still on hand when they judge what a withdrawal leaves.
-- Excused units first cover what's owed and isn't on hand, and each of the rest excuses one unmet unit. An excused request doesn't count as running low, unless it's larger than the target. The forecast can still raise the target.
-- A delivery replaces excused units one for one, except those that expired while its order was outstanding. After a delivery or giving up on a request, no more are excused than the balance lacks of the target.
+- It only falls after a long surplus, by half at most, and never while an adjustment is pending. Unless you set a shorter `long_surplus`, that's 7 days or more.
+- A surplus only grows by time in stock. It ends with an unmet request, or a withdrawal that leaves half of the cushion or less, unless expiry is to blame.
+- If expired units took the stock below its target and haven't been replaced, a shortage that they would have covered doesn't count as running low, unless the request is larger than the target. An order that was placed before they expired doesn't replace them.
 
 **Settings**
-- Only `change_settings` changes the settings, and it changes nothing else. Your books, orders, waiting requests, target, surplus and learned demand and delivery time stay as they were.
-- Changing them to what `settings()` reads is always accepted, and changes nothing.
-- A change is refused exactly when its review interval is negative or its limits leave out the target, and then it changes nothing. Otherwise the stock has the new settings, and the next `reorder` keeps to the new pack sizes and limits.
+- Only `change_settings` changes the settings, and it changes nothing else. Giving it the settings that a stock has changes nothing at all.
+- A change is refused just when "Changing settings" says, and then changes nothing. Otherwise the next `reorder` keeps to the new pack sizes and limits.
 
-**Where the proofs stop**
-- The values of the cushion, the forecast and the learned delivery time are only tested. "Low" and "long" are measured by them, so the proofs don't say that the target is large enough, or that a cut is wise.
-- Each order's `expected_at` is only tested too, so they don't say that a promised date is realistic.
-- A stock only knows that it's out once you report it, so the time up to its clock isn't judged again for a late report.
-- Time is what your dates say. A `reorder` that's dated more than 12 horizons back can make it count twice, even if the stock was really out then.
+The proofs go by your dates, so what they say of outages and late reports may not hold after a `reorder` that's dated more than 12 horizons back, or for an outage in a save from an earlier release. They also measure "low" and "long" by estimates that are only tested. So they don't say that a target is large enough, a cut is wise, or a promised date is realistic.
 
 ## What's only tested
-- The estimates of demand and delivery time, including the weight of a partial delivery, that expired units aren't demand, and that a stock whose deliveries sell out at once learns what's asked for.
-- That one truck's deliveries teach the same delivery time in any order, apart from rounding and the time that you take to book them in.
-- That a daily job is learned as its daily use, and that neither a slow delivery nor a longer review interval then orders much more than is needed.
-- The forecast, including that it goes by a new review interval, the cushion, and the exact size of each adjustment.
-- That a long surplus does lead to a cut, that a report dated in the future doesn't bring one early, and which of the requests that go unmet while a raise is pending earn another.
-- That sales which are only reported during the outage after them teach the same demand as if they'd been reported just before it.
-- That the length of an outage in which nobody asks makes no difference to the year after it, and that learning goes on after the clock is set back.
-- That the result is a good one. Simulated shops check service and stock levels under steady, jumping, rare and lumpy demand, slow and erratic suppliers, a weekly truck, closing hours, outages and expiry, and with customers who wait through an outage.
-- That the review interval and the long surplus read back as you gave them, since they're kept as floats.
-- That a saved stock carries on just as it would have, and that those from earlier releases still load.
-- That no call panics. It's tested with the largest counts and times, a million outstanding orders, and a million waiting requests.
+- The estimates are only tested. Those are the demand, the delivery time, the forecast, the cushion, the size of each adjustment and each order's `expected_at`. The tests cover partial deliveries, one truck's deliveries in any order, daily jobs, deliveries that sell out at once, and sales that are reported late.
+- Simulated shops check that the service and the stock levels are good. They have steady, jumping, rare and lumpy demand, slow and erratic suppliers, a weekly truck, closing hours, outages, expiry and customers who wait.
+- Tests check that a long surplus does lead to a cut, that a report dated in the future doesn't bring one early, and which shortages earn another raise while one is pending.
+- They check that the length of an outage in which nobody asks makes no difference afterward, and that learning goes on after your clock is set back.
+- They check that settings read back as you gave them, that a saved stock carries on just as it would have, and that saves from earlier releases still load.
+- They check that no call panics, with the largest counts and times, a million outstanding orders, and a million waiting requests.
 
-## What's checked at run time
-- The arithmetic, which panics if it overflows or an estimate goes out of range.
-- A stock's books, waiting requests, limits and pending raise, each time that it's loaded. Its estimates and its orders' packs are mostly taken on trust, so a save that was edited by hand can make a later call panic, or list packs that don't add up to their order.
+Two things are checked as your program runs. The arithmetic panics if it overflows or an estimate goes out of range. A save is refused if its books, waiting requests, limits or pending raise don't add up, but its estimates and its orders' packs are mostly taken on trust.

@@ -23,7 +23,7 @@ fn run_day(edit bolts: Stock, edit shipments: List<Shipment>, week: Int, now: Mo
   shipments.retain(shipment => shipment.arrives > now)
 
   wanted = bolts_wanted(week)
-  supplied = min(wanted, bolts.on_hand())
+  supplied = min(wanted, bolts.free())
   bolts.withdraw(supplied, now)
   bolts.report_unmet(wanted - supplied, now)
 
