@@ -353,7 +353,6 @@ fn Stock.advance(edit self, now: Moment) {
   claim @has_watched(old self, now)
 
   proof time_only_adds(@surplus_seconds(), since: @clock.time, now)
-  proof time_only_adds(@surplus_seconds(), since: @latest(), now)
 
   seconds = @clock.advance(now) else return
   if @is_out_of_stock() {

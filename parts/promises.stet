@@ -42,6 +42,8 @@ pub fn share_out(requests: [Request], on_hand: Units, orders: [Order]) -> List<P
     }
 
     proof if orders_used > 0 { falls_on_its_date(coming, orders_used - 1) }
+
+    // This is the claim, for one request.
     prove is_fair(promise, lacked(requests[..at + 1]), on_hand, orders)
     promised.push(Promised { request, promise })
   }
