@@ -32,8 +32,10 @@ enter_new_project() {
 }
 
 # Runs the command in README.md that accepts saved types and ends with $1, just as it's written.
+# $2 is a word to add, if README.md gives that too.
 accept_as_readme_says() {
   command=$(grep "^stet accept .* $1\$" "$package/README.md") ||
     fail "README.md has no \`stet accept\` command that ends with $1"
-  sh -c "$command"
+  [ $# = 1 ] || grep -q "\`$2\`" "$package/README.md" || fail "README.md doesn't say to add $2"
+  sh -c "$command ${2:-}"
 }
