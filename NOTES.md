@@ -12,6 +12,7 @@
 9. A waiting request counts as demand once, however long it waits.
 10. Changing settings never changes my books, my outstanding orders, my waiting requests, or the learned demand and delivery time. Changing them to what they already are changes nothing at all.
 11. The order in which I report one truck's deliveries, all with one date, changes the learned delivery time only by rounding. This covers a truck whose deliveries have no other truck's among them. Any other call can come between.
+12. I can upgrade from any earlier release by doing only what README.md says, and lose no save.
 
 ## Other rules
 These are the ones that neither SPEC.md nor README.md gives. The *balance* is what's on hand less what's owed. Running low, surpluses, pending adjustments and excused units all go by it.

@@ -89,6 +89,19 @@ bolts.change_settings(changed) catch refusal { Log.line("nothing was changed: {r
 ```
 The next `reorder` goes by the new settings. A change is refused if the review interval is negative, or **the limits leave out the present target.** So a new limit can't move the target, but setting one to `target()` stops it from growing or shrinking. There has to be a pack size, which `PackSizes.of(sizes)` checks.
 
+## Upgrading
+Run the same `stet add` again. If you recorded your saved types with a release that had no stock/ folder, your build then stops with `old-bytes` errors about `SavedStock` and `SavedLeadTime`. These errors are expected, and your saves are read exactly as they were, so **don't give them up with `:lost`,** or delete your saved/ folder. Run this once in your project, before you change any saved type of your own, and commit what it writes:
+
+```sh
+stet accept reorder.Stock=SavedStock lead_time.LeadTime=SavedLeadTime SavedStock:same reorder.Stock:same
+```
+If the stock is inside a saved record of yours, such as `Shelf`, the last word names that record instead:
+
+```sh
+stet accept reorder.Stock=SavedStock lead_time.LeadTime=SavedLeadTime SavedStock:same Shelf:same
+```
+Add such a word for each type of yours that holds a stock directly, and keep `reorder.Stock:same` only if you also load stocks outside those types. If your release had no `record_request`, add `PositiveUnits=Shortfall Ledger:same` too. The command warns about going back, but the conversions that it names don't change a save's bytes.
+
 ## Limits
 **The target**
 - A raise that came from a mistake can't be taken back. If you record a request for 10,000 and give it up at once, the target still rises. You can't limit it to less than it has reached, and a canceled order is made again.
@@ -159,7 +172,7 @@ The proofs go by your dates, so what they say of outages and late reports may no
 - Simulated shops check that the service and the stock levels are good. They have steady, jumping, rare and lumpy demand, slow and erratic suppliers, a weekly truck, closing hours, outages, expiry and customers who wait.
 - Tests check that a long surplus does lead to a cut, that a report dated in the future doesn't bring one early, and which shortages earn another raise while one is pending.
 - They check that the length of an outage in which nobody asks makes no difference afterward, and that learning goes on after your clock is set back.
-- They check that settings read back as you gave them, that a saved stock carries on just as it would have, and that saves from earlier releases still load.
+- They check that settings read back as you gave them, that a saved stock carries on just as it would have, and that saves from earlier releases still load. Scripts run the commands in "Upgrading".
 - They check that no call panics, with the largest counts and times, a million outstanding orders, and a million waiting requests.
 
 Two things are checked as your program runs. The arithmetic panics if it overflows or an estimate goes out of range. A save is refused if its books, waiting requests, limits or pending raise don't add up, but its estimates and its orders' packs are mostly taken on trust.

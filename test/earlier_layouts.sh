@@ -10,8 +10,8 @@ stuck=
 for record in saved/*.saved; do
   recorded="$recorded $record"
   case $record in
-    saved/000[1-5]-*) added=PositiveUnits=Shortfall ;;  # These are from before requests could wait.
-    saved/0010-*) continue ;;                           # No release had this one.
+    saved/000[1-5]-*) added="PositiveUnits=Shortfall Ledger:same" ;;  # Requests couldn't wait yet.
+    saved/0010-*) continue ;;                                         # No release had this one.
     *) added= ;;
   esac
 
@@ -21,7 +21,7 @@ for record in saved/*.saved; do
   cp saved/reorder.steps $recorded "$copy/saved"
   (
     cd "$copy"
-    stet check reorder.stet || accept_as_readme_says reorder.Stock:same $added
+    stet check reorder.stet || accept_as_readme_says reorder.Stock:same "$added"
   ) || stuck="$stuck $record"
 done
 

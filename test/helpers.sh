@@ -32,10 +32,11 @@ enter_new_project() {
 }
 
 # Runs the command in README.md that accepts saved types and ends with $1, just as it's written.
-# $2 is a word to add, if README.md gives that too.
+# $2 has any words to add, which README.md has to give too.
 accept_as_readme_says() {
   command=$(grep "^stet accept .* $1\$" "$package/README.md") ||
     fail "README.md has no \`stet accept\` command that ends with $1"
-  [ $# = 1 ] || grep -q "\`$2\`" "$package/README.md" || fail "README.md doesn't say to add $2"
+  [ -z "${2:-}" ] || grep -q "\`$2\`" "$package/README.md" ||
+    fail "README.md doesn't say to add $2"
   sh -c "$command ${2:-}"
 }
