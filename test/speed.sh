@@ -1,6 +1,6 @@
 #!/bin/sh
-# Each program in bench/ prints what it did with an earlier release, in at most 2% more instructions.
-# They're built one by one, since what's inlined depends on the rest of a program.
+# Each program in bench/ prints what it did with an earlier release, and takes at most 2% more
+# instructions. They're built one by one, since what's inlined depends on the rest of a program.
 . test/helpers.sh
 
 command -v valgrind > /dev/null || skip "it needs valgrind"
