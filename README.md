@@ -174,5 +174,6 @@ The proofs go by your dates, so what they say of outages and late reports may no
 - They check that the length of an outage in which nobody asks makes no difference afterward, and that learning goes on after your clock is set back.
 - They check that settings read back as you gave them, that a saved stock carries on just as it would have, and that saves from earlier releases still load. Scripts run the commands in "Upgrading".
 - They check that no call panics, with the largest counts and times, a million outstanding orders, and a million waiting requests.
+- A script checks that the programs in bench/ take at most 2% more instructions than with the last release that had no stock/ folder. It's skipped without valgrind or this package's git history.
 
 Two things are checked as your program runs. The arithmetic panics if it overflows or an estimate goes out of range. A save is refused if its books, waiting requests, limits or pending raise don't add up, but its estimates and its orders' packs are mostly taken on trust.

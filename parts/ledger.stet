@@ -95,7 +95,10 @@ pub fn Ledger.close(edit self, id: OrderId) -> Bool {
 }
 
 // Orders what the stock lacks of a level, counting what's already on its way.
-pub fn Ledger.order_up_to(
+//
+// It's inline so that the order isn't handed back through memory, and its packs needn't be copied
+// for a caller that doesn't read them.
+pub inline fn Ledger.order_up_to(
   edit self,
   level: Int,
   sizes: PackSizes,
