@@ -100,7 +100,7 @@ If the stock is inside a saved record of yours, such as `Shelf`, the last word n
 ```sh
 stet accept reorder.Stock=SavedStock lead_time.LeadTime=SavedLeadTime SavedStock:same Shelf:same
 ```
-Add such a word for each type of yours that holds a stock directly, and keep `reorder.Stock:same` only if you also load stocks outside those types. If your release had no `record_request`, add `PositiveUnits=Shortfall Ledger:same` too. The command warns about going back, but the conversions that it names don't change a save's bytes.
+Add such a word for each type of yours that holds a stock directly, and keep `reorder.Stock:same` only if you also load stocks outside those types. If your release had no `record_request`, add `PositiveUnits=Shortfall Ledger:same` too, and allow it a minute or two. The command warns about going back, but the conversions that it names don't change a save's bytes.
 
 ## Limits
 **The target**
@@ -172,7 +172,7 @@ The proofs go by your dates, so what they say of outages and late reports may no
 - Simulated shops check that the service and the stock levels are good. They have steady, jumping, rare and lumpy demand, slow and erratic suppliers, a weekly truck, closing hours, outages, expiry and customers who wait.
 - Tests check that a long surplus does lead to a cut, that a report dated in the future doesn't bring one early, and which shortages earn another raise while one is pending.
 - They check that the length of an outage in which nobody asks makes no difference afterward, and that learning goes on after your clock is set back.
-- They check that settings read back as you gave them, that a saved stock carries on just as it would have, and that saves from earlier releases still load. Scripts run the commands in "Upgrading".
+- They check that settings read back as you gave them, that a saved stock carries on just as it would have, and that saves from earlier releases still load. Scripts run the commands in "Upgrading" from each earlier layout of a save, with the oldest left to slow/every_layout.sh.
 - They check that no call panics, with the largest counts and times, a million outstanding orders, and a million waiting requests.
 - A script checks that the programs in bench/ take at most 2% more instructions than with the last release that had no stock/ folder. It's skipped without valgrind or this package's git history.
 

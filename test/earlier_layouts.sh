@@ -10,8 +10,11 @@ stuck=
 for record in saved/*.saved; do
   recorded="$recorded $record"
   case $record in
-    saved/000[1-5]-*) added="PositiveUnits=Shortfall Ledger:same" ;;  # Requests couldn't wait yet.
-    saved/0010-*) continue ;;                                         # No release had this one.
+    saved/000[1-5]-*)  # Requests couldn't wait yet. These are left to slow/every_layout.sh.
+      [ "${1:-}" = all ] || continue
+      added="PositiveUnits=Shortfall Ledger:same"
+      ;;
+    saved/0010-*) continue ;;  # No release had this one.
     *) added= ;;
   esac
 
